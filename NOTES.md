@@ -1,0 +1,15 @@
+# Notes
+
+## Open questions
+- Does "flips its doors" mean their places along the coach, or their sides? Both are flipped.
+- Does a coach "reach" a station where all of its doors miss the platform? No: nobody could get
+  off, and the drawing doesn't say whether they could walk through to another coach.
+- May a coach travel past the station in its bracket? Yes, closed. Nobody is sent to it from there on.
+
+## Rules that must always hold
+1. Reversing a train flips its order and its doors, and no coach gets a new number.
+2. I'm only sent to a coach that goes to my station, and that I can get off there.
+3. A door that stops beyond the platform is always reported, and I'm never sent to it.
+4. If a coach of my class, or with room for my bicycle, can take me there, I'm told of it.
+5. No coach is lost, doubled or moved along the platform when a train reverses, divides or joins.
+6. A train stops with its nose at the mark, or against the train that it joins.
