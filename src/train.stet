@@ -72,3 +72,78 @@ pub proof fn reversing_flips_the_train(train: Train, mark: Int, heading: Heading
     train.reversed().stopped_at(mark, heading).coaches,
   )
 }
+
+pub type CouplingError = no_such_coach(Text) | not_at_an_end | nothing_left | same_number(Text)
+
+pub data Halves { rest: Train, portion: Train }
+
+// All of part's coaches are in whole from this position on, the same way round and in the same
+// columns.
+pub spec fn lies_in(part: Train, whole: Train, from: Int) -> Bool {
+  0 <= from
+    and from + part.coaches.size <= whole.coaches.size
+    and part.coaches == whole.coaches[from..from + part.coaches.size]
+    and part.left == whole.left + whole.coaches[..from].sum(coach => Int(coach.length))
+}
+
+// The two stand end to end, in either order, exactly where whole does.
+pub spec fn make_up(a: Train, b: Train, whole: Train) -> Bool {
+  a.coaches.size + b.coaches.size == whole.coaches.size
+    and ((lies_in(a, whole, 0) and lies_in(b, whole, a.coaches.size))
+      or (lies_in(b, whole, 0) and lies_in(a, whole, b.coaches.size)))
+}
+
+fn Train.has_number(self, number: Str) -> Bool { @coaches.any(coach => coach.id.number == number) }
+
+// Uncouples the coaches with these numbers, which have to be together at one end.
+pub fn Train.split(self, numbers: [Text]) -> Halves {
+  claim if succeeds {
+    make_up(result.rest, result.portion, self)
+      and result.rest.heading == @heading
+      and result.portion.heading == @heading
+      and (every coach in result.portion.coaches { numbers.has(coach.id.number) })
+      and (every coach in result.rest.coaches { not numbers.has(coach.id.number) })
+  }
+
+  for number in numbers {
+    if not @has_number(number) { fail CouplingError.no_such_coach(number) }
+  }
+
+  is_listed = @coaches.map(coach => numbers.has(coach.id.number))
+  cut = is_listed.find_where(listed => listed != is_listed[0]) else fail CouplingError.nothing_left
+  if is_listed[cut..].has(is_listed[0]) { fail CouplingError.not_at_an_end }
+
+  on_left = Train { coaches: @coaches[..cut], heading: @heading, left: @left }
+  on_right = Train { coaches: @coaches[cut..], heading: @heading, left: @left_of(cut) }
+  if is_listed[0] {
+    Halves { rest: on_right, portion: on_left }
+  } else {
+    Halves { rest: on_left, portion: on_right }
+  }
+}
+
+// Another train runs in with this heading, and couples on to the end that it meets.
+pub fn Train.joined_by(self, other: Train, heading: Heading) -> Train {
+  claim fails == other.coaches.any(a => @coaches.any(b => a.id.number == b.id.number))
+  claim if succeeds {
+    result.heading == @heading
+      and make_up(self, other.stopped_at(@end_met_by(heading), heading), result)
+  }
+
+  for coach in other.coaches {
+    if @has_number(coach.id.number) { fail CouplingError.same_number(coach.id.number) }
+  }
+
+  arrived = other.stopped_at(@end_met_by(heading), heading)
+  match heading {
+    :left => Train { ..self, coaches: @coaches + arrived.coaches }
+    :right => Train { ..self, coaches: arrived.coaches + @coaches, left: arrived.left }
+  }
+}
+
+fn Train.end_met_by(self, heading: Heading) -> Int {
+  match heading {
+    :left => @left + @length() - 1
+    :right => @left
+  }
+}

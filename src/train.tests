@@ -32,3 +32,33 @@ test "a second reversal undoes the first" {
   between = start.reversed().stopped_at(40, each(Heading.all))
   expect between.reversed().stopped_at(0, :left) == start
 }
+
+test "a split leaves both halves where they stood" {
+  train = train_of("1 2 3", :left)
+  rear = train.split(["3", "2"])
+  expect (rear.rest.numbers(), rear.rest.left) == ("1", 0)
+  expect (rear.portion.numbers(), rear.portion.left) == ("2 3", 10)
+  expect train.split(["1"]) == Halves { rest: rear.portion, portion: rear.rest }
+}
+
+test "only some coaches at one end can be split off" {
+  train = train_of("1 2 3", :left)
+  expect train.split(["4"]) fails :no_such_coach("4")
+  expect train.split(["2"]) fails :not_at_an_end
+  expect train.split(["1", "3"]) fails :not_at_an_end
+  expect train.split(["1", "2", "3"]) fails :nothing_left
+}
+
+test "a train joins at the end that it meets" {
+  standing = train_of("1 2", :left)
+  from_behind = standing.joined_by(train_of("8 9", :left), :left)
+  expect (from_behind.numbers(), from_behind.left) == ("1 2 8 9", 0)
+
+  nose_to_nose = standing.joined_by(train_of("8 9", :left), :right)
+  expect (nose_to_nose.numbers(), nose_to_nose.left) == ("9 8 1 2", -20)
+  expect nose_to_nose.heading == :left
+}
+
+test "a join can't give a train two coaches with one number" {
+  expect train_of("1 2", :left).joined_by(train_of("2 3", :left), :left) fails :same_number("2")
+}
