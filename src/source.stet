@@ -1,0 +1,47 @@
+// Cuts the editor's files into sections: a heading at the margin, and the indented lines below it.
+import unicode
+
+// Something that the editor has to mend. The message begins with its file and line.
+pub data Mistake { message: Text }
+
+pub data Line { file: Text, number: Int, text: Text }
+
+pub fn Line.mistake(self, problem: Str) -> Mistake {
+  Mistake { message: "{@file}:{@number}: {problem}" }
+}
+
+// The line's first word, and all that follows it.
+pub fn Line.keyword_and_rest(self) -> (Str, Str) {
+  (keyword, rest) = @text.trim().cut(' ')
+  (keyword, (rest else "").trim())
+}
+
+pub data Section { head: Line, body: List<Line> = [] }
+
+// A name has one space between its words, however it was lined up.
+pub fn tidy_name(text: Str) -> Text { text.words().list().join(" ") }
+
+pub fn sections(file: Str, contents: [u8]) -> List<Section> {
+  var found = List<Section>()
+  for index, bytes in (contents.strip_prefix("\u{feff}") else contents).split('\n').list() {
+    // "ü" can be typed as one character or as two, and has to be the same name either way.
+    line = Line { file, number: index + 1, text: unicode.nfc(bytes.utf8_lossy().trim_end()) }
+    if line.text.is_empty() or line.text.trim_start().starts_with("#") { continue }
+    if bytes.utf8() is none { fail line.mistake("this line isn't UTF-8") }
+    if line.text.chars.any(char => char == '\t' or char.is_unsafe_to_print()) {
+      fail line.mistake("columns matter, so a line can't hold a tab or a control character")
+    }
+
+    if line.text.starts_with(" ") {
+      if found.is_empty() {
+        fail line.mistake("an indented line needs a heading above it")
+      }
+
+      found[found.size - 1].body.push(line)
+    } else {
+      found.push(Section { head: line })
+    }
+  }
+
+  found
+}
