@@ -1,0 +1,137 @@
+// Carries the trains along their journeys, in the order that the editor wrote them.
+import ./call { Call }
+import ./platform { Platform, PlatformName }
+import ./source { Line }
+import ./steps { Join, Step, Stop }
+import ./train { CouplingError, Heading, Train }
+
+// Stops are numbered as they're made, so the calls of any one coach have rising numbers.
+data NumberedCall { stop_number: Int, call: Call }
+
+pub type Railway {
+  platforms: Map<PlatformName, Frozen<Platform>>,
+  in_depot: Map<Text, Train>,  // drawn, and yet to make a stop
+  standing: Map<Text, NumberedCall> = Map(),
+  departed: List<NumberedCall> = [],
+  stops_made: Int = 0,
+}
+
+pub fn Railway.new(
+  take platforms: Map<PlatformName, Frozen<Platform>>,
+  take trains: Map<Text, Train>,
+) -> Railway {
+  Railway { platforms, in_depot: trains }
+}
+
+pub fn Railway.is_in_depot(self, name: Str) -> Bool { @in_depot.has(name) }
+
+fn Railway.has_train(self, name: Str) -> Bool { @in_depot.has(name) or @standing.has(name) }
+
+// Every call so far, in the order of the stops. A train that's still standing ends where it is.
+pub fn Railway.into_calls(take self) -> List<Call> {
+  var all = @departed + @standing.values(), calls = List<Call>()
+  all.sort_by_int(numbered => numbered.stop_number)
+  for numbered in take all { calls.push(numbered.call) }
+  calls
+}
+
+// Moves the named train on from wherever it is.
+pub fn Railway.run(edit self, first_name: Str, head: Line, steps: [Step]) {
+  if not @has_train(first_name) {
+    fail head.mistake("there's no train {first_name} at this point")
+  }
+
+  var name: Text = first_name
+  for step in steps {
+    match step.action {
+      :stop(stop) => name = @stop(name, stop, step.line)
+      :reversal => @reverse(name, step.line)
+      :split(numbers, portion_name) => @split(name, numbers, portion_name, step.line)
+    }
+  }
+}
+
+// Returns the train's name from here on, which a join may change.
+fn Railway.stop(edit self, name: Str, stop: Stop, line: Line) -> Text {
+  platform = @platforms.get(stop.platform)
+    else fail line.mistake("there's no ruler for platform {stop.platform}")
+  heading = stop.heading else only_heading(platform, line)
+  moving = @depart(name)
+  call = if stop.join is some(join) {
+    @couple(moving, heading, stop.platform, join)
+  } else {
+    mark = platform.marks.first_where(mark => mark.heading == heading)
+      else fail line.mistake("{stop.platform} has no stopping mark '{Char(heading.arrow)}'")
+    Call { name, train: moving.stopped_at(mark.column, heading), platform }
+  }
+
+  @stops_made += 1
+  @standing[call.name] = NumberedCall { stop_number: @stops_made, call }
+  call.name
+}
+
+fn only_heading(platform: Platform, line: Line) -> Heading {
+  [mark] = platform.marks else fail line.mistake(
+    "{platform.name} has two stopping marks, so end this line with '<' or '>'"
+  )
+  mark.heading
+}
+
+fn Railway.depart(edit self, name: Str) -> Train {
+  if @in_depot.swap_remove(name) is some(train) { return train }
+
+  var leaving = @standing.swap_remove(name) else panic("run only moves a train that exists")
+  leaving.call.departs = true
+  @departed.push(leaving)
+  leaving.call.train
+}
+
+fn Railway.couple(
+  edit self,
+  moving: Train,
+  heading: Heading,
+  at: PlatformName,
+  join: Join,
+) -> Call {
+  standing = @standing.swap_remove(join.standing)?.call else fail join.line.mistake(
+    "no other train {join.standing} has stopped at {at} above this line"
+  )
+  if standing.platform.name != at {
+    fail join.line.mistake("by now {join.standing} is at {standing.platform.name}, and not at {at}")
+  }
+
+  @check_name_is_free(join.name, join.line)
+  train = standing.train.joined_by(moving, heading) catch e { fail join.line.mistake(explain(e)) }
+  Call { ..standing, name: join.name, train }
+}
+
+fn Railway.reverse(edit self, name: Str, line: Line) {
+  edit here = @standing.get(name) else fail line.mistake("{name} has to stop before it can reverse")
+  here.call.train = here.call.train.reversed()
+}
+
+fn Railway.split(edit self, name: Str, numbers: [Text], portion_name: Str, line: Line) {
+  @check_name_is_free(portion_name, line)
+  edit here = @standing.get(name) else fail line.mistake("{name} has to stop before it can split")
+  halves = here.call.train.split(numbers) catch e { fail line.mistake(explain(e)) }
+  here.call.train = halves.rest
+  portion = NumberedCall {
+    ..here,
+    call: Call { ..here.call, name: portion_name, train: halves.portion },
+  }
+
+  @standing[portion_name] = portion
+}
+
+fn Railway.check_name_is_free(self, name: Str, line: Line) {
+  if @has_train(name) { fail line.mistake("there's already a train {name}") }
+}
+
+fn explain(error: CouplingError) -> Text {
+  match error {
+    :no_such_coach(number) => "the train has no coach {number} here"
+    :not_at_an_end => "the coaches to split off have to be together at one end of the train"
+    :nothing_left => "a split has to leave some of the train behind"
+    :same_number(number) => "both trains have a coach {number}"
+  }
+}

@@ -1,0 +1,56 @@
+// Reads the lines of a journey.
+import ./platform { PlatformName }
+import ./source { Line, tidy_name }
+import ./train { Heading }
+
+pub data Join { standing: Text, name: Text, line: Line }
+
+// A join decides where the train comes to rest, so it's part of the stop above it.
+pub data Stop { platform: PlatformName, heading: Heading?, join: Join? = none }
+
+pub type Action = stop(Stop) | reversal | split(numbers: List<Text>, name: Text)
+
+pub data Step { action: Action, line: Line }
+
+pub fn read(lines: [Line]) -> List<Step> {
+  var steps = List<Step>()
+  for line in lines {
+    match line.keyword_and_rest() {
+      ("stop", rest) => steps.push(Step { action: :stop(read_stop(rest, line)), line })
+      ("reverse", "") => steps.push(Step { action: :reversal, line })
+      ("split", rest) => steps.push(Step { action: read_split(rest, line), line })
+      ("join", rest) => steps.push(with_join(steps.pop(), read_join(rest, line)))
+      else => fail line.mistake("expected 'stop …', 'reverse', 'split …' or 'join …'")
+    }
+  }
+
+  steps
+}
+
+fn read_stop(text: Str, line: Line) -> Stop {
+  heading: Heading? = Heading.all.first_where(way => text.bytes.last() == way.arrow)
+  name = if heading is none { text } else { text[..text.size - 1] }
+  Stop { platform: platform.read_name(name, line), heading }
+}
+
+fn read_split(text: Str, line: Line) -> Action {
+  (numbers, some(name)) = text.cut_text(" as ")
+    else fail line.mistake("expected coaches and a name for them, as in 'split 21 22 as R 11'")
+  :split(numbers.words().map(number => Text(number)), tidy_name(name))
+}
+
+fn read_join(text: Str, line: Line) -> Join {
+  if text.is_empty() { fail line.mistake("expected a train, as in 'join RE 1'") }
+  (standing, name) = text.cut_text(" as ")
+  Join { standing: tidy_name(standing), name: tidy_name(name else standing), line }
+}
+
+fn with_join(previous: Step?, join: Join) -> Step {
+  some(Step { action: :stop(stop), line }) =
+    previous else fail join.line.mistake("a join has to come straight after its stop")
+  if stop.join is not none {
+    fail join.line.mistake("a train can join only one other at a stop")
+  }
+
+  Step { action: :stop(Stop { ..stop, join }), line }
+}

@@ -1,0 +1,66 @@
+// Puts the sections of the editor's files together, and runs the journeys.
+import ./call { Call }
+import ./drawing
+import ./platform { Platform, PlatformName }
+import ./railway { Railway }
+import ./source { Section }
+import ./steps
+import ./train { Train }
+
+pub data Timetable { calls: List<Call> }
+
+type Kind = platform | train | journey
+
+fn kind_of(section: Section) -> Kind? { Kind.from_name(section.head.keyword_and_rest().0) }
+
+fn name_of(section: Section) -> Text { source.tidy_name(section.head.keyword_and_rest().1) }
+
+fn of_kind(sections: [Section], kind: Kind) -> List<Section> {
+  sections.filter(section => kind_of(section) == kind)
+}
+
+pub fn read(sections: [Section]) -> Timetable {
+  for section in sections {
+    if kind_of(section) is none or name_of(section).is_empty() {
+      kinds = Kind.all.map(kind => kind.name).join(", ")
+      fail section.head.mistake("expected an indented line, or a name after one of: {kinds}")
+    }
+  }
+
+  drawings = of_kind(sections, :train)
+  var railway = Railway(read_platforms(of_kind(sections, :platform)), read_trains(drawings))
+  for journey in of_kind(sections, :journey) {
+    railway.run(name_of(journey), journey.head, steps.read(journey.body))
+  }
+
+  if drawings.first_where(section => railway.is_in_depot(name_of(section))) is some(idle) {
+    fail idle.head.mistake("{name_of(idle)} needs a journey with some stops")
+  }
+
+  Timetable { calls: railway.into_calls() }
+}
+
+fn read_platforms(sections: [Section]) -> Map<PlatformName, Frozen<Platform>> {
+  var platforms = Map<PlatformName, Frozen<Platform>>()
+  for section in sections {
+    name = platform.read_name(name_of(section), section.head)
+    if platforms.has(name) {
+      fail section.head.mistake("there's already a platform {name}")
+    }
+
+    platforms[name] = Frozen.of(platform.read(name, section))
+  }
+
+  platforms
+}
+
+fn read_trains(sections: [Section]) -> Map<Text, Train> {
+  var trains = Map<Text, Train>()
+  for section in sections {
+    name = name_of(section)
+    if trains.has(name) { fail section.head.mistake("there's already a train {name}") }
+    trains[name] = drawing.read(name, section)
+  }
+
+  trains
+}
