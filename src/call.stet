@@ -1,8 +1,92 @@
-// A train at a platform.
-import ./platform { Platform }
+// A train at a platform, and where its doors come to rest.
+import ./coach { Door }
+import ./platform { Platform, Sector }
 import ./train { Train }
 
 // The train is as it stands after any reversal, split or join here, when passengers board it.
 pub data Call { name: Text, train: Train, platform: Frozen<Platform>, departs: Bool = false }
 
 pub fn Call.station(self) -> Str { @platform.name.station }
+
+// Here and below, `at` is a coach's position in the train, counted from the left.
+spec fn Call.is_in(self, at: Int, door: Door, sector: Sector) -> Bool {
+  0 <= at < @train.coaches.size
+    and sector.start
+      <= @train.left + @train.coaches[..at].sum(coach => Int(coach.length)) + door.offset
+      < sector.end
+}
+
+// The coach has a door that opens on to this part of the platform.
+spec fn Call.opens_in(self, at: Int, sector: Sector) -> Bool {
+  0 <= at < @train.coaches.size
+    and any door in @train.coaches[at].doors { door.side != :lower and @is_in(at, door, sector) }
+}
+
+pub spec fn Call.opens(self, at: Int) -> Bool {
+  any sector in @platform.sectors { @opens_in(at, sector) }
+}
+
+// The sector of each door by which the coach can be entered or left.
+fn Call.door_sectors(self, at: Size) -> List<Char> {
+  require at < @train.coaches.size
+  claim result.is_empty() == not @opens(at)
+  claim every letter in result {
+    any sector in @platform.sectors { sector.letter == letter and @opens_in(at, sector) }
+  }
+
+  left = @train.left_of(at)
+  @train.coaches[at].doors
+    .filter(door => door.side.faces_platform)
+    .filter_map(door => @platform.sector_at(left + door.offset))
+}
+
+pub fn Call.has_usable_door(self, at: Size) -> Bool {
+  require at < @train.coaches.size
+  claim result == @opens(at)
+
+  not @door_sectors(at).is_empty()
+}
+
+// Where to wait for the coaches at these positions, in alphabetical order.
+pub fn Call.sectors_for(self, positions: [Size]) -> List<Char> {
+  claim every letter in result {
+    any at in positions {
+      any sector in @platform.sectors { sector.letter == letter and @opens_in(at, sector) }
+    }
+  }
+
+  var letters = List<Char>()
+  for at in positions {
+    for letter in @door_sectors(at) { letters.push_unique(letter) }
+  }
+
+  letters.sorted()
+}
+
+// Door 1 of a coach is the one nearest to the front of the train.
+pub spec fn Call.is_door_beyond(self, at: Int, number: Int) -> Bool {
+  coach = @train.coaches.get(at) else return false
+  from_left = if @train.heading == :left { number - 1 } else { coach.doors.size - number }
+  coach.doors.get(from_left) is some(door)
+    and every sector in @platform.sectors { not @is_in(at, door, sector) }
+}
+
+// The numbers of the coach's doors that miss the platform.
+pub fn Call.doors_beyond(self, at: Size) -> List<Int> {
+  require at < @train.coaches.size
+  claim every number: Int { result.has(number) == @is_door_beyond(at, number) }
+
+  doors = @train.coaches[at].doors
+  left = @train.left_of(at)
+  front_first = if @train.heading == :left { doors } else { doors.reversed() }
+  var numbers = List<Int>()
+  for index, door in front_first {
+    invariant every number: Int {
+      numbers.has(number) == (number <= index and @is_door_beyond(at, number))
+    }
+
+    if @platform.sector_at(left + door.offset) is none { numbers.push(index + 1) }
+  }
+
+  numbers
+}

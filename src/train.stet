@@ -60,8 +60,10 @@ pub fn Train.stopped_at(self, mark: Int, heading: Heading) -> Train {
 }
 
 // The driver changes ends. Nothing moves at this platform, and the flip shows at the next.
-pub fn Train.reversed(self) -> Train {
-  claim result.coaches == @coaches and result.left == @left and result.heading != @heading
+pub fn Train.reversed(take self) -> Train {
+  claim result.coaches == old @coaches
+    and result.left == old @left
+    and result.heading != old @heading
 
   Train { ..self, heading: if @heading == :left { :right } else { :left } }
 }
