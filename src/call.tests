@@ -14,7 +14,7 @@ fn stopped(ruler: Str, row: Str, note: Str = "") -> Call {
       stop X, 1
       {note}
     """
-  timetable.read(source.sections("f", text)).calls[1]
+  timetable.read(source.sections("f", text)).routes.calls[1]
 }
 
 test "a coach is boarded in the sectors of its doors" {

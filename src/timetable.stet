@@ -1,13 +1,13 @@
 // Puts the sections of the editor's files together, and runs the journeys.
-import ./call { Call }
 import ./drawing
 import ./platform { Platform, PlatformName }
 import ./railway { Railway }
+import ./routes { Routes }
 import ./source { Section }
 import ./steps
 import ./train { Train }
 
-pub data Timetable { calls: List<Call> }
+pub data Timetable { routes: Routes }
 
 type Kind = platform | train | journey
 
@@ -28,7 +28,8 @@ pub fn read(sections: [Section]) -> Timetable {
   }
 
   drawings = of_kind(sections, :train)
-  var railway = Railway(read_platforms(of_kind(sections, :platform)), read_trains(drawings))
+  trains = read_trains(drawings)
+  var railway = Railway(read_platforms(of_kind(sections, :platform)), trains)
   for journey in of_kind(sections, :journey) {
     railway.run(name_of(journey), journey.head, steps.read(journey.body))
   }
@@ -37,7 +38,24 @@ pub fn read(sections: [Section]) -> Timetable {
     fail idle.head.mistake("{name_of(idle)} needs a journey with some stops")
   }
 
-  Timetable { calls: railway.into_calls() }
+  routes = Routes(railway.into_calls())
+  for section in drawings {
+    train = trains.get(name_of(section)) else panic("every drawing was read")
+    check_brackets(train, section, routes)
+  }
+
+  Timetable { routes }
+}
+
+fn check_brackets(train: Train, section: Section, routes: Routes) {
+  for coach in train.coaches {
+    if coach.destination is some(station) and not routes.reaches_destination(coach) {
+      brackets = section.body[1]
+      fail brackets.mistake(
+        "coach {coach.id.number} is bracketed for {station}, but never gets there"
+      )
+    }
+  }
 }
 
 fn read_platforms(sections: [Section]) -> Map<PlatformName, Frozen<Platform>> {

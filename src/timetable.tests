@@ -17,7 +17,7 @@ fn with_network(text: Str) -> Timetable {
 }
 
 fn calls_of(text: Str) -> List<Text> {
-  with_network(text).calls.map(call => {
+  with_network(text).routes.calls.map(call => {
     numbers = call.train.coaches.map(coach => coach.id.number).join("")
     ending = if call.departs { "" } else { " ends" }
     "{call.name} {call.station()} {call.train.left}:{numbers}{Char(call.train.heading.arrow)}{ending}"

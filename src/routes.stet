@@ -1,0 +1,105 @@
+// Follows each coach through the calls, whichever trains it's part of on the way.
+import ./call { Call }
+import ./coach { Coach, CoachId }
+
+// The coach at position `at` in the call with this index.
+pub data Visit { call: Size, at: Size }
+
+pub spec fn is_at(calls: [Call], call: Int, at: Int, id: CoachId) -> Bool {
+  0 <= call < calls.size
+    and 0 <= at < calls[call].train.coaches.size
+    and calls[call].train.coaches[at].id == id
+}
+
+// A coach takes passengers until its last call at the station in its bracket.
+spec fn arrives_open(calls: [Call], coach: Coach, call: Int) -> Bool {
+  any last in call..calls.size {
+    any at: Int {
+      is_at(calls, last, at, coach.id) and coach.destination == calls[last].platform.name.station
+    }
+  }
+}
+
+// Someone who's in this coach as it leaves the call `from` can stay in it, and get off at the
+// station.
+pub spec fn carries(calls: [Call], coach: Coach, from: Int, station: Str) -> Bool {
+  any later in from + 1..calls.size {
+    any at: Int {
+      is_at(calls, later, at, coach.id)
+        and calls[later].platform.name.station == station
+        and calls[later].opens(at)
+        and arrives_open(calls, coach, later)
+    }
+  }
+}
+
+pub type Routes { pub readonly calls: List<Call>, visits: Map<CoachId, List<Visit>> }
+  // The index has all of each coach's visits, and no others.
+  claim every id: CoachId {
+    every visit: Visit {
+      is_listed(@visits, id, visit) == is_at(@calls, visit.call, visit.at, id)
+    }
+  }
+
+spec fn is_listed(visits: Map<CoachId, List<Visit>>, id: CoachId, visit: Visit) -> Bool {
+  visits.get(id) is some(list) and list.has(visit)
+}
+
+// The calls of each coach have to be in the order that it makes them.
+pub fn Routes.new(take calls: List<Call>) -> Routes {
+  claim result.calls == old calls
+
+  var visits = Map<CoachId, List<Visit>>()
+  for index, call in calls {
+    invariant every id: CoachId {
+      every visit: Visit {
+        is_listed(visits, id, visit)
+          == (visit.call < index and is_at(calls, visit.call, visit.at, id))
+      }
+    }
+
+    for at, coach in call.train.coaches {
+      invariant every id: CoachId {
+        every visit: Visit {
+          is_listed(visits, id, visit)
+            == ((visit.call, visit.at) < (index, at) and is_at(calls, visit.call, visit.at, id))
+        }
+      }
+
+      visits.get_or_insert(coach.id, []).push(Visit { call: index, at })
+    }
+  }
+
+  Routes { calls, visits }
+}
+
+// The coach's visits after the call `from`, as far as its destination.
+pub fn Routes.onward(self, coach: Coach, from: Size) -> List<Visit> {
+  claim every visit: Visit {
+    result.has(visit)
+      == (visit.call > from
+        and is_at(@calls, visit.call, visit.at, coach.id)
+        and arrives_open(@calls, coach, visit.call))
+  }
+
+  visits = @visits.get(coach.id) else return []
+  last = visits
+      .filter(visit => coach.destination == @calls[visit.call].platform.name.station)
+      .max_by(visit => visit.call)
+    else return []
+  visits.filter(visit => from < visit.call <= last.call)
+}
+
+// The stations that the coach can take a passenger to, from the call `from`.
+pub fn Routes.stations_served(self, coach: Coach, from: Size) -> Set<Text> {
+  claim every station: Text { result.has(station) == carries(@calls, coach, from, station) }
+
+  exits = @onward(coach, from).filter(visit => @calls[visit.call].has_usable_door(visit.at))
+  Set.of(exits.map(visit => @calls[visit.call].platform.name.station))
+}
+
+// Whether the coach gets to the station in its bracket. Starting there doesn't count.
+pub fn Routes.reaches_destination(self, coach: Coach) -> Bool {
+  start = @visits.get(coach.id)?.first() else return false
+  not @onward(coach, start.call).is_empty()
+}
