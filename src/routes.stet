@@ -3,9 +3,9 @@ import ./call { Call }
 import ./coach { Coach, CoachId }
 
 // The coach at position `at` in the call with this index.
-pub data Visit { call: Size, at: Size }
+data Visit { call: Size, at: Size }
 
-pub spec fn is_at(calls: [Call], call: Int, at: Int, id: CoachId) -> Bool {
+spec fn is_at(calls: [Call], call: Int, at: Int, id: CoachId) -> Bool {
   0 <= call < calls.size
     and 0 <= at < calls[call].train.coaches.size
     and calls[call].train.coaches[at].id == id
@@ -73,14 +73,15 @@ pub fn Routes.new(take calls: List<Call>) -> Routes {
   Routes { calls, visits }
 }
 
+spec fn is_onward(calls: [Call], coach: Coach, from: Int, visit: Visit) -> Bool {
+  visit.call > from
+    and is_at(calls, visit.call, visit.at, coach.id)
+    and arrives_open(calls, coach, visit.call)
+}
+
 // The coach's visits after the call `from`, as far as its destination.
-pub fn Routes.onward(self, coach: Coach, from: Size) -> List<Visit> {
-  claim every visit: Visit {
-    result.has(visit)
-      == (visit.call > from
-        and is_at(@calls, visit.call, visit.at, coach.id)
-        and arrives_open(@calls, coach, visit.call))
-  }
+fn Routes.onward(self, coach: Coach, from: Size) -> List<Visit> {
+  claim every visit: Visit { result.has(visit) == is_onward(@calls, coach, from, visit) }
 
   visits = @visits.get(coach.id) else return []
   last = visits
@@ -88,6 +89,37 @@ pub fn Routes.onward(self, coach: Coach, from: Size) -> List<Visit> {
       .max_by(visit => visit.call)
     else return []
   visits.filter(visit => from < visit.call <= last.call)
+}
+
+// The indexes of the later calls that any coach of this one makes while it's open, in order.
+pub fn Routes.calls_ahead(self, from: Size) -> List<Size> {
+  require from < @calls.size
+  claim every coach in @calls[from].train.coaches {
+    every visit: Visit {
+      if is_onward(@calls, coach, from, visit) { result.has(visit.call) }
+    }
+  }
+
+  coaches = @calls[from].train.coaches
+  var ahead = Set<Size>()
+  for done, coach in coaches {
+    invariant every earlier in coaches[..done] {
+      every visit: Visit {
+        if is_onward(@calls, earlier, from, visit) { ahead.has(visit.call) }
+      }
+    }
+
+    ahead.extend(@onward(coach, from).map(visit => visit.call))
+  }
+
+  ahead.keys().sorted()
+}
+
+// Whether the coach still takes passengers as it leaves the call `from`.
+pub fn Routes.leaves_open(self, coach: Coach, from: Size) -> Bool {
+  claim result == arrives_open(@calls, coach, from + 1)
+
+  not @onward(coach, from).is_empty()
 }
 
 // The stations that the coach can take a passenger to, from the call `from`.
@@ -101,5 +133,5 @@ pub fn Routes.stations_served(self, coach: Coach, from: Size) -> Set<Text> {
 // Whether the coach gets to the station in its bracket. Starting there doesn't count.
 pub fn Routes.reaches_destination(self, coach: Coach) -> Bool {
   start = @visits.get(coach.id)?.first() else return false
-  not @onward(coach, start.call).is_empty()
+  @leaves_open(coach, start.call)
 }
