@@ -2,6 +2,8 @@ import ./routes { Routes }
 import ./source { Mistake, Section }
 import ./timetable
 
+pub const phrases: Str = embed "../examples/phrases.txt"
+
 pub fn mistake_of<T>(attempt: fn() -> T fails Mistake) -> Text {
   _ = attempt() catch mistake { return mistake.message }
   "no mistake"
