@@ -1,5 +1,6 @@
 // Puts the sections of the editor's files together, and runs the journeys.
 import ./drawing
+import ./language { Language }
 import ./platform { Platform, PlatformName }
 import ./railway { Railway }
 import ./routes { Routes }
@@ -7,9 +8,9 @@ import ./source { Section }
 import ./steps
 import ./train { Train }
 
-pub data Timetable { routes: Routes }
+pub data Timetable { routes: Routes, languages: Map<Text, Language> }
 
-type Kind = platform | train | journey
+type Kind = platform | train | journey | language
 
 fn kind_of(section: Section) -> Kind? { Kind.from_name(section.head.keyword_and_rest().0) }
 
@@ -44,7 +45,7 @@ pub fn read(sections: [Section]) -> Timetable {
     check_brackets(train, section, routes)
   }
 
-  Timetable { routes }
+  Timetable { routes, languages: read_languages(of_kind(sections, :language)) }
 }
 
 fn check_brackets(train: Train, section: Section, routes: Routes) {
@@ -81,4 +82,18 @@ fn read_trains(sections: [Section]) -> Map<Text, Train> {
   }
 
   trains
+}
+
+fn read_languages(sections: [Section]) -> Map<Text, Language> {
+  var languages = Map<Text, Language>()
+  for section in sections {
+    name = name_of(section)
+    if languages.has(name) {
+      fail section.head.mistake("there's already a language {name}")
+    }
+
+    languages[name] = language.read(section)
+  }
+
+  languages
 }

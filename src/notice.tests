@@ -1,0 +1,37 @@
+import ./helpers { phrases, routes_of }
+import ./source
+
+fn in_english(index: Size, journeys: Str) -> List<Text> {
+  english = language.read(source.sections("f", phrases)[3])
+  write(routes_of(journeys), index, english).lines().map(line => Text(line))
+}
+
+test "a notice has a diagram, advice, and a warning for each door beyond the platform" {
+  expect in_english(0, "stop Short; stop Z; stop W") == [
+    `P at Short, platform 1`,
+    "",
+    `  |<----A------|--B--|`,
+    `   <[: 1 1st   :][: 2 2nd   !][!3 2nd bike!]`,
+    `    \__________ Z ___________/\____ W _____/`,
+    "",
+    `  To Z`,
+    `    1st class: sectors A and B (coach 1)`,
+    `    2nd class: sector B (coach 2)`,
+    `    Bicycles: no suitable coach`,
+    `  To W`,
+    `    1st class: no suitable coach`,
+    `    2nd class: no suitable coach`,
+    `    Bicycles: no suitable coach`,
+    "",
+    `  ! Coach 2: door 2 (from the front) stops beyond the platform.`,
+    `  ! Coach 3: doors 1 and 2 (from the front) stop beyond the platform.`,
+  ]
+}
+
+test "doors are reported on closed coaches, and at the end of the line" {
+  journeys = "stop X; stop Z; stop Short; stop W; stop Short"
+  warning = "  ! Coach 2: door 2 (from the front) stops beyond the platform."
+  expect in_english(2, journeys).has("  Do not board coaches 1 and 2.")
+  expect in_english(4, journeys).has("  This train ends here. Do not board.")
+  expect in_english(each(2, 4), journeys).has(warning)
+}
