@@ -9,7 +9,8 @@ import ./train { Heading, Train }
 
 data Bracket { station: Text, start: Int, end: Int }
 
-pub fn read(name: Str, section: Section) -> Train {
+// `abbreviations` has the station that each one stands for.
+pub fn read(name: Str, section: Section, abbreviations: Map<Text, Text>) -> Train {
   if section.body.size is not 1..=2 {
     fail section.head.mistake("a train needs a row of coaches, and a row of brackets below it")
   }
@@ -18,7 +19,12 @@ pub fn read(name: Str, section: Section) -> Train {
 
   // A locomotive by itself has no brackets.
   line = section.body[section.body.size - 1]
-  brackets = if section.body.size == 2 { read_brackets(line) } else { List<Bracket>() }
+  brackets = if section.body.size == 2 {
+    read_brackets(line, abbreviations)
+  } else {
+    List<Bracket>()
+  }
+
   for at in 0..train.coaches.size {
     train.coaches[at].destination =
       destination(train.coaches[at], train.left_of(at), brackets, line)
@@ -107,7 +113,7 @@ fn read_lettering(text: Str, line: Line) -> (Text, List<Offer>) {
   (number, offers)
 }
 
-fn read_brackets(line: Line) -> List<Bracket> {
+fn read_brackets(line: Line, abbreviations: Map<Text, Text>) -> List<Bracket> {
   misdrawn = line.mistake(`a bracket is drawn as in '\__ Brig __/'`)
   pieces = line.text.split('\\').list()
   if not pieces[0].is_blank() { fail misdrawn }
@@ -116,8 +122,9 @@ fn read_brackets(line: Line) -> List<Bracket> {
   for piece in pieces[1..] {
     // Only the last slash closes the bracket, because of names such as Biel/Bienne.
     inside = piece.trim_end().strip_suffix("/") else fail misdrawn
-    station = source.tidy_name(inside.replace("_", " "))
-    if station.is_empty() { fail misdrawn }
+    label = source.tidy_name(inside.replace("_", " "))
+    if label.is_empty() { fail misdrawn }
+    station = abbreviations.get(label) else label
     brackets.push(Bracket { station, start, end: start + unicode.display_width(inside) + 2 })
     start += 1 + unicode.display_width(piece)
   }

@@ -1,7 +1,7 @@
 import ./helpers { mistake_of, section_of }
 
 fn drawn(row: Str, brackets: Str = "") -> Train {
-  read("RE 1", section_of("train\n  {row}\n  {brackets}"))
+  read("RE 1", section_of("train\n  {row}\n  {brackets}"), Map.of_pairs([("IO", "Interlaken Ost")]))
 }
 
 test "a coach has its number, marks and doors" {
@@ -36,6 +36,7 @@ test "brackets are lined up by columns, whatever is in their names" {
 }
 
 expect drawn("<[Loco]").coaches.size == 1
+expect drawn("<[:1 1st]", `\_ IO _/`).coaches[0].destination == "Interlaken Ost"
 
 test "a faulty row of coaches is refused" {
   no_arrow = "f:2: a train needs one arrow at its front, as in '<[…]' or '[…]>'"

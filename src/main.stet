@@ -24,12 +24,12 @@ fn read_sections(files: [cli.File]) -> List<Section> {
   sections
 }
 
-fn print_notices(timetable: Timetable) {
+fn print_notices(plan: Timetable) {
   io.with_stdout(add => {
     var separator = ""
-    for _, language in timetable.languages {
-      for index in 0..timetable.routes.calls.size {
-        add(separator + notice.write(timetable.routes, index, language))
+    for _, language in plan.languages {
+      for index in 0..plan.routes.calls.size {
+        add(separator + notice.write(plan, index, language))
         separator = "\n"
       }
     }

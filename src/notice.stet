@@ -1,10 +1,12 @@
 // Writes what passengers read about one call: its diagram, the advice and the warnings.
+import unicode
 import ./advice { Choice }
 import ./call { Call }
 import ./coach { Offer }
 import ./diagram
 import ./language { Language, Phrase }
 import ./routes { Routes }
+import ./timetable { Timetable }
 
 table phrase_for(offer: Offer) -> Phrase {
   :first  => :first
@@ -12,9 +14,10 @@ table phrase_for(offer: Offer) -> Phrase {
   :bike   => :bike
 }
 
-pub fn write(routes: Routes, index: Size, language: Language) -> Text {
+pub fn write(plan: Timetable, index: Size, language: Language) -> Text {
+  routes = plan.routes
   call = routes.calls[index]
-  picture = diagram.draw(routes, index, (station, _) => language.station_name(station))
+  picture = diagram.draw(routes, index, (station, room) => label(station, room, plan, language))
 
   var text = "{title(call, language)}\n"
   for lines in [picture, directions(routes, index, language), warnings(call, language)] {
@@ -23,6 +26,18 @@ pub fn write(routes: Routes, index: Size, language: Language) -> Text {
   }
 
   text
+}
+
+// A bracket shows a station's abbreviation only if there's no room for its name.
+fn label(station: Str, room: Int, plan: Timetable, language: Language) -> Text {
+  name = language.station_name(station)
+  if unicode.display_width(name) <= room { return name }
+
+  for abbreviation, meaning in plan.abbreviations {
+    if meaning == station { return abbreviation }
+  }
+
+  name
 }
 
 fn title(call: Call, language: Language) -> Text {

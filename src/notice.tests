@@ -1,9 +1,10 @@
-import ./helpers { phrases, routes_of }
+import ./helpers { phrases, small_world }
 import ./source
 
 fn in_english(index: Size, journeys: Str) -> List<Text> {
-  english = language.read(source.sections("f", phrases)[3])
-  write(routes_of(journeys), index, english).lines().map(line => Text(line))
+  plan = timetable.read(source.sections("f", phrases + small_world(journeys)))
+  english = plan.languages.get("en") else panic("the sample phrases have English")
+  write(plan, index, english).lines().map(line => Text(line))
 }
 
 test "a notice has a diagram, advice, and a warning for each door beyond the platform" {
@@ -34,4 +35,17 @@ test "doors are reported on closed coaches, and at the end of the line" {
   expect in_english(2, journeys).has("  Do not board coaches 1 and 2.")
   expect in_english(4, journeys).has("  This train ends here. Do not board.")
   expect in_english(each(2, 4), journeys).has(warning)
+}
+
+test "an abbreviation is printed only where the name doesn't fit" {
+  lines = in_english(
+    3,
+    [
+      `stop Short; stop Z; stop W / abbreviation IO = Interlaken Ost`,
+      `platform Interlaken Ost, 1; |<--A--|`,
+      `train Q; <[:1 1st][:2 2nd][: 3 2nd bike    :]` + `;  \_ IO _/\_ Y __/\______ IO _______/`,
+      `journey Q; stop X; stop Y; stop Interlaken Ost, 1`,
+    ].join(" / "),
+  )
+  expect lines[4] == `    \_ IO _/\_ Y __/\ Interlaken Ost _/`
 }

@@ -8,9 +8,13 @@ import ./source { Section }
 import ./steps
 import ./train { Train }
 
-pub data Timetable { routes: Routes, languages: Map<Text, Language> }
+pub data Timetable {
+  routes: Routes,
+  languages: Map<Text, Language>,
+  abbreviations: Map<Text, Text>,
+}
 
-type Kind = platform | train | journey | language
+type Kind = platform | train | journey | language | abbreviation
 
 fn kind_of(section: Section) -> Kind? { Kind.from_name(section.head.keyword_and_rest().0) }
 
@@ -29,7 +33,8 @@ pub fn read(sections: [Section]) -> Timetable {
   }
 
   drawings = of_kind(sections, :train)
-  trains = read_trains(drawings)
+  abbreviations = read_abbreviations(of_kind(sections, :abbreviation))
+  trains = read_trains(drawings, abbreviations)
   var railway = Railway(read_platforms(of_kind(sections, :platform)), trains)
   for journey in of_kind(sections, :journey) {
     railway.run(name_of(journey), journey.head, steps.read(journey.body))
@@ -45,7 +50,7 @@ pub fn read(sections: [Section]) -> Timetable {
     check_brackets(train, section, routes)
   }
 
-  Timetable { routes, languages: read_languages(of_kind(sections, :language)) }
+  Timetable { routes, languages: read_languages(of_kind(sections, :language)), abbreviations }
 }
 
 fn check_brackets(train: Train, section: Section, routes: Routes) {
@@ -73,12 +78,30 @@ fn read_platforms(sections: [Section]) -> Map<PlatformName, Frozen<Platform>> {
   platforms
 }
 
-fn read_trains(sections: [Section]) -> Map<Text, Train> {
+fn read_abbreviations(sections: [Section]) -> Map<Text, Text> {
+  var stations = Map<Text, Text>()
+  for section in sections {
+    names = name_of(section).split('=').map(name => source.tidy_name(name))
+    if names.size != 2 or names.has("") or not section.body.is_empty() {
+      fail section.head.mistake("expected one line, as in 'abbreviation IO = Interlaken Ost'")
+    }
+
+    if stations.has(names[0]) {
+      fail section.head.mistake("there's already an abbreviation {names[0]}")
+    }
+
+    stations[names[0]] = names[1]
+  }
+
+  stations
+}
+
+fn read_trains(sections: [Section], abbreviations: Map<Text, Text>) -> Map<Text, Train> {
   var trains = Map<Text, Train>()
   for section in sections {
     name = name_of(section)
     if trains.has(name) { fail section.head.mistake("there's already a train {name}") }
-    trains[name] = drawing.read(name, section)
+    trains[name] = drawing.read(name, section, abbreviations)
   }
 
   trains

@@ -71,6 +71,10 @@ test "a journey that can't be made is refused" {
 test "a faulty or repeated heading is refused" {
   expect mistake_of(() => with_network("train P")) == "f:1: there's already a train P"
   expect mistake_of(() => with_network("platform X,1")) == "f:1: there's already a platform X, 1"
+  expect mistake_of(() => with_network("abbreviation A = X\nabbreviation A=Y"))
+    == "f:2: there's already an abbreviation A"
+  expect mistake_of(() => with_network("abbreviation {each("A", "A =", "A = X; Y")}"))
+    == "f:1: expected one line, as in 'abbreviation IO = Interlaken Ost'"
   expect mistake_of(() => with_network(each("stop X, 1", "train")))
     .starts_with("f:1: expected an indented line, or a name after one of: platform, train, journey")
 }
