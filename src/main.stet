@@ -3,15 +3,24 @@ import cli
 import io
 import system
 import ./notice
+import ./selection { Selection }
 import ./source { Mistake, Section }
 import ./timetable { Timetable }
 
 // Follows each coach along its journey, and tells passengers where to stand.
 data Options {
   files: List<cli.File>,  // phrases, platforms, trains and journeys (default: standard input)
+  languages: List<Text>,  // print only this language (may be repeated)
+  station: Text?,         // print only the notices for this station
+  train: Text?,           // print only the notices for this train
 }
 
-Options is cli.Cli { files as "FILE" }
+Options is cli.Cli {
+  files as "FILE",
+  languages as "-l --language NAME",
+  station as "-s --station NAME",
+  train as "-t --train NAME"
+}
 
 fn read_sections(files: [cli.File]) -> List<Section> {
   if files.is_empty() { return source.sections("stdin", io.read_stdin()) }
@@ -24,11 +33,11 @@ fn read_sections(files: [cli.File]) -> List<Section> {
   sections
 }
 
-fn print_notices(plan: Timetable) {
+fn print_notices(plan: Timetable, selected: Selection) {
   io.with_stdout(add => {
     var separator = ""
-    for _, language in plan.languages {
-      for index in 0..plan.routes.calls.size {
+    for language in selected.languages {
+      for index in selected.calls {
         add(separator + notice.write(plan, index, language))
         separator = "\n"
       }
@@ -52,6 +61,10 @@ fn main() -> u8 {
   if plan.routes.calls.is_empty() { return report(1, "the input has no 'train' section") }
   if plan.languages.is_empty() { return report(1, "the input has no 'language' section") }
 
-  print_notices(plan) catch e { return report(3, "the output is incomplete: {e}") }
+  selected = selection.select(plan, options.languages, options.station, options.train) catch e {
+    return report(2, e.message)
+  }
+
+  print_notices(plan, selected) catch e { return report(3, "the output is incomplete: {e}") }
   0
 }

@@ -32,6 +32,27 @@ test "every call is printed in every language" with scenarios {
   })
 }
 
+test "options choose the languages, the station and the train" with scenarios {
+  with_tool(() => {
+    expect titles("phrases trains -l en -s Spiez")
+      == ["RE 1 at Spiez, platform 3", "R 11 at Spiez, platform 3"]
+    expect titles("phrases trains -l it -l de -s Spiez -t 'R 11'")
+      == ["R 11 a Spiez, binario 3", "R 11 in Spiez, Gleis 3"]
+    expect titles("phrases trains -l en -s Mu\u{308}lenen") == ["RE 1 at Mülenen, platform 1"]
+  })
+}
+
+test "an option that matches nothing is refused" with scenarios {
+  with_tool(() => {
+    expect run_command("phrases trains -l rm")
+      == refusal(2, "there's no language rm, only de, fr, it, en")
+    expect run_command("phrases trains -s Chur") == refusal(2, "no train stops at Chur")
+    expect run_command("phrases trains -t S1") == refusal(2, "no train S1 stops anywhere")
+    expect run_command("phrases trains -t 'R 11' -s Brig")
+      == refusal(2, "no train R 11 stops at Brig")
+  })
+}
+
 test "nothing is printed for input that's missing or faulty" with scenarios {
   with_tool(() => {
     expect run_command("phrases x") == refusal(2, "\"x\": no such file or folder")
