@@ -1,0 +1,258 @@
+// Compares whole notices with a plain model's, on random journeys. The model shares no code with
+// the program, and sees a train another way: as a list of columns from the driver backward, with
+// doors on the driver's left and right.
+import random { Rng }
+import ./notice
+import ./source
+import ./timetable
+
+const stations: List<Text> = ["W", "X", "Y", "Z"]
+const marks: List<Text> = ["1st", "2nd", "bike"]
+
+data Cell { coach: Int, opens_left: Bool, opens_right: Bool }
+
+// `step` is 1 for a train that heads right, and -1 for one that heads left.
+data Unit { name: Text, cells: List<Cell>, station: Int = 0, nose: Int = 0, step: Int = 0 }
+
+fn Unit.column(self, cell: Int) -> Int { @nose - @step * (cell + 1) }
+
+fn Unit.coaches(self) -> List<Int> { Set.of(@cells.map(cell => cell.coach)).keys() }
+
+fn Unit.change_ends(edit self) {
+  @nose = @column(@cells.size)
+  @step = -@step
+  @cells.reverse()
+  for edit cell in @cells { swap(edit cell.opens_left, edit cell.opens_right) }
+}
+
+// Station n has n + 1 sectors, and its marks are n columns beyond its ends.
+fn ruler(n: Int) -> Text {
+  sectors = "ABCD"[..n + 1].bytes.map(letter => "|-----{Char(letter)}-----").join("")
+  "<{" ".repeat(n)}{sectors}|{" ".repeat(n)}>"
+}
+
+fn Unit.sector(self, cell: Int) -> Text? {
+  along = @column(cell) - (@station + 1)
+  if 0 < along < 12 * (@station + 1) { "{Char("ABCD"[along / 12])}" } else { none }
+}
+
+// The platform is drawn above the train, so it's on the left of a driver who's heading right.
+fn Unit.ways_in(self, coach: Int) -> List<Text> {
+  var sectors = List<Text>()
+  for at, cell in @cells {
+    opens = if @step == 1 { cell.opens_left } else { cell.opens_right }
+    if cell.coach == coach and opens and @sector(at) is some(letter) { sectors.push(letter) }
+  }
+
+  sectors
+}
+
+data Car { drawing: Text, destination: Int = 0 }
+
+data World {
+  rng: Rng,
+  cars: List<Car> = [],
+  units: List<Unit> = [],
+  log: List<Unit> = [],  // each train as it left each station
+  journeys: Text = "",
+}
+
+fn World.new_car(edit self, heads_left: Bool) -> List<Cell> {
+  coach = @cars.size
+  first_door = Char("::'."[@rng.below(4)])
+  second_door = Char("::'. "[@rng.below(5)])
+  offers = ["1st", "2nd", "bike", "1st 2nd", "2nd bike"][@rng.below(5)]
+  drawing = "[{first_door}{coach} {offers}{second_door}{" ".repeat(@rng.below(3))}]"
+  @cars.push(Car { drawing })
+
+  from_front = if heads_left { copy drawing.bytes } else { drawing.bytes.reversed() }
+  from_front.map(symbol => Cell {
+    coach,
+    opens_left: symbol == ':' or symbol == (if heads_left { '.' } else { '\'' }),
+    opens_right: symbol == ':' or symbol == (if heads_left { '\'' } else { '.' }),
+  })
+}
+
+fn World.stop(edit self, edit unit: Unit, station: Int) {
+  if unit.step != 0 { @log.push(unit) }
+  heads_left = @rng.below(2) == 0
+  unit.station = station
+  unit.step = if heads_left { -1 } else { 1 }
+  unit.nose = if heads_left { 0 } else { ruler(station).size - 1 }
+  @journeys += "journey {unit.name}\n stop {stations[station]}, 1 {if heads_left { "<" } else { ">" }}\n"
+}
+
+fn World.split(edit self, edit unit: Unit, name: Str) {
+  first_of_rear = unit.coaches()[1 + @rng.below(unit.coaches().size - 1)]
+  cut = unit.cells.find_where(cell => cell.coach == first_of_rear) else panic("it's in the train")
+  front = Unit { ..unit, cells: unit.cells[..cut] }
+  rear = Unit { ..unit, cells: unit.cells[cut..], nose: unit.column(cut - 1) }
+  (portion, rest) = if @rng.below(2) == 0 { (front, rear) } else { (rear, front) }
+  @journeys += " split {listed(portion.coaches())} as {name}\n"
+  @units.push(Unit { ..portion, name })
+  unit = rest
+}
+
+fn World.join(edit self, edit unit: Unit) {
+  standing = @units.remove(@rng.below(@units.size))
+  @stop(edit unit, standing.station)
+  @journeys += " join {standing.name}\n"
+  if unit.step == standing.step {
+    unit = Unit { ..standing, cells: standing.cells + unit.cells }
+  } else {
+    unit.change_ends()
+    nose = standing.nose + standing.step * unit.cells.size
+    unit = Unit { ..standing, cells: unit.cells + standing.cells, nose }
+  }
+}
+
+// Makes random moves, and returns the file in which an editor would describe them.
+fn World.play(edit self) -> Text {
+  var drawn = List<(Text, Bool, List<Int>)>()
+  for name in ["P", "Q", "R"] {
+    heads_left = @rng.below(2) == 0
+    var unit = Unit { name, cells: [] }
+    for _ in 0..=@rng.below(3) { unit.cells.append(@new_car(heads_left)) }
+    drawn.push(
+      (name, heads_left, if heads_left { unit.coaches() } else { unit.coaches().reversed() })
+    )
+    for _ in 0..2 { @stop(edit unit, @rng.below(4)) }
+    @units.push(unit)
+  }
+
+  for move in 0..@rng.below(25) {
+    var unit = @units.remove(@rng.below(@units.size))
+    match @rng.below(5) {
+      0 => {
+        unit.change_ends()
+        @journeys += "journey {unit.name}\n reverse\n"
+      }
+      1 if unit.coaches().size > 1 => {
+        @journeys += "journey {unit.name}\n"
+        @split(edit unit, "S{move}")
+      }
+      2 if not @units.is_empty() => @join(edit unit)
+      else => @stop(edit unit, @rng.below(4))
+    }
+
+    @units.push(unit)
+  }
+
+  @log.extend(@units)
+  for coach in 0..@cars.size {
+    seen = @log.filter(unit => unit.coaches().has(coach))
+    @cars[coach].destination = seen[1 + @rng.below(seen.size - 1)].station
+  }
+
+  var text = @journeys + terse_phrases
+  for n, station in stations { text += "\nplatform {station}, 1\n {ruler(n)}" }
+  for (name, heads_left, coaches) in drawn {
+    cars = coaches.map(coach => @cars[coach])
+    row = cars.map(car => car.drawing).join("")
+    brackets = cars.map(car => "\\{stations[car.destination].pad_end(car.drawing.size - 2, '_')}/")
+    text += "\ntrain {name}\n {if heads_left { "<{row}" } else { " {row}>" }}\n  {brackets.join("")}"
+  }
+
+  text
+}
+
+fn listed(numbers: [Int]) -> Text { numbers.map(number => "{number}").join(" ") }
+
+// The trains that someone who stays in the coach is in, at each station until it's closed.
+fn World.ride(self, coach: Int, from: Int) -> List<Unit> {
+  var ride = @log[from + 1..].filter(unit => unit.coaches().has(coach))
+  while ride.last() is some(last) and last.station != @cars[coach].destination { _ = ride.pop() }
+  ride
+}
+
+fn World.expected_facts(self, from: Int) -> List<Text> {
+  here = @log[from]
+  coaches = if here.step == 1 { here.coaches().reversed() } else { here.coaches() }
+  rides = List.filled_by(@cars.size, coach => @ride(coach, from))
+  var facts: List<Text> = ["title {here.name} {stations[here.station]} 1"]
+  for to, name in stations {
+    if to == here.station
+        or not coaches.any(coach => rides[coach].any(unit => unit.station == to)) {
+      continue
+    }
+
+    for mark in marks {
+      marked =
+        coaches.filter(coach => @cars[coach].drawing.contains(mark) and not rides[coach].is_empty())
+      good = marked
+        .filter(coach => not here.ways_in(coach).is_empty())
+        .filter(
+          coach => rides[coach].any(
+            unit => unit.station == to and not unit.ways_in(coach).is_empty()
+          )
+        )
+      sectors = Set.of(good.flat_map(coach => here.ways_in(coach))).keys().sorted()
+      if not good.is_empty() {
+        facts.push("{name} board {mark} {sectors.join(" ")} / {listed(good)}")
+      } else if not marked.is_empty() {
+        facts.push("{name} none {mark}")
+      }
+    }
+  }
+
+  for coach in coaches {
+    var door = 0
+    for at, cell in here.cells {
+      if cell.coach != coach or not (cell.opens_left or cell.opens_right) { continue }
+      door += 1
+      if here.sector(at) is none { facts.push("beyond {coach} {door}") }
+    }
+  }
+
+  closed = coaches.filter(coach => rides[coach].is_empty())
+  if from >= @log.size - @units.size {
+    facts.push("ends")
+  } else if not closed.is_empty() {
+    facts.push("closed {listed(closed)}")
+  }
+
+  facts.sorted()
+}
+
+const terse_phrases = """
+  language terse
+    title = title \{train} \{station} \{platform}
+    to = to \{stations}
+    1st = 1st
+    2nd = 2nd
+    bike = bike
+    board = board \{offer} \{sectors} / \{coaches}
+    none = none \{offer}
+    beyond = \{coach} \{doors}
+    closed = closed \{coaches}
+    ends = ends
+    and = ,
+  """
+
+fn printed_facts(printed: Str) -> List<Text> {
+  var facts = List<Text>(), destinations = List<Text>()
+  without_commas = printed.replace(",", "")
+  for line in without_commas.lines() {
+    words = line.words().map(word => Text(word))
+    match words {
+      ["title" | "closed" | "ends", ..] => facts.push(words.join(" "))
+      ["to", ..] => destinations = words[1..]
+      ["board" | "none", ..] => facts.extend(destinations.map(to => "{to} {words.join(" ")}"))
+      ["!", coach, ..] => facts.extend(words[2..].map(door => "beyond {coach} {door}"))
+      else => {}  // The diagram has its own tests.
+    }
+  }
+
+  facts.sorted()
+}
+
+test "the notices agree with the model" (seed: u64) {
+  var world = World { rng: random.new(seed) }
+  text = world.play()
+  plan = timetable.read(source.sections("f", text))
+  terse = plan.languages.values()[0]
+  printed =
+    List.filled_by(plan.routes.calls.size, index => printed_facts(notice.write(plan, index, terse)))
+  expected = List.filled_by(world.log.size, index => world.expected_facts(index))
+  expect printed.sorted() == expected.sorted()
+}
