@@ -71,3 +71,23 @@ test "a reader that goes away ends the tool with 141" with scenarios {
     expect process.wait_for_exit(1m) == 141
   })
 }
+
+// The characters that mean something in a drawing, a journey or a phrase.
+const slips = "[]<>|\\/:'.,=\{}_- \n1Aü"
+
+test "a slip of the hand gives notices or names a line" (position: u16, key: u8, removed: u8) {
+  var characters = (loetschberg + phrases).char_list()
+  at = Int(position) % characters.size
+  characters.remove_range(at, min(at + removed % 3, characters.size))
+  characters.insert(at, slips.char_list()[key % slips.char_count()])
+
+  text = characters.map(character => "{character}").join("")
+  plan = timetable.read(source.sections("f", text)) catch mistake {
+    expect mistake.message.starts_with("f:")
+    return
+  }
+
+  for _, language in plan.languages {
+    for index in 0..plan.routes.calls.size { expect notice.write(plan, index, language).has('[') }
+  }
+}
