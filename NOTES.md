@@ -13,3 +13,15 @@
 4. If a coach of my class, or with room for my bicycle, can take me there, I'm told of it.
 5. No coach is lost, doubled or moved along the platform when a train reverses, divides or joins.
 6. A train stops with its nose at the mark, or against the train that it joins.
+
+## Other rules that a user would notice
+- A door under a platform's outer bar is beyond it. One under an inner bar is in the sector to the right.
+- A notice shows the train as it leaves, or as it ends. Each portion of a split has its own notice.
+- A coach's doors are numbered from the front of the train in that diagram.
+- A coach that calls at its bracket's station twice stays open until the last time.
+- A class, or bicycles, get no line of advice on a train where no open coach has them.
+- No advice is given for the station that the train is at, even on a round trip.
+- Two vehicles in one train can't share a number, so such a join is refused.
+- There are no times or tracks between platforms, so nothing checks that one train is in another's way.
+- Every train that's drawn needs a journey. Only the first mistake is reported, and then nothing is printed.
+- Tabs are refused outside comments, because they would shift a drawing's columns.

@@ -10,7 +10,7 @@ import ./timetable { Timetable }
 // Follows each coach along its journey, and tells passengers where to stand.
 data Options {
   files: List<cli.File>,  // phrases, platforms, trains and journeys (default: standard input)
-  languages: List<Text>,  // print only this language (may be repeated)
+  languages: List<Text>,  // print only this language
   station: Text?,         // print only the notices for this station
   train: Text?,           // print only the notices for this train
 }

@@ -23,6 +23,10 @@ expect_exit 0 "$PROGRAM" "$examples/phrases.txt" "$examples/loetschberg.txt"
 expect_text out 'RE 1 at Mülenen, platform 1'
 expect_text out '<[: 11 1st :][: 12 2nd !][! 13 2nd bike !]'
 
+expect_exit 0 "$PROGRAM" "$examples/phrases.txt" "$examples/joining.txt" -l fr -s Bern
+expect_text out '[! 21 2nd :][: 12 2nd bike :][: 11 1st :][Loco]>'
+expect_text out "Voiture 21: la porte 2 (depuis l'avant) est hors quai."
+
 sed 's/split 21 22/split 13 21 22/' "$examples/loetschberg.txt" > wrong.txt
 expect_exit 1 "$PROGRAM" "$examples/phrases.txt" wrong.txt
 expect_text err 'coach 13 is bracketed for Brig, but never gets there'
