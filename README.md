@@ -92,11 +92,13 @@ Proved, for every train and platform:
   has its old number.
 - A stop puts the train's front at the mark, and a join puts it against the standing train.
 - A reversal, a split or a join loses and doubles no coach, and moves none that was standing.
+  Some coaches at either end can always be uncoupled, and any two trains can be coupled unless they
+  share a coach number.
 - Given where each train stands at each station, the coaches chosen for a passenger are exactly
   those that have the class or the bicycle space, have a door on to this platform, and later reach
   the passenger's station, still open and with a door on to the platform there. Any trip to
   another station that has such a coach gets advice.
-- Each sector chosen has a door of one of those coaches opening on to it.
+- Those coaches get at least one sector, and one of their doors opens on to each sector chosen.
 - The doors listed as beyond the platform are exactly those that are in none of its sectors.
 
 Only tested: reading the drawings and phrases, putting the moves together into journeys, and

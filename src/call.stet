@@ -49,18 +49,26 @@ pub fn Call.has_usable_door(self, at: Size) -> Bool {
 
 // Where to wait for the coaches at these positions, in alphabetical order.
 pub fn Call.sectors_for(self, positions: [Size]) -> List<Char> {
+  claim every at in positions {
+    if @opens(at) { not result.is_empty() }
+  }
+
   claim every letter in result {
     any at in positions {
       any sector in @platform.sectors { sector.letter == letter and @opens_in(at, sector) }
     }
   }
 
-  var letters = List<Char>()
-  for at in positions {
-    for letter in @door_sectors(at) { letters.push_unique(letter) }
+  var letters = Set<Char>()
+  for done, at in positions {
+    invariant every earlier in positions[..done] {
+      if @opens(earlier) { not letters.is_empty() }
+    }
+
+    letters.extend(@door_sectors(at))
   }
 
-  letters.sorted()
+  letters.keys().sorted()
 }
 
 // Door 1 of a coach is the one nearest to the front of the train.

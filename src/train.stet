@@ -95,6 +95,14 @@ pub spec fn make_up(a: Train, b: Train, whole: Train) -> Bool {
       or (lies_in(b, whole, 0) and lies_in(a, whole, b.coaches.size)))
 }
 
+spec fn are_named(numbers: [Text], portion: [Coach], rest: [Coach]) -> Bool {
+  (every number in numbers {
+    any coach in portion { coach.id.number == number }
+  })
+    and (every coach in portion { numbers.has(coach.id.number) })
+    and (every coach in rest { not numbers.has(coach.id.number) })
+}
+
 fn Train.has_number(self, number: Str) -> Bool { @coaches.any(coach => coach.id.number == number) }
 
 // Uncouples the coaches with these numbers, which have to be together at one end.
@@ -103,8 +111,15 @@ pub fn Train.split(self, numbers: [Text]) -> Halves {
     make_up(result.rest, result.portion, self)
       and result.rest.heading == @heading
       and result.portion.heading == @heading
-      and (every coach in result.portion.coaches { numbers.has(coach.id.number) })
-      and (every coach in result.rest.coaches { not numbers.has(coach.id.number) })
+      and are_named(numbers, result.portion.coaches, result.rest.coaches)
+  }
+
+  // A split that can be made isn't refused.
+  claim every gap in 1..@coaches.size {
+    if are_named(numbers, @coaches[..gap], @coaches[gap..])
+        or are_named(numbers, @coaches[gap..], @coaches[..gap]) {
+      succeeds
+    }
   }
 
   for number in numbers {
