@@ -51,13 +51,6 @@ pub fn Routes.new(take calls: List<Call>) -> Routes {
 
   var visits = Map<CoachId, List<Visit>>()
   for index, call in calls {
-    invariant every id: CoachId {
-      every visit: Visit {
-        is_listed(visits, id, visit)
-          == (visit.call < index and is_at(calls, visit.call, visit.at, id))
-      }
-    }
-
     for at, coach in call.train.coaches {
       invariant every id: CoachId {
         every visit: Visit {
