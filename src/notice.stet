@@ -15,6 +15,8 @@ table phrase_for(offer: Offer) -> Phrase {
 }
 
 pub fn write(plan: Timetable, index: Size, language: Language) -> Text {
+  require index < plan.routes.calls.size
+
   routes = plan.routes
   call = routes.calls[index]
   picture = diagram.draw(routes, index, (station, room) => label(station, room, plan, language))
