@@ -98,7 +98,8 @@ Proved, for every train and platform:
   those that have the class or the bicycle space, have a door on to this platform, and later reach
   the passenger's station, still open and with a door on to the platform there. Any trip to
   another station that has such a coach gets advice.
-- Those coaches get at least one sector, and one of their doors opens on to each sector chosen.
+- The sectors chosen are exactly those that a door of one of those coaches opens on to, each once
+  and in alphabetical order. No two sectors of a platform overlap or share a letter.
 - The doors listed as beyond the platform are exactly those that are in none of its sectors.
 
 Only tested: reading the drawings and phrases, putting the moves together into journeys, and

@@ -34,6 +34,10 @@ fn Call.door_sectors(self, at: Size) -> List<Char> {
     any sector in @platform.sectors { sector.letter == letter and @opens_in(at, sector) }
   }
 
+  claim every sector in @platform.sectors {
+    if @opens_in(at, sector) { result.has(sector.letter) }
+  }
+
   left = @train.left_of(at)
   @train.coaches[at].doors
     .filter(door => door.side.faces_platform)
@@ -59,10 +63,21 @@ pub fn Call.sectors_for(self, positions: [Size]) -> List<Char> {
     }
   }
 
+  // No sector of any of the coaches is left out, and none is named twice.
+  claim every at in positions {
+    every sector in @platform.sectors {
+      if @opens_in(at, sector) { result.has(sector.letter) }
+    }
+  }
+
+  claim every index in 1..result.size { result[index - 1] < result[index] }
+
   var letters = Set<Char>()
   for done, at in positions {
     invariant every earlier in positions[..done] {
-      if @opens(earlier) { not letters.is_empty() }
+      every sector in @platform.sectors {
+        if @opens_in(earlier, sector) { letters.has(sector.letter) }
+      }
     }
 
     letters.extend(@door_sectors(at))

@@ -1,3 +1,4 @@
+import ./helpers { routes_of }
 import ./source
 import ./timetable
 
@@ -24,6 +25,13 @@ test "a coach is boarded in the sectors of its doors" {
   )
   expect call.sectors_for([0]) == ['A', 'C']
   expect call.doors_beyond(0) == []
+}
+
+test "several coaches are boarded in the sectors of all of them" {
+  call = routes_of("stop X; stop Z; stop W").calls[0]
+  expect call.sectors_for([2]) == ['C']
+  expect call.sectors_for([2, 0]) == ['A', 'B', 'C']
+  expect call.sectors_for([]) == []
 }
 
 test "a door under the platform's last bar is beyond it, and the one before isn't" {

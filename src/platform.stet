@@ -13,15 +13,29 @@ pub PlatformName is Shown {
 
 pub data Mark { column: Int, heading: Heading }
 
-pub data Platform {
-  name: PlatformName,
-  sectors: List<Sector>,
-  marks: List<Mark>,
-  ruler: Text,  // as drawn, from column 0
+pub type Platform {
+  pub readonly name: PlatformName,
+  pub readonly sectors: List<Sector>,
+  pub readonly marks: List<Mark>,
+  pub readonly ruler: Text,  // as drawn, from column 0
+}
+  claim are_apart(@sectors)
+
+// The sectors run from left to right, and no two share a column or a letter.
+spec fn are_apart(sectors: [Sector]) -> Bool {
+  every right in 0..sectors.size {
+    every left in 0..right {
+      sectors[left].end <= sectors[right].start and sectors[left].letter != sectors[right].letter
+    }
+  }
 }
 
 // Returns none if the column is beyond the platform.
 pub fn Platform.sector_at(self, column: Int) -> Char? {
+  claim every sector in @sectors {
+    if sector.start <= column < sector.end { result == sector.letter }
+  }
+
   @sectors.first_where(sector => sector.start <= column < sector.end)?.letter
 }
 
@@ -47,6 +61,8 @@ pub fn read(name: PlatformName, section: Section) -> Platform {
 }
 
 fn read_sectors(ruler: Str, line: Line) -> List<Sector> {
+  claim if succeeds { are_apart(result) }
+
   pieces = ruler.split('|').list()
   if pieces.size < 3 {
     fail line.mistake("expected a ruler, as in '|-<--A----|----B----|'")
@@ -58,6 +74,8 @@ fn read_sectors(ruler: Str, line: Line) -> List<Sector> {
 
   var sectors = List<Sector>(), bar = pieces[0].size
   for piece in pieces[1..pieces.size - 1] {
+    invariant are_apart(sectors) and every sector in sectors { sector.end <= bar }
+
     letter = read_letter(piece, line)
     if sectors.any(sector => sector.letter == letter) {
       fail line.mistake("there are two sectors {letter}")
