@@ -100,6 +100,8 @@ Proved, for every train and platform:
   another station that has such a coach gets advice.
 - The sectors chosen are exactly those that a door of one of those coaches opens on to, each once
   and in alphabetical order. No two sectors of a platform overlap or share a letter.
+- A bracket is refused as never reached exactly when one of its coaches makes no call at that
+  station after its first stop.
 - The doors listed as beyond the platform are exactly those that are in none of its sectors.
 
 Only tested: reading the drawings and phrases, putting the moves together into journeys, and

@@ -123,8 +123,22 @@ pub fn Routes.stations_served(self, coach: Coach, from: Size) -> Set<Text> {
   Set.of(exits.map(visit => @calls[visit.call].platform.name.station))
 }
 
-// Whether the coach gets to the station in its bracket. Starting there doesn't count.
+// The coach makes a call, and a later one at the station in its bracket. So starting there doesn't
+// count.
+pub spec fn gets_there(calls: [Call], coach: Coach) -> Bool {
+  any start: Visit {
+    any end: Visit {
+      start.call < end.call
+        and is_at(calls, start.call, start.at, coach.id)
+        and is_at(calls, end.call, end.at, coach.id)
+        and coach.destination == calls[end.call].platform.name.station
+    }
+  }
+}
+
 pub fn Routes.reaches_destination(self, coach: Coach) -> Bool {
-  start = @visits.get(coach.id)?.first() else return false
+  claim result == gets_there(@calls, coach)
+
+  start = @visits.get(coach.id)?.min_by(visit => visit.call) else return false
   @leaves_open(coach, start.call)
 }

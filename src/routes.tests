@@ -26,6 +26,16 @@ test "a bracket has to agree with the journey" {
     == "f:3: coach 3 is bracketed for W, but never gets there"
 }
 
+test "a coach may be bracketed for the station that it starts at, if it comes back" {
+  expect served("stop W; stop Z; stop W") == ["Z", "Z", "Z W"]
+}
+
+test "a bracket isn't borne out by another train's coach with the same number" {
+  journeys = `stop X; stop Z; stop W / train Q; <[:1 1st]; \_ Z _/ / journey Q; stop X; stop Y`
+  expect mistake_of(() => routes_of(journeys))
+    == "f:10: coach 1 is bracketed for Z, but never gets there"
+}
+
 test "a coach isn't mistaken for another train's coach with the same number" {
   expect served(`stop X; stop Z; stop W / train Q; <[:1 1st]; \_ Z _/ / journey Q; stop Y; stop Z`)
     == ["Z", "Z", "Z W"]

@@ -3,7 +3,7 @@ import ./drawing
 import ./language { Language }
 import ./platform { Platform, PlatformName }
 import ./railway { Railway }
-import ./routes { Routes }
+import ./routes { Routes, gets_there }
 import ./source { Section }
 import ./steps
 import ./train { Train }
@@ -54,6 +54,10 @@ pub fn read(sections: [Section]) -> Timetable {
 }
 
 fn check_brackets(train: Train, section: Section, routes: Routes) {
+  claim fails == any coach in train.coaches {
+    coach.destination is not none and not gets_there(routes.calls, coach)
+  }
+
   for coach in train.coaches {
     if coach.destination is some(station) and not routes.reaches_destination(coach) {
       brackets = section.body[1]
