@@ -47,7 +47,29 @@ fn Unit.ways_in(self, coach: Int) -> List<Text> {
   sectors
 }
 
-data Car { drawing: Text, destination: Int = 0 }
+data Car { drawing: Text, destination: Int? = none }
+
+fn Car.takes_passengers(self) -> Bool { marks.any(mark => @drawing.contains(mark)) }
+
+fn Car.bracket(self) -> Text {
+  to = @destination else return " ".repeat(@drawing.size)
+  "\\{stations[to].pad_end(@drawing.size - 2, '_')}/"
+}
+
+// Doors may come before, between and after the words. A vehicle with no offer needs none.
+fn random_drawing(edit rng: Rng, number: Str) -> Text {
+  if rng.below(8) == 0 { return "[{number}]" }
+
+  offers = ["", "1st", "2nd", "bike", "1st 2nd", "2nd bike", "bike 2nd 1st"][rng.below(7)]
+  var inside = ["", " ", ":", ":", "'", ".", " :"][rng.below(7)] + number
+  for word in offers.words() {
+    inside += [" ", " ", " ", ":", " . ", "'."][rng.below(6)] + word
+  }
+
+  inside += ["", "  ", ":", ":", "'", ". ", " ::"][rng.below(7)]
+  if not offers.is_empty() and not inside.bytes.any(byte => ":'.".has(byte)) { inside += ":" }
+  "[{inside}]"
+}
 
 data World {
   rng: Rng,
@@ -59,10 +81,7 @@ data World {
 
 fn World.new_car(edit self, heads_left: Bool) -> List<Cell> {
   coach = @cars.size
-  first_door = Char("::'."[@rng.below(4)])
-  second_door = Char("::'. "[@rng.below(5)])
-  offers = ["1st", "2nd", "bike", "1st 2nd", "2nd bike"][@rng.below(5)]
-  drawing = "[{first_door}{coach} {offers}{second_door}{" ".repeat(@rng.below(3))}]"
+  drawing = random_drawing(edit @rng, "{coach}")
   @cars.push(Car { drawing })
 
   from_front = if heads_left { copy drawing.bytes } else { drawing.bytes.reversed() }
@@ -112,7 +131,7 @@ fn World.play(edit self) -> Text {
   for name in ["P", "Q", "R"] {
     heads_left = @rng.below(2) == 0
     var unit = Unit { name, cells: [] }
-    for _ in 0..=@rng.below(3) { unit.cells.append(@new_car(heads_left)) }
+    for _ in 0..=@rng.below(4) { unit.cells.append(@new_car(heads_left)) }
     drawn.push(
       (name, heads_left, if heads_left { unit.coaches() } else { unit.coaches().reversed() })
     )
@@ -140,6 +159,7 @@ fn World.play(edit self) -> Text {
 
   @log.extend(@units)
   for coach in 0..@cars.size {
+    if not @cars[coach].takes_passengers() { continue }
     seen = @log.filter(unit => unit.coaches().has(coach))
     @cars[coach].destination = seen[1 + @rng.below(seen.size - 1)].station
   }
@@ -149,7 +169,7 @@ fn World.play(edit self) -> Text {
   for (name, heads_left, coaches) in drawn {
     cars = coaches.map(coach => @cars[coach])
     row = cars.map(car => car.drawing).join("")
-    brackets = cars.map(car => "\\{stations[car.destination].pad_end(car.drawing.size - 2, '_')}/")
+    brackets = cars.map(car => car.bracket())
     text += "\ntrain {name}\n {if heads_left { "<{row}" } else { " {row}>" }}\n  {brackets.join("")}"
   }
 
@@ -204,7 +224,7 @@ fn World.expected_facts(self, from: Int) -> List<Text> {
     }
   }
 
-  closed = coaches.filter(coach => rides[coach].is_empty())
+  closed = coaches.filter(coach => @cars[coach].takes_passengers() and rides[coach].is_empty())
   if from >= @log.size - @units.size {
     facts.push("ends")
   } else if not closed.is_empty() {
@@ -255,4 +275,21 @@ test "the notices agree with the model" (seed: u64) {
     List.filled_by(plan.routes.calls.size, index => printed_facts(notice.write(plan, index, terse)))
   expected = List.filled_by(world.log.size, index => world.expected_facts(index))
   expect printed.sorted() == expected.sorted()
+}
+
+// A change to the generator could lose one of these, and the comparison would still pass.
+test "the random journeys include the awkward cases" {
+  texts = List.filled_by(10, seed => {
+    var world = World { rng: random.new(u64(seed)) }
+    world.play()
+  })
+
+  calls = texts.flat_map(text => timetable.read(source.sections("f", text)).routes.calls)
+  coaches = calls.flat_map(call => call.train.coaches)
+  expect coaches.any(coach => coach.doors.is_empty())
+  expect coaches.any(coach => coach.doors.size > 2)
+  expect coaches.any(coach => coach.offers.is_empty() and not coach.doors.is_empty())
+  expect calls.any(
+    call => call.departs and call.train.coaches.all(coach => coach.offers.is_empty())
+  )
 }
