@@ -11,8 +11,42 @@ const marks: List<Text> = ["1st", "2nd", "bike"]
 
 data Cell { coach: Int, opens_left: Bool, opens_right: Bool }
 
+// `letters` has the sector of each column of the ruler, or a space where there's no platform.
+data Track { station: Int = 0, number: Int = 0, ruler: Text = "", letters: Text = "" }
+
+fn Track.name(self) -> Text { "{stations[@station]}, {@number}" }
+
+// Sectors vary in length, and are lettered either way. A mark may be anywhere that has room.
+fn random_track(edit rng: Rng, station: Int, number: Int) -> Track {
+  var alphabet = copy "ABCDE"[..1 + rng.below(5)].bytes
+  if rng.below(2) == 0 { alphabet.reverse() }
+
+  var sectors = "", letters = ""
+  for letter in alphabet {
+    sector = "|{"-".repeat(rng.below(10))}{Char(letter)}{"-".repeat(rng.below(10))}"
+    sectors += sector
+    letters += "{Char(letter)}".repeat(sector.size)
+  }
+
+  var cells = "    {sectors}|    ".into_bytes()
+  for arrow in ["<", ">", "<>", "<>"][rng.below(4)].bytes {
+    var free = List.filled_by(cells.size, at => at).filter(at => " -".has(cells[at]))
+    if arrow == '>' { free.reverse() }
+
+    // Most marks are near the far end, or few doors would meet the platform.
+    cells[free[rng.below(if rng.below(4) == 0 { free.size } else { 7 })]] = arrow
+  }
+
+  Track {
+    station,
+    number,
+    ruler: cells.trim().utf8_lossy(),
+    letters: "     {letters[1..]}"[cells.skip(0, " ")..],
+  }
+}
+
 // `step` is 1 for a train that heads right, and -1 for one that heads left.
-data Unit { name: Text, cells: List<Cell>, station: Int = 0, nose: Int = 0, step: Int = 0 }
+data Unit { name: Text, cells: List<Cell>, track: Track = Track {}, nose: Int = 0, step: Int = 0 }
 
 fn Unit.column(self, cell: Int) -> Int { @nose - @step * (cell + 1) }
 
@@ -25,15 +59,9 @@ fn Unit.change_ends(edit self) {
   for edit cell in @cells { swap(edit cell.opens_left, edit cell.opens_right) }
 }
 
-// Station n has n + 1 sectors, and its marks are n columns beyond its ends.
-fn ruler(n: Int) -> Text {
-  sectors = "ABCD"[..n + 1].bytes.map(letter => "|-----{Char(letter)}-----").join("")
-  "<{" ".repeat(n)}{sectors}|{" ".repeat(n)}>"
-}
-
 fn Unit.sector(self, cell: Int) -> Text? {
-  along = @column(cell) - (@station + 1)
-  if 0 < along < 12 * (@station + 1) { "{Char("ABCD"[along / 12])}" } else { none }
+  letter = @track.letters.get(@column(cell)) else ' '
+  if letter == ' ' { none } else { "{Char(letter)}" }
 }
 
 // The platform is drawn above the train, so it's on the left of a driver who's heading right.
@@ -73,6 +101,7 @@ fn random_drawing(edit rng: Rng, number: Str) -> Text {
 
 data World {
   rng: Rng,
+  tracks: List<Track> = [],
   cars: List<Car> = [],
   units: List<Unit> = [],
   log: List<Unit> = [],  // each train as it left each station
@@ -92,13 +121,21 @@ fn World.new_car(edit self, heads_left: Bool) -> List<Cell> {
   })
 }
 
-fn World.stop(edit self, edit unit: Unit, station: Int) {
+fn World.stop(edit self, edit unit: Unit, track: Track) {
   if unit.step != 0 { @log.push(unit) }
-  heads_left = @rng.below(2) == 0
-  unit.station = station
-  unit.step = if heads_left { -1 } else { 1 }
-  unit.nose = if heads_left { 0 } else { ruler(station).size - 1 }
-  @journeys += "journey {unit.name}\n stop {stations[station]}, 1 {if heads_left { "<" } else { ">" }}\n"
+  arrows = track.ruler.bytes.filter(byte => "<>".has(byte))
+  arrow = arrows[@rng.below(arrows.size)]
+  unit.track = track
+  unit.step = if arrow == '<' { -1 } else { 1 }
+  unit.nose = track.ruler.bytes.find_or_end(arrow)
+
+  heading = if arrows.size == 1 and @rng.below(2) == 0 { "" } else { "{Char(arrow)}" }
+  @journeys += "journey {unit.name}\n stop {track.name()} {heading}\n"
+}
+
+fn World.stop_anywhere(edit self, edit unit: Unit) {
+  at = @rng.below(@tracks.size)
+  @stop(edit unit, @tracks[at])
 }
 
 fn World.split(edit self, edit unit: Unit, name: Str) {
@@ -114,7 +151,7 @@ fn World.split(edit self, edit unit: Unit, name: Str) {
 
 fn World.join(edit self, edit unit: Unit) {
   standing = @units.remove(@rng.below(@units.size))
-  @stop(edit unit, standing.station)
+  @stop(edit unit, standing.track)
   @journeys += " join {standing.name}\n"
   if unit.step == standing.step {
     unit = Unit { ..standing, cells: standing.cells + unit.cells }
@@ -127,6 +164,10 @@ fn World.join(edit self, edit unit: Unit) {
 
 // Makes random moves, and returns the file in which an editor would describe them.
 fn World.play(edit self) -> Text {
+  for station in 0..stations.size {
+    for number in 1..=2 { @tracks.push(random_track(edit @rng, station, number)) }
+  }
+
   var drawn = List<(Text, Bool, List<Int>)>()
   for name in ["P", "Q", "R"] {
     heads_left = @rng.below(2) == 0
@@ -135,7 +176,7 @@ fn World.play(edit self) -> Text {
     drawn.push(
       (name, heads_left, if heads_left { unit.coaches() } else { unit.coaches().reversed() })
     )
-    for _ in 0..2 { @stop(edit unit, @rng.below(4)) }
+    for _ in 0..2 { @stop_anywhere(edit unit) }
     @units.push(unit)
   }
 
@@ -151,7 +192,7 @@ fn World.play(edit self) -> Text {
         @split(edit unit, "S{move}")
       }
       2 if not @units.is_empty() => @join(edit unit)
-      else => @stop(edit unit, @rng.below(4))
+      else => @stop_anywhere(edit unit)
     }
 
     @units.push(unit)
@@ -161,11 +202,11 @@ fn World.play(edit self) -> Text {
   for coach in 0..@cars.size {
     if not @cars[coach].takes_passengers() { continue }
     seen = @log.filter(unit => unit.coaches().has(coach))
-    @cars[coach].destination = seen[1 + @rng.below(seen.size - 1)].station
+    @cars[coach].destination = seen[1 + @rng.below(seen.size - 1)].track.station
   }
 
   var text = @journeys + terse_phrases
-  for n, station in stations { text += "\nplatform {station}, 1\n {ruler(n)}" }
+  for track in @tracks { text += "\nplatform {track.name()}\n {track.ruler}" }
   for (name, heads_left, coaches) in drawn {
     cars = coaches.map(coach => @cars[coach])
     row = cars.map(car => car.drawing).join("")
@@ -181,7 +222,10 @@ fn listed(numbers: [Int]) -> Text { numbers.map(number => "{number}").join(" ") 
 // The trains that someone who stays in the coach is in, at each station until it's closed.
 fn World.ride(self, coach: Int, from: Int) -> List<Unit> {
   var ride = @log[from + 1..].filter(unit => unit.coaches().has(coach))
-  while ride.last() is some(last) and last.station != @cars[coach].destination { _ = ride.pop() }
+  while ride.last() is some(last) and last.track.station != @cars[coach].destination {
+    _ = ride.pop()
+  }
+
   ride
 }
 
@@ -189,10 +233,10 @@ fn World.expected_facts(self, from: Int) -> List<Text> {
   here = @log[from]
   coaches = if here.step == 1 { here.coaches().reversed() } else { here.coaches() }
   rides = List.filled_by(@cars.size, coach => @ride(coach, from))
-  var facts: List<Text> = ["title {here.name} {stations[here.station]} 1"]
+  var facts: List<Text> = ["title {here.name} {stations[here.track.station]} {here.track.number}"]
   for to, name in stations {
-    if to == here.station
-        or not coaches.any(coach => rides[coach].any(unit => unit.station == to)) {
+    if to == here.track.station
+        or not coaches.any(coach => rides[coach].any(unit => unit.track.station == to)) {
       continue
     }
 
@@ -203,7 +247,7 @@ fn World.expected_facts(self, from: Int) -> List<Text> {
         .filter(coach => not here.ways_in(coach).is_empty())
         .filter(
           coach => rides[coach].any(
-            unit => unit.station == to and not unit.ways_in(coach).is_empty()
+            unit => unit.track.station == to and not unit.ways_in(coach).is_empty()
           )
         )
       sectors = Set.of(good.flat_map(coach => here.ways_in(coach))).keys().sorted()
@@ -285,6 +329,11 @@ test "the random journeys include the awkward cases" {
   })
 
   calls = texts.flat_map(text => timetable.read(source.sections("f", text)).routes.calls)
+  platforms = calls.map(call => call.platform)
+  expect platforms.any(platform => platform.sectors[0].letter != 'A')
+  expect platforms.any(platform => platform.sector_at(platform.marks[0].column) is none)
+  expect platforms.any(platform => platform.sector_at(platform.marks[0].column) is not none)
+
   coaches = calls.flat_map(call => call.train.coaches)
   expect coaches.any(coach => coach.doors.is_empty())
   expect coaches.any(coach => coach.doors.size > 2)
