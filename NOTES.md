@@ -22,6 +22,7 @@
 - A class, or bicycles, get no line of advice on a train where no open coach has them.
 - No advice is given for the station that the train is at, even on a round trip.
 - Two vehicles in one train can't share a number, so such a join is refused.
+- A train that joins another may run in from either end, whichever marks the platform has.
 - There are no times or tracks between platforms, so nothing checks that one train is in another's way.
 - Every train that's drawn needs a journey. Only the first mistake is reported, and then nothing is printed.
 - Tabs are refused outside comments, because they would shift a drawing's columns.

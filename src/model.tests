@@ -2,9 +2,10 @@
 // the program, and sees a train another way: as a list of columns from the driver backward, with
 // doors on the driver's left and right.
 import random { Rng }
+import ./helpers { mistake_of }
 import ./notice
 import ./source
-import ./timetable
+import ./timetable { Timetable }
 
 const stations: List<Text> = ["W", "X", "Y", "Z"]
 const marks: List<Text> = ["1st", "2nd", "bike"]
@@ -75,7 +76,7 @@ fn Unit.ways_in(self, coach: Int) -> List<Text> {
   sectors
 }
 
-data Car { drawing: Text, destination: Int? = none }
+data Car { number: Int, drawing: Text, destination: Int? = none }
 
 fn Car.takes_passengers(self) -> Bool { marks.any(mark => @drawing.contains(mark)) }
 
@@ -106,12 +107,15 @@ data World {
   units: List<Unit> = [],
   log: List<Unit> = [],  // each train as it left each station
   journeys: Text = "",
+  moving: Text = "",           // the train that the last journey would move next
+  drawings: Text = "",         // the platforms and the trains
+  bad_joins: List<Text> = [],  // other journeys, which end by putting one number in a train twice
 }
 
-fn World.new_car(edit self, heads_left: Bool) -> List<Cell> {
+fn World.new_car(edit self, number: Int, heads_left: Bool) -> List<Cell> {
   coach = @cars.size
-  drawing = random_drawing(edit @rng, "{coach}")
-  @cars.push(Car { drawing })
+  drawing = random_drawing(edit @rng, "{number}")
+  @cars.push(Car { number, drawing })
 
   from_front = if heads_left { copy drawing.bytes } else { drawing.bytes.reversed() }
   from_front.map(symbol => Cell {
@@ -121,16 +125,32 @@ fn World.new_car(edit self, heads_left: Bool) -> List<Cell> {
   })
 }
 
-fn World.stop(edit self, edit unit: Unit, track: Track) {
+// A journey often carries on without a new heading, even after a join has renamed its train.
+fn World.write(edit self, name: Str, line: Str) {
+  if @moving != name or @rng.below(4) == 0 { @journeys += "journey {name}\n" }
+  @journeys += " {line}\n"
+  @moving = name
+}
+
+// Any name that no train in `units` has, and so perhaps one that an earlier train had.
+fn World.free_name(edit self, except: Str = "") -> Text {
+  free = "H I J K L M N O P Q R S T".words()
+    .map(name => Text(name))
+    .filter(name => name != except and not @units.any(unit => unit.name == name))
+  free[@rng.below(free.size)]
+}
+
+// A train that joins another needs no mark.
+fn World.stop(edit self, edit unit: Unit, track: Track, joins: Bool = false) {
   if unit.step != 0 { @log.push(unit) }
   arrows = track.ruler.bytes.filter(byte => "<>".has(byte))
-  arrow = arrows[@rng.below(arrows.size)]
+  arrow = if joins { "<>"[@rng.below(2)] } else { arrows[@rng.below(arrows.size)] }
   unit.track = track
   unit.step = if arrow == '<' { -1 } else { 1 }
   unit.nose = track.ruler.bytes.find_or_end(arrow)
 
-  heading = if arrows.size == 1 and @rng.below(2) == 0 { "" } else { "{Char(arrow)}" }
-  @journeys += "journey {unit.name}\n stop {track.name()} {heading}\n"
+  heading = if arrows == [arrow] and @rng.below(2) == 0 { "" } else { "{Char(arrow)}" }
+  @write(unit.name, "stop {track.name()} {heading}")
 }
 
 fn World.stop_anywhere(edit self, edit unit: Unit) {
@@ -138,21 +158,33 @@ fn World.stop_anywhere(edit self, edit unit: Unit) {
   @stop(edit unit, @tracks[at])
 }
 
-fn World.split(edit self, edit unit: Unit, name: Str) {
+fn World.split(edit self, edit unit: Unit) {
+  name = @free_name(except: unit.name)
   first_of_rear = unit.coaches()[1 + @rng.below(unit.coaches().size - 1)]
   cut = unit.cells.find_where(cell => cell.coach == first_of_rear) else panic("it's in the train")
   front = Unit { ..unit, cells: unit.cells[..cut] }
   rear = Unit { ..unit, cells: unit.cells[cut..], nose: unit.column(cut - 1) }
   (portion, rest) = if @rng.below(2) == 0 { (front, rear) } else { (rear, front) }
-  @journeys += " split {listed(portion.coaches())} as {name}\n"
+  @write(unit.name, "split {@listed(portion.coaches())} as {name}")
   @units.push(Unit { ..portion, name })
   unit = rest
 }
 
 fn World.join(edit self, edit unit: Unit) {
-  standing = @units.remove(@rng.below(@units.size))
-  @stop(edit unit, standing.track)
-  @journeys += " join {standing.name}\n"
+  var standing = @units.remove(@rng.below(@units.size))
+  if unit.coaches().any(a => standing.coaches().any(b => @cars[a].number == @cars[b].number)) {
+    @bad_joins.push(
+      "{@journeys}journey {unit.name}\n stop {standing.track.name()} <\n join {standing.name}\n"
+    )
+    @units.push(standing)
+    return
+  }
+
+  @stop(edit unit, standing.track, joins: true)
+  name = if @rng.below(2) == 0 { standing.name } else { @free_name() }
+  @journeys += " join {standing.name}{if name == standing.name { "" } else { " as {name}" }}\n"
+  @moving = name
+  standing.name = name
   if unit.step == standing.step {
     unit = Unit { ..standing, cells: standing.cells + unit.cells }
   } else {
@@ -162,8 +194,8 @@ fn World.join(edit self, edit unit: Unit) {
   }
 }
 
-// Makes random moves, and returns the file in which an editor would describe them.
-fn World.play(edit self) -> Text {
+// Makes random moves, and writes them down as an editor would.
+fn World.play(edit self) {
   for station in 0..stations.size {
     for number in 1..=2 { @tracks.push(random_track(edit @rng, station, number)) }
   }
@@ -172,7 +204,8 @@ fn World.play(edit self) -> Text {
   for name in ["P", "Q", "R"] {
     heads_left = @rng.below(2) == 0
     var unit = Unit { name, cells: [] }
-    for _ in 0..=@rng.below(4) { unit.cells.append(@new_car(heads_left)) }
+    first = 4 + @rng.below(10)  // The trains often share a number.
+    for number in first..=first + @rng.below(4) { unit.cells.append(@new_car(number, heads_left)) }
     drawn.push(
       (name, heads_left, if heads_left { unit.coaches() } else { unit.coaches().reversed() })
     )
@@ -180,17 +213,15 @@ fn World.play(edit self) -> Text {
     @units.push(unit)
   }
 
-  for move in 0..@rng.below(25) {
-    var unit = @units.remove(@rng.below(@units.size))
+  for _ in 0..@rng.below(25) {
+    next = if @rng.below(2) == 0 { @units.size - 1 } else { @rng.below(@units.size) }
+    var unit = @units.remove(next)
     match @rng.below(5) {
       0 => {
         unit.change_ends()
-        @journeys += "journey {unit.name}\n reverse\n"
+        @write(unit.name, "reverse")
       }
-      1 if unit.coaches().size > 1 => {
-        @journeys += "journey {unit.name}\n"
-        @split(edit unit, "S{move}")
-      }
+      1 if unit.coaches().size > 1 => @split(edit unit)
       2 if not @units.is_empty() => @join(edit unit)
       else => @stop_anywhere(edit unit)
     }
@@ -205,19 +236,28 @@ fn World.play(edit self) -> Text {
     @cars[coach].destination = seen[1 + @rng.below(seen.size - 1)].track.station
   }
 
-  var text = @journeys + terse_phrases
-  for track in @tracks { text += "\nplatform {track.name()}\n {track.ruler}" }
+  for track in @tracks { @drawings += "\nplatform {track.name()}\n {track.ruler}" }
   for (name, heads_left, coaches) in drawn {
     cars = coaches.map(coach => @cars[coach])
     row = cars.map(car => car.drawing).join("")
     brackets = cars.map(car => car.bracket())
-    text += "\ntrain {name}\n {if heads_left { "<{row}" } else { " {row}>" }}\n  {brackets.join("")}"
+    @drawings += "\ntrain {name}\n {if heads_left { "<{row}" } else { " {row}>" }}\n  {brackets.join("")}"
   }
-
-  text
 }
 
-fn listed(numbers: [Int]) -> Text { numbers.map(number => "{number}").join(" ") }
+fn World.new(seed: u64) -> World {
+  var world = World { rng: random.new(seed) }
+  world.play()
+  world
+}
+
+fn World.read(self, journeys: Str) -> Timetable {
+  timetable.read(source.sections("f", journeys + terse_phrases + @drawings))
+}
+
+fn World.listed(self, coaches: [Int]) -> Text {
+  coaches.map(coach => "{@cars[coach].number}").join(" ")
+}
 
 // The trains that someone who stays in the coach is in, at each station until it's closed.
 fn World.ride(self, coach: Int, from: Int) -> List<Unit> {
@@ -252,7 +292,7 @@ fn World.expected_facts(self, from: Int) -> List<Text> {
         )
       sectors = Set.of(good.flat_map(coach => here.ways_in(coach))).keys().sorted()
       if not good.is_empty() {
-        facts.push("{name} board {mark} {sectors.join(" ")} / {listed(good)}")
+        facts.push("{name} board {mark} {sectors.join(" ")} / {@listed(good)}")
       } else if not marked.is_empty() {
         facts.push("{name} none {mark}")
       }
@@ -264,7 +304,7 @@ fn World.expected_facts(self, from: Int) -> List<Text> {
     for at, cell in here.cells {
       if cell.coach != coach or not (cell.opens_left or cell.opens_right) { continue }
       door += 1
-      if here.sector(at) is none { facts.push("beyond {coach} {door}") }
+      if here.sector(at) is none { facts.push("beyond {@cars[coach].number} {door}") }
     }
   }
 
@@ -272,7 +312,7 @@ fn World.expected_facts(self, from: Int) -> List<Text> {
   if from >= @log.size - @units.size {
     facts.push("ends")
   } else if not closed.is_empty() {
-    facts.push("closed {listed(closed)}")
+    facts.push("closed {@listed(closed)}")
   }
 
   facts.sorted()
@@ -311,9 +351,8 @@ fn printed_facts(printed: Str) -> List<Text> {
 }
 
 test "the notices agree with the model" (seed: u64) {
-  var world = World { rng: random.new(seed) }
-  text = world.play()
-  plan = timetable.read(source.sections("f", text))
+  world = World(seed)
+  plan = world.read(world.journeys)
   terse = plan.languages.values()[0]
   printed =
     List.filled_by(plan.routes.calls.size, index => printed_facts(notice.write(plan, index, terse)))
@@ -321,14 +360,26 @@ test "the notices agree with the model" (seed: u64) {
   expect printed.sorted() == expected.sorted()
 }
 
+test "a join of two trains that share a number is refused at its line" (seed: u64) {
+  world = World(seed)
+  for journeys in world.bad_joins {
+    expect mistake_of(() => world.read(journeys))
+      .starts_with("f:{journeys.count("\n")}: both trains have a coach ")
+  }
+}
+
 // A change to the generator could lose one of these, and the comparison would still pass.
 test "the random journeys include the awkward cases" {
-  texts = List.filled_by(10, seed => {
-    var world = World { rng: random.new(u64(seed)) }
-    world.play()
-  })
+  worlds = List.filled_by(20, seed => World(u64(seed)))
+  expect worlds.any(world => not world.bad_joins.is_empty())
 
-  calls = texts.flat_map(text => timetable.read(source.sections("f", text)).routes.calls)
+  journeys = worlds.map(world => world.journeys).join("")
+  after_joins = journeys.split_text(" join ")[1..].map(rest => rest.cut('\n'))
+  expect after_joins.any(
+    ((join, next)) => join.contains(" as ") and (next else "").starts_with(" ")
+  )
+
+  calls = worlds.flat_map(world => world.read(world.journeys).routes.calls)
   platforms = calls.map(call => call.platform)
   expect platforms.any(platform => platform.sectors[0].letter != 'A')
   expect platforms.any(platform => platform.sector_at(platform.marks[0].column) is none)
