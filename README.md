@@ -105,6 +105,6 @@ Proved, for every train and platform:
 - The doors listed as beyond the platform are exactly those that are in none of its sectors.
 
 Only tested: reading the drawings and phrases, putting the moves together into journeys, and
-turning the results into diagrams and sentences. Besides examples, the printed advice and warnings
+turning the results into diagrams and sentences. Besides examples, the printed diagrams, advice and warnings
 are compared with a separate model's on random journeys. Every run checks that each coach gets to
 the station in its bracket.

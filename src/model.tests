@@ -76,6 +76,25 @@ fn Unit.ways_in(self, coach: Int) -> List<Text> {
   sectors
 }
 
+fn Unit.door_symbol(self, at: Int) -> Text? {
+  cell = @cells[at]
+  if not (cell.opens_left or cell.opens_right) { return none }
+  if @sector(at) is none { return "!" }
+  if cell.opens_left and cell.opens_right { return ":" }
+  if cell.opens_left == (@step == 1) { "'" } else { "." }
+}
+
+// The first and last columns of these coaches.
+fn Unit.span(self, coaches: [Int]) -> (Int, Int) {
+  var columns = List<Int>()
+  for at, cell in @cells {
+    if coaches.has(cell.coach) { columns.push(@column(at)) }
+  }
+
+  columns.sort()
+  (columns[0], columns[columns.size - 1])
+}
+
 data Car { number: Int, drawing: Text, destination: Int? = none }
 
 fn Car.takes_passengers(self) -> Bool { marks.any(mark => @drawing.contains(mark)) }
@@ -315,8 +334,39 @@ fn World.expected_facts(self, from: Int) -> List<Text> {
     facts.push("closed {@listed(closed)}")
   }
 
-  facts.sorted()
+  (facts + @expected_diagram(from)).sorted()
 }
+
+// Columns are counted from the start of the ruler.
+fn World.expected_diagram(self, from: Int) -> List<Text> {
+  here = @log[from]
+  arrow = if here.step == 1 { ">" } else { "<" }
+  var facts: List<Text> = ["ruler {here.track.ruler}", "{arrow} at {here.nose}"]
+  for at in 0..here.cells.size {
+    if here.door_symbol(at) is some(symbol) { facts.push("{symbol} at {here.column(at)}") }
+  }
+
+  for coach in here.coaches() {
+    facts.push("vehicle {words_in(@cars[coach].drawing)} at {here.span([coach])}")
+  }
+
+  labeled = here.coaches()
+    .filter(coach => @cars[coach].takes_passengers())
+    .map(coach => (coach, @ride(coach, from).last()?.track.station))
+  for run in labeled.chunks_by(((_, station)) => station) {
+    to = run[0].1 else continue  // These coaches are closed.
+    facts.push("bracket {stations[to]} at {here.span(run.map(((coach, _)) => coach))}")
+  }
+
+  facts
+}
+
+// The words are sorted, because a flip may change their order.
+fn words_in(drawn: Str) -> Text {
+  drawn.split_in(filling).filter(word => not word.is_empty()).sorted().join(" ")
+}
+
+const filling = ascii_set("[]\\/:'.!_ ")
 
 const terse_phrases = """
   language terse
@@ -333,9 +383,32 @@ const terse_phrases = """
     and = ,
   """
 
+fn printed_diagram(diagram: Str) -> List<Text> {
+  lines = diagram.lines()
+  origin = lines[0].bytes.skip(0, " ")
+  var facts: List<Text> = ["ruler {lines[0][origin..]}"]
+  for line in lines[1..] {
+    var start = 0
+    for at, symbol in line.bytes {
+      match symbol {
+        '[' | '\\' => start = at
+        ']' | '/' => {
+          kind = if symbol == ']' { "vehicle" } else { "bracket" }
+          facts.push("{kind} {words_in(line[start..at])} at {(start - origin, at - origin)}")
+        }
+        '<' | '>' | ':' | '\'' | '.' | '!' => facts.push("{Char(symbol)} at {at - origin}")
+        else => {}
+      }
+    }
+  }
+
+  facts
+}
+
 fn printed_facts(printed: Str) -> List<Text> {
-  var facts = List<Text>(), destinations = List<Text>()
-  without_commas = printed.replace(",", "")
+  var paragraphs = printed.split_text("\n\n")
+  var facts = printed_diagram(paragraphs.remove(1)), destinations = List<Text>()
+  without_commas = paragraphs.join("\n").replace(",", "")
   for line in without_commas.lines() {
     words = line.words().map(word => Text(word))
     match words {
@@ -343,7 +416,7 @@ fn printed_facts(printed: Str) -> List<Text> {
       ["to", ..] => destinations = words[1..]
       ["board" | "none", ..] => facts.extend(destinations.map(to => "{to} {words.join(" ")}"))
       ["!", coach, ..] => facts.extend(words[2..].map(door => "beyond {coach} {door}"))
-      else => {}  // The diagram has its own tests.
+      else => facts.push("unexpected: {line}")
     }
   }
 
