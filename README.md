@@ -103,6 +103,8 @@ Proved, for every train and platform:
 - A bracket is refused as never reached exactly when one of its coaches makes no call at that
   station after its first stop.
 - The doors listed as beyond the platform are exactly those that are in none of its sectors.
+- In a diagram's row of coaches, the column of the ruler where a door stops has a `!` exactly when
+  that door is beyond the platform.
 
 Only tested: reading the drawings and phrases, putting the moves together into journeys, and
 turning the results into diagrams and sentences. Besides examples, the printed diagrams, advice and warnings

@@ -10,10 +10,7 @@ pub fn Call.station(self) -> Str { @platform.name.station }
 
 // Here and below, `at` is a coach's position in the train, counted from the left.
 spec fn Call.is_in(self, at: Int, door: Door, sector: Sector) -> Bool {
-  0 <= at < @train.coaches.size
-    and sector.start
-      <= @train.left + @train.coaches[..at].sum(coach => Int(coach.length)) + door.offset
-      < sector.end
+  0 <= at < @train.coaches.size and sector.start <= @train.column_of(at) + door.offset < sector.end
 }
 
 // The coach has a door that opens on to this part of the platform.
@@ -86,12 +83,23 @@ pub fn Call.sectors_for(self, positions: [Size]) -> List<Char> {
   letters.keys().sorted()
 }
 
+// The door is in none of the platform's sectors.
+pub spec fn Call.is_beyond(self, at: Int, door: Door) -> Bool {
+  every sector in @platform.sectors { not @is_in(at, door, sector) }
+}
+
 // Door 1 of a coach is the one nearest to the front of the train.
 pub spec fn Call.is_door_beyond(self, at: Int, number: Int) -> Bool {
   coach = @train.coaches.get(at) else return false
   from_left = if @train.heading == :left { number - 1 } else { coach.doors.size - number }
-  coach.doors.get(from_left) is some(door)
-    and every sector in @platform.sectors { not @is_in(at, door, sector) }
+  coach.doors.get(from_left) is some(door) and @is_beyond(at, door)
+}
+
+// The number of the coach's door that has this index from the left.
+pub fn Call.door_number(self, at: Size, index: Size) -> Int {
+  require at < @train.coaches.size
+
+  if @train.heading == :left { index + 1 } else { @train.coaches[at].doors.size - index }
 }
 
 // The numbers of the coach's doors that miss the platform.

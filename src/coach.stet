@@ -28,9 +28,12 @@ pub data Lettering { offset: Int, text: Text }
 // Two trains may each have a coach 1, so a coach is followed by its id and not by its number.
 pub data CoachId { drawn_in: Text, number: Text }
 
+// A length includes the square bracket at each end.
+pub type Length = Size where it >= 2
+
 pub data Coach {
   id: CoachId,
-  length: Size,
+  length: Length,
   doors: List<Door>,  // from left to right
   offers: List<Offer> = [],
   destination: Text? = none,  // A vehicle that offers nothing needs none.

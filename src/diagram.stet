@@ -5,19 +5,35 @@ import ./routes { Routes }
 
 data Bracket { station: Text, start: Int, end: Int }
 
+// Among the coaches before this position, a door is drawn as "!" just if it's beyond the platform.
+// `indent` is where the ruler begins, on the line above.
+spec fn shows_doors(row: [u8], indent: Int, call: Call, before: Int) -> Bool {
+  every at, coach in call.train.coaches {
+    at >= before or every door in coach.doors {
+      row.get(indent + call.train.column_of(at) + door.offset) is some(cell)
+        and (cell == '!') == call.is_beyond(at, door)
+    }
+  }
+}
+
 // `label` gives the words for a station, and is told how many columns there's room for.
 pub fn draw(routes: Routes, index: Size, label: fn(Str, Int) -> Text) -> List<Text> {
-  call = routes.calls[index]
-  train = call.train
-  row_start = min(train.nose(), train.left)
-  margin = min(row_start, 0)  // The train may reach further left than the ruler.
+  require index < routes.calls.size
+  spec here = routes.calls[index]
+  claim result.size >= 2 and result[0].ends_with(here.platform.ruler)
+  claim shows_doors(
+    result[1],
+    result[0].size - here.platform.ruler.size,
+    here,
+    here.train.coaches.size,
+  )
 
-  boxes = List.filled_by(train.coaches.size, at => draw_coach(call, at)).join("")
-  row = if train.heading == :left { "<{boxes}" } else { "{boxes}>" }
-  var lines: List<Text> = [
-    " ".repeat(-margin) + call.platform.ruler,
-    " ".repeat(row_start - margin) + row,
-  ]
+  call = routes.calls[index]
+
+  // The train may reach further left than the ruler.
+  row_start = min(call.train.nose(), call.train.left)
+  margin = min(row_start, 0)  // The train may reach further left than the ruler.
+  var lines: List<Text> = [" ".repeat(-margin) + call.platform.ruler, draw_row(call, -margin)]
 
   var below = "", column = margin
   for bracket in brackets(routes, index) {
@@ -30,21 +46,48 @@ pub fn draw(routes: Routes, index: Size, label: fn(Str, Int) -> Text) -> List<Te
   lines
 }
 
-// A door that's beyond the platform is drawn as "!".
-fn draw_coach(call: Call, at: Size) -> Text {
+fn draw_row(call: Call, indent: Int) -> Text {
+  claim shows_doors(result, indent, call, call.train.coaches.size)
+
+  train = call.train
+  var row = List.filled(indent + train.left, u8(' '))
+  if train.heading == :left { row[row.size - 1] = '<' }
+  for at in 0..train.coaches.size {
+    invariant row.size == indent + train.column_of(at)
+    invariant shows_doors(row, indent, call, at)
+
+    row.extend(draw_coach(call, at))
+  }
+
+  if train.heading == :right { row.push('>') }
+  row.into_text() else panic("a coach's lettering is ASCII")
+}
+
+// The "!" doors come from the same list as the warnings below the diagram.
+fn draw_coach(call: Call, at: Size) -> List<u8> {
+  require at < call.train.coaches.size
+  claim result.size == call.train.coaches[at].length
+  claim every door in call.train.coaches[at].doors {
+    result.get(door.offset) is some(cell) and (cell == '!') == call.is_beyond(at, door)
+  }
+
   coach = call.train.coaches[at]
   var cells = "[{" ".repeat(coach.length - 2)}]".into_bytes()
   for run in coach.lettering {
     for index, byte in run.text.bytes { cells[run.offset + index] = byte }
   }
 
-  left = call.train.left_of(at)
-  for door in coach.doors {
-    is_beyond = call.platform.sector_at(left + door.offset) is none
-    cells[door.offset] = if is_beyond { '!' } else { door.side.symbol }
+  beyond = call.doors_beyond(at)
+  for index, door in coach.doors {
+    invariant every earlier in coach.doors[..index] {
+      cells.get(earlier.offset) is some(cell) and (cell == '!') == call.is_beyond(at, earlier)
+    }
+
+    is_listed = beyond.has(call.door_number(at, index))
+    cells[door.offset] = if is_listed { '!' } else { door.side.symbol }
   }
 
-  cells.into_text() else panic("a coach's lettering is ASCII")
+  cells
 }
 
 // Neighbors with one destination share a bracket. It runs on under a dining car, but not under a

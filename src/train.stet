@@ -12,6 +12,13 @@ pub data Train {
   left: Int = 0,  // the first column of the leftmost coach
 }
 
+// Where the coach at this position begins, in the words of a claim.
+pub spec fn Train.column_of(self, at: Int) -> Int {
+  require 0 <= at <= @coaches.size
+
+  @left + @coaches[..at].sum(coach => Int(coach.length))
+}
+
 // The first column of the coach at this position.
 pub fn Train.left_of(self, at: Size) -> Int {
   require at <= @coaches.size
