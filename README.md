@@ -105,6 +105,8 @@ Proved, for every train and platform:
 - The doors listed as beyond the platform are exactly those that are in none of its sectors.
 - In a diagram's row of coaches, the column of the ruler where a door stops has a `!` exactly when
   that door is beyond the platform.
+- The brackets chosen for a diagram give each open coach its own destination and no other, and
+  give a closed coach none.
 
 Only tested: reading the drawings and phrases, putting the moves together into journeys, and
 turning the results into diagrams and sentences. Besides examples, the printed diagrams, advice and warnings

@@ -1,9 +1,10 @@
 // Draws a train beneath its platform's ruler.
 import unicode
 import ./call { Call }
-import ./routes { Routes }
+import ./routes { Routes, arrives_open }
 
-data Bracket { station: Text, start: Int, end: Int }
+// A bracket is under the coaches at the positions from `first` to `last`.
+data Bracket { station: Text, first: Size, last: Size }
 
 // Among the coaches before this position, a door is drawn as "!" just if it's beyond the platform.
 // `indent` is where the ruler begins, on the line above.
@@ -37,9 +38,11 @@ pub fn draw(routes: Routes, index: Size, label: fn(Str, Int) -> Text) -> List<Te
 
   var below = "", column = margin
   for bracket in brackets(routes, index) {
-    room = bracket.end - bracket.start - 2
-    below += " ".repeat(bracket.start - column) + draw_bracket(label(bracket.station, room), room)
-    column = bracket.end
+    start = call.train.left_of(bracket.first)
+    end = call.train.left_of(bracket.last + 1)
+    room = end - start - 2
+    below += " ".repeat(start - column) + draw_bracket(label(bracket.station, room), room)
+    column = end
   }
 
   if not below.is_empty() { lines.push(below) }
@@ -90,19 +93,49 @@ fn draw_coach(call: Call, at: Size) -> List<u8> {
   cells
 }
 
+// An open passenger coach has a bracket for its own destination and no other. A closed one has
+// none.
+spec fn is_bracketed(brackets: [Bracket], at: Int, destination: Text?, is_open: Bool) -> Bool {
+  station = destination else return true
+  (every bracket in brackets {
+    if bracket.first <= at <= bracket.last { is_open and bracket.station == station }
+  }) and (not is_open or any bracket in brackets { bracket.first <= at <= bracket.last })
+}
+
 // Neighbors with one destination share a bracket. It runs on under a dining car, but not under a
 // coach that's closed.
 fn brackets(routes: Routes, index: Size) -> List<Bracket> {
-  train = routes.calls[index].train
+  require index < routes.calls.size
+  claim every at, coach in routes.calls[index].train.coaches {
+    is_bracketed(result, at, coach.destination, arrives_open(routes.calls, coach, index + 1))
+  }
+
+  coaches = routes.calls[index].train.coaches
   var found = List<Bracket>(), previous: Text? = none
-  for at, coach in train.coaches {
+  for at, coach in coaches {
+    invariant every bracket in found { bracket.first <= bracket.last < at }
+    invariant every done in 0..at {
+      is_bracketed(
+        found,
+        done,
+        coaches[done].destination,
+        arrives_open(routes.calls, coaches[done], index + 1),
+      )
+    }
+
+    invariant if previous is some(station) {
+      found.last() is some(bracket)
+        and bracket.station == station
+        and every since in bracket.last + 1..at { coaches[since].destination is none }
+    }
+
     station = coach.destination else continue
     if not routes.leaves_open(coach, index) {
       previous = none
     } else if previous == station {
-      found[found.size - 1].end = train.left_of(at + 1)
+      found[found.size - 1].last = at
     } else {
-      found.push(Bracket { station, start: train.left_of(at), end: train.left_of(at + 1) })
+      found.push(Bracket { station, first: at, last: at })
       previous = station
     }
   }

@@ -12,7 +12,7 @@ spec fn is_at(calls: [Call], call: Int, at: Int, id: CoachId) -> Bool {
 }
 
 // A coach takes passengers until its last call at the station in its bracket.
-spec fn arrives_open(calls: [Call], coach: Coach, call: Int) -> Bool {
+pub spec fn arrives_open(calls: [Call], coach: Coach, call: Int) -> Bool {
   any last in call..calls.size {
     any at: Int {
       is_at(calls, last, at, coach.id) and coach.destination == calls[last].platform.name.station
