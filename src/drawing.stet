@@ -5,12 +5,19 @@
 import unicode
 import ./coach { Coach, CoachId, Door, Lettering, Offer, Side }
 import ./source { Line, Section }
-import ./train { Heading, Train }
+import ./train { Heading, Train, have_distinct_numbers }
 
 data Bracket { station: Text, start: Int, end: Int }
 
+// No coach can be mistaken for another, in this drawing or in one with another name.
+pub spec fn have_own_ids(coaches: [Coach], name: Str) -> Bool {
+  have_distinct_numbers(coaches) and every coach in coaches { coach.id.drawn_in == name }
+}
+
 // `abbreviations` has the station that each one stands for.
 pub fn read(name: Str, section: Section, abbreviations: Map<Text, Text>) -> Train {
+  claim if succeeds { have_own_ids(result.coaches, name) }
+
   if section.body.size is not 1..=2 {
     fail section.head.mistake("a train needs a row of coaches, and a row of brackets below it")
   }
@@ -40,6 +47,8 @@ pub fn read(name: Str, section: Section, abbreviations: Map<Text, Text>) -> Trai
 }
 
 fn read_row(name: Str, line: Line) -> Train {
+  claim if succeeds { have_own_ids(result.coaches, name) }
+
   row = line.text.trim()
   heading: Heading = match (row.starts_with("<"), row.ends_with(">")) {
     (true, false) => :left

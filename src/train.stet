@@ -1,5 +1,5 @@
 // A train standing on a track, and the ways in which it can move.
-import ./coach { Coach, is_flip }
+import ./coach { Coach, CoachId, is_flip }
 
 pub table Heading | arrow: u8 {
   left            | '<'
@@ -36,6 +36,16 @@ pub fn Train.nose(self) -> Int {
   }
 }
 
+pub spec fn Train.has(self, id: CoachId) -> Bool {
+  any coach in @coaches { coach.id == id }
+}
+
+pub spec fn have_distinct_numbers(coaches: [Coach]) -> Bool {
+  every a in 0..coaches.size {
+    every b in 0..coaches.size { a == b or coaches[a].id.number != coaches[b].id.number }
+  }
+}
+
 pub spec fn is_flipped_row(a: [Coach], b: [Coach]) -> Bool {
   a.size == b.size and every at in 0..a.size { is_flip(a[at], b[a.size - 1 - at]) }
 }
@@ -60,6 +70,9 @@ pub fn Train.stopped_at(self, mark: Int, heading: Heading) -> Train {
   } else {
     is_flipped_row(@coaches, result.coaches)
   }
+
+  claim every id: CoachId { result.has(id) == @has(id) }
+  claim if have_distinct_numbers(@coaches) { have_distinct_numbers(result.coaches) }
 
   var train = Train { coaches: @coaches_facing(heading), heading }
   train.left = mark - train.nose()
@@ -121,6 +134,17 @@ pub fn Train.split(self, numbers: [Text]) -> Halves {
       and are_named(numbers, result.portion.coaches, result.rest.coaches)
   }
 
+  claim if succeeds {
+    every id: CoachId {
+      result.portion.has(id) == (@has(id) and numbers.has(id.number))
+        and result.rest.has(id) == (@has(id) and not numbers.has(id.number))
+    }
+  }
+
+  claim if succeeds and have_distinct_numbers(@coaches) {
+    have_distinct_numbers(result.rest.coaches) and have_distinct_numbers(result.portion.coaches)
+  }
+
   // A split that can be made isn't refused.
   claim every gap in 1..@coaches.size {
     if are_named(numbers, @coaches[..gap], @coaches[gap..])
@@ -152,6 +176,19 @@ pub fn Train.joined_by(self, other: Train, heading: Heading) -> Train {
   claim if succeeds {
     result.heading == @heading
       and make_up(self, other.stopped_at(@end_met_by(heading), heading), result)
+  }
+
+  // It doesn't pass through the standing train, so one that's heading left stays on the right.
+  claim if succeeds {
+    lies_in(self, result, if heading == :left { 0 } else { other.coaches.size })
+  }
+
+  claim if succeeds {
+    every id: CoachId { result.has(id) == (@has(id) or other.has(id)) }
+  }
+
+  claim if succeeds and have_distinct_numbers(@coaches) and have_distinct_numbers(other.coaches) {
+    have_distinct_numbers(result.coaches)
   }
 
   for coach in other.coaches {
