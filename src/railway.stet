@@ -1,9 +1,11 @@
 // Carries the trains along their journeys, in the order that the editor wrote them.
 import ./call { Call }
+import ./coach { CoachId }
+import ./drawing { have_own_ids }
 import ./platform { Platform, PlatformName }
 import ./source { Line }
 import ./steps { Join, Step, Stop }
-import ./train { CouplingError, Heading, Train }
+import ./train { CouplingError, Heading, Train, have_distinct_numbers }
 
 // Stops are numbered as they're made, so the calls of any one coach have rising numbers.
 data NumberedCall { stop_number: Int, call: Call }
@@ -15,11 +17,42 @@ pub type Railway {
   departed: List<NumberedCall> = [],
   stops_made: Int = 0,
 }
+  claim every name, here in @standing { here.call.name == name and not @in_depot.has(name) }
+
+  // No coach is in two trains at once, or twice in one.
+  claim every id: CoachId {
+    every a: Text {
+      every b: Text {
+        if @is_in(id, a) and @is_in(id, b) { a == b }
+      }
+    }
+  }
+
+  claim every _, train in @in_depot { have_distinct_numbers(train.coaches) }
+  claim every _, here in @standing { have_distinct_numbers(here.call.train.coaches) }
+  claim every gone in @departed { have_distinct_numbers(gone.call.train.coaches) }
+
+// The coach is now in the train with this name.
+pub spec fn Railway.is_in(self, id: CoachId, name: Text) -> Bool {
+  (@in_depot.get(name) is some(train) and train.has(id))
+    or (@standing.get(name) is some(here) and here.call.train.has(id))
+}
+
+pub spec fn Railway.has_coach(self, id: CoachId) -> Bool {
+  any name: Text { @is_in(id, name) }
+}
 
 pub fn Railway.new(
   take platforms: Map<PlatformName, Frozen<Platform>>,
   take trains: Map<Text, Train>,
 ) -> Railway {
+  proved require every name, train in trains { have_own_ids(train.coaches, name) }
+  claim every id: CoachId {
+    every name: Text {
+      result.is_in(id, name) == ((old trains).get(name) is some(train) and train.has(id))
+    }
+  }
+
   Railway { platforms, in_depot: trains }
 }
 
@@ -37,12 +70,19 @@ pub fn Railway.into_calls(take self) -> List<Call> {
 
 // Moves the named train on from wherever it is.
 pub fn Railway.run(edit self, first_name: Str, head: Line, steps: [Step]) {
+  // No coach is lost, and none appears from nowhere.
+  claim if succeeds {
+    every id: CoachId { @has_coach(id) == (old self).has_coach(id) }
+  }
+
   if not @has_train(first_name) {
     fail head.mistake("there's no train {first_name} at this point")
   }
 
   var name: Text = first_name
   for step in steps {
+    invariant every id: CoachId { @has_coach(id) == (old self).has_coach(id) }
+
     match step.action {
       :stop(stop) => name = @stop(name, stop, step.line)
       :reversal => @reverse(name, step.line)
@@ -53,6 +93,10 @@ pub fn Railway.run(edit self, first_name: Str, head: Line, steps: [Step]) {
 
 // Returns the train's name from here on, which a join may change.
 fn Railway.stop(edit self, name: Str, stop: Stop, line: Line) -> Text {
+  claim if succeeds {
+    every id: CoachId { @has_coach(id) == (old self).has_coach(id) }
+  }
+
   platform = @platforms.get(stop.platform)
     else fail line.mistake("there's no ruler for platform {stop.platform}")
   heading = stop.heading else only_heading(platform, line)
@@ -78,6 +122,15 @@ fn only_heading(platform: Platform, line: Line) -> Heading {
 }
 
 fn Railway.depart(edit self, name: Str) -> Train {
+  claim have_distinct_numbers(result.coaches)
+    and not @in_depot.has(name)
+    and not @standing.has(name)
+  claim every id: CoachId {
+    result.has(id) == (old self).is_in(id, name) and every other: Text {
+      @is_in(id, other) == (other != name and (old self).is_in(id, other))
+    }
+  }
+
   if @in_depot.swap_remove(name) is some(train) { return train }
 
   var leaving = @standing.swap_remove(name) else panic("run only moves a train that exists")
@@ -106,11 +159,19 @@ fn Railway.couple(
 }
 
 fn Railway.reverse(edit self, name: Str, line: Line) {
+  claim every id: CoachId {
+    every train: Text { @is_in(id, train) == (old self).is_in(id, train) }
+  }
+
   edit here = @standing.get(name) else fail line.mistake("{name} has to stop before it can reverse")
   here.call.train = here.call.train.reversed()
 }
 
 fn Railway.split(edit self, name: Str, numbers: [Text], portion_name: Str, line: Line) {
+  claim if succeeds {
+    every id: CoachId { @has_coach(id) == (old self).has_coach(id) }
+  }
+
   @check_name_is_free(portion_name, line)
   edit here = @standing.get(name) else fail line.mistake("{name} has to stop before it can split")
   halves = here.call.train.split(numbers) catch e { fail line.mistake(explain(e)) }

@@ -1,5 +1,5 @@
 // Puts the sections of the editor's files together, and runs the journeys.
-import ./drawing
+import ./drawing { have_own_ids }
 import ./language { Language }
 import ./platform { Platform, PlatformName }
 import ./railway { Railway }
@@ -101,6 +101,10 @@ fn read_abbreviations(sections: [Section]) -> Map<Text, Text> {
 }
 
 fn read_trains(sections: [Section], abbreviations: Map<Text, Text>) -> Map<Text, Train> {
+  claim if succeeds {
+    every name, train in result { have_own_ids(train.coaches, name) }
+  }
+
   var trains = Map<Text, Train>()
   for section in sections {
     name = name_of(section)
