@@ -5,9 +5,10 @@ import ./drawing { have_own_ids }
 import ./platform { Platform, PlatformName }
 import ./source { Line }
 import ./steps { Join, Step, Stop }
+import ./trail { Move, moves_of, name_after, trail_of }
 import ./train { CouplingError, Heading, Train, have_distinct_numbers }
 
-// Stops are numbered as they're made, so the calls of any one coach have rising numbers.
+// Stops are numbered as they're made. The portions of a split share their stop's number.
 data NumberedCall { stop_number: Int, call: Call }
 
 pub type Railway {
@@ -16,7 +17,9 @@ pub type Railway {
   standing: Map<Text, NumberedCall> = Map(),
   departed: List<NumberedCall> = [],
   stops_made: Int = 0,
+  pub readonly moves: ProofOnly<List<Move>> = proof_only([]),  // every line that has been run
 }
+  claim every name, platform in @platforms { platform.name == name }
   claim every name, here in @standing { here.call.name == name and not @in_depot.has(name) }
 
   // No coach is in two trains at once, or twice in one.
@@ -32,6 +35,42 @@ pub type Railway {
   claim every _, here in @standing { have_distinct_numbers(here.call.train.coaches) }
   claim every gone in @departed { have_distinct_numbers(gone.call.train.coaches) }
 
+  // Each coach is in the train that the lines so far have put it in, and has made just their stops.
+  claim every id: CoachId {
+    every name: Text {
+      if @is_in(id, name) {
+        trail_of(id, @moves).train == name
+          and trail_of(id, @moves).platforms == platforms_of(@departed, id) + @platform_of(name)
+      }
+    }
+  }
+
+  // The calls of any one coach have rising numbers.
+  claim every gone in @departed { gone.stop_number <= @stops_made }
+  claim every _, here in @standing {
+    here.stop_number <= @stops_made and every gone in @departed { may_follow(here, gone) }
+  }
+
+  claim every later in 0..@departed.size {
+    every earlier in 0..later { may_follow(@departed[later], @departed[earlier]) }
+  }
+
+spec fn may_follow(later: NumberedCall, earlier: NumberedCall) -> Bool {
+  earlier.stop_number < later.stop_number or every id: CoachId {
+    not (earlier.call.train.has(id) and later.call.train.has(id))
+  }
+}
+
+spec fn platforms_of(calls: [NumberedCall], id: CoachId) -> [PlatformName] {
+  calls.filter(each => each.call.train.has(id)).map(each => each.call.platform.name)
+}
+
+// This is empty for a train in the depot.
+spec fn Railway.platform_of(self, name: Text) -> [PlatformName] {
+  here = @standing.get(name) else return []
+  [here.call.platform.name]
+}
+
 // The coach is now in the train with this name.
 pub spec fn Railway.is_in(self, id: CoachId, name: Text) -> Bool {
   (@in_depot.get(name) is some(train) and train.has(id))
@@ -46,12 +85,15 @@ pub fn Railway.new(
   take platforms: Map<PlatformName, Frozen<Platform>>,
   take trains: Map<Text, Train>,
 ) -> Railway {
+  proved require every name, platform in platforms { platform.name == name }
   proved require every name, train in trains { have_own_ids(train.coaches, name) }
   claim every id: CoachId {
     every name: Text {
       result.is_in(id, name) == ((old trains).get(name) is some(train) and train.has(id))
     }
   }
+
+  claim result.moves == []
 
   Railway { platforms, in_depot: trains }
 }
@@ -70,6 +112,8 @@ pub fn Railway.into_calls(take self) -> List<Call> {
 
 // Moves the named train on from wherever it is.
 pub fn Railway.run(edit self, first_name: Str, head: Line, steps: [Step]) {
+  claim if succeeds { @moves == old @moves + moves_of(first_name, steps) }
+
   // No coach is lost, and none appears from nowhere.
   claim if succeeds {
     every id: CoachId { @has_coach(id) == (old self).has_coach(id) }
@@ -80,7 +124,9 @@ pub fn Railway.run(edit self, first_name: Str, head: Line, steps: [Step]) {
   }
 
   var name: Text = first_name
-  for step in steps {
+  for done, step in steps {
+    invariant name == name_after(first_name, steps[..done])
+    invariant @moves == old @moves + moves_of(first_name, steps[..done])
     invariant every id: CoachId { @has_coach(id) == (old self).has_coach(id) }
 
     match step.action {
@@ -109,6 +155,7 @@ fn Railway.stop(edit self, name: Str, stop: Stop, line: Line) -> Text {
     Call { name, train: moving.stopped_at(mark.column, heading), platform }
   }
 
+  @moves = proof_only(@moves + [Move { train: name, action: :stop(stop) }])
   @stops_made += 1
   @standing[call.name] = NumberedCall { stop_number: @stops_made, call }
   call.name
@@ -165,6 +212,7 @@ fn Railway.reverse(edit self, name: Str, line: Line) {
 
   edit here = @standing.get(name) else fail line.mistake("{name} has to stop before it can reverse")
   here.call.train = here.call.train.reversed()
+  @moves = proof_only(@moves + [Move { train: name, action: :reversal }])
 }
 
 fn Railway.split(edit self, name: Str, numbers: [Text], portion_name: Str, line: Line) {
@@ -182,6 +230,7 @@ fn Railway.split(edit self, name: Str, numbers: [Text], portion_name: Str, line:
   }
 
   @standing[portion_name] = portion
+  @moves = proof_only(@moves + [Move { train: name, action: :split(numbers, portion_name) }])
 }
 
 fn Railway.check_name_is_free(self, name: Str, line: Line) {

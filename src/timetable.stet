@@ -69,6 +69,10 @@ fn check_brackets(train: Train, section: Section, routes: Routes) {
 }
 
 fn read_platforms(sections: [Section]) -> Map<PlatformName, Frozen<Platform>> {
+  claim if succeeds {
+    every name, platform in result { platform.name == name }
+  }
+
   var platforms = Map<PlatformName, Frozen<Platform>>()
   for section in sections {
     name = platform.read_name(name_of(section), section.head)

@@ -1,0 +1,52 @@
+// What the lines of the journeys mean for one coach. This is the specification that railway.stet is
+// proved against, and none of it runs.
+import ./coach { CoachId }
+import ./platform { PlatformName }
+import ./steps { Action, Step }
+
+// A line of a journey, and the train that it moves.
+pub spec data Move { train: Text, action: Action }
+
+// The train that a coach is in, and the platforms that it has stopped at, in order.
+pub spec data Trail { train: Text, platforms: List<PlatformName> }
+
+// A journey's train takes the name that a join gives it.
+pub spec fn name_after(first_name: Text, steps: [Step]) -> Text {
+  last = steps.last() else return first_name
+  if last.action is :stop(stop) and stop.join is some(join) { return join.name }
+  name_after(first_name, steps[..steps.size - 1])
+}
+
+pub spec fn moves_of(first_name: Text, steps: [Step]) -> [Move] {
+  last = steps.last() else return []
+  earlier = steps[..steps.size - 1]
+  moves_of(first_name, earlier)
+    + [Move { train: name_after(first_name, earlier), action: last.action }]
+}
+
+pub spec fn trail_of(id: CoachId, moves: [Move]) -> Trail {
+  last = moves.last() else return Trail { train: id.drawn_in, platforms: [] }
+  trail_of(id, moves[..moves.size - 1]).after(last, id.number)
+}
+
+spec fn Trail.after(self, move: Move, number: Text) -> Trail {
+  is_moved = @train == move.train
+  match move.action {
+    :reversal => self
+    :split(numbers, portion) => if is_moved and numbers.has(number) {
+      Trail { ..self, train: portion }
+    } else {
+      self
+    }
+
+    // A coach that's standing when another train joins it makes no new stop.
+    :stop(stop) => Trail {
+      train: if stop.join is some(join) and (is_moved or @train == join.standing) {
+        join.name
+      } else {
+        @train
+      },
+      platforms: if is_moved { @platforms + [stop.platform] } else { @platforms },
+    }
+  }
+}
