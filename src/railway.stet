@@ -1,4 +1,6 @@
 // Carries the trains along their journeys, in the order that the editor wrote them.
+part proofs/railway
+
 import ./call { Call }
 import ./coach { CoachId }
 import ./drawing { have_own_ids }
@@ -45,6 +47,13 @@ pub type Railway {
     }
   }
 
+  claim every gone in @departed { gone.call.departs }
+  claim every _, here in @standing { not here.call.departs }
+
+  claim every _, train in @in_depot {
+    every gone in @departed { share_no_coach(train, gone.call.train) }
+  }
+
   // The calls of any one coach have rising numbers.
   claim every gone in @departed { gone.stop_number <= @stops_made }
   claim every _, here in @standing {
@@ -56,13 +65,19 @@ pub type Railway {
   }
 
 spec fn may_follow(later: NumberedCall, earlier: NumberedCall) -> Bool {
-  earlier.stop_number < later.stop_number or every id: CoachId {
-    not (earlier.call.train.has(id) and later.call.train.has(id))
-  }
+  earlier.stop_number < later.stop_number or share_no_coach(earlier.call.train, later.call.train)
+}
+
+spec fn share_no_coach(a: Train, b: Train) -> Bool {
+  every id: CoachId { not (a.has(id) and b.has(id)) }
+}
+
+spec fn calls_with(calls: [NumberedCall], id: CoachId) -> [NumberedCall] {
+  calls.filter(each => each.call.train.has(id))
 }
 
 spec fn platforms_of(calls: [NumberedCall], id: CoachId) -> [PlatformName] {
-  calls.filter(each => each.call.train.has(id)).map(each => each.call.platform.name)
+  calls_with(calls, id).map(each => each.call.platform.name)
 }
 
 // This is empty for a train in the depot.
@@ -102,11 +117,44 @@ pub fn Railway.is_in_depot(self, name: Str) -> Bool { @in_depot.has(name) }
 
 fn Railway.has_train(self, name: Str) -> Bool { @in_depot.has(name) or @standing.has(name) }
 
+pub spec fn stops_of(calls: [Call], id: CoachId) -> [PlatformName] {
+  calls.filter(call => call.train.has(id)).map(call => call.platform.name)
+}
+
+// The coach departs from each of its calls but the last.
+pub spec fn ends_at_last_call(calls: [Call], id: CoachId) -> Bool {
+  own = calls.filter(call => call.train.has(id))
+  every at, call in own { call.departs == (at < own.size - 1) }
+}
+
 // Every call so far, in the order of the stops. A train that's still standing ends where it is.
 pub fn Railway.into_calls(take self) -> List<Call> {
+  // A coach's calls are the stops that it made, in that order, with none missing or repeated.
+  claim every id: CoachId {
+    if (old self).has_coach(id) { stops_of(result, id) == trail_of(id, old @moves).platforms }
+  }
+
+  claim every id: CoachId {
+    if (old self).has_coach(id) { ends_at_last_call(result, id) }
+  }
+
+  claim every call in result { have_distinct_numbers(call.train.coaches) }
+
   var all = @departed + @standing.values(), calls = List<Call>()
   all.sort_by_int(numbered => numbered.stop_number)
+  spec sorted = all
   for numbered in take all { calls.push(numbered.call) }
+  prove identical(calls, sorted.map(numbered => numbered.call))
+  prove every id: CoachId {
+    every name: Text {
+      if (old self).is_in(id, name) {
+        stops_of(calls, id) == trail_of(id, old @moves).platforms and ends_at_last_call(calls, id)
+      }
+    }
+  } by {
+    sorted_calls_follow_the_trail(old self, sorted, id, name)
+  }
+
   calls
 }
 
