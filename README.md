@@ -94,8 +94,10 @@ Proved, for every train and platform:
 - A reversal, a split or a join loses and doubles no coach, and moves none that was standing.
   Some coaches at either end can always be uncoupled, and any two trains can be coupled unless they
   share a coach number.
-- A whole journey loses no coach. No coach is ever in two trains at once, and no train has two
-  vehicles with one number.
+- A whole timetable loses no coach, and has none that wasn't drawn. No coach is ever in two trains
+  at once, and no train has two vehicles with one number.
+- Each coach's calls are exactly the stops that the journeys' lines give it, through any splits and
+  joins, and are in that order. Its train ends at the last of them, and at no other.
 - Given where each train stands at each station, the coaches chosen for a passenger are exactly
   those that have the class or the bicycle space, have a door on to this platform, and later reach
   the passenger's station, still open and with a door on to the platform there. Any trip to

@@ -19,10 +19,17 @@ pub type Railway {
   standing: Map<Text, NumberedCall> = Map(),
   departed: List<NumberedCall> = [],
   stops_made: Int = 0,
+  pub readonly drawn: ProofOnly<Map<Text, Train>>,
   pub readonly moves: ProofOnly<List<Move>> = proof_only([]),  // every line that has been run
 }
   claim every name, platform in @platforms { platform.name == name }
   claim every name, here in @standing { here.call.name == name and not @in_depot.has(name) }
+
+  // No coach appears from nowhere.
+  claim every id: CoachId {
+    is_drawn(@drawn, id)
+      or (not @has_coach(id) and every gone in @departed { not gone.call.train.has(id) })
+  }
 
   // No coach is in two trains at once, or twice in one.
   claim every id: CoachId {
@@ -86,6 +93,10 @@ spec fn Railway.platform_of(self, name: Text) -> [PlatformName] {
   [here.call.platform.name]
 }
 
+pub spec fn is_drawn(trains: Map<Text, Train>, id: CoachId) -> Bool {
+  any _, train in trains { train.has(id) }
+}
+
 // The coach is now in the train with this name.
 pub spec fn Railway.is_in(self, id: CoachId, name: Text) -> Bool {
   (@in_depot.get(name) is some(train) and train.has(id))
@@ -110,7 +121,7 @@ pub fn Railway.new(
 
   claim result.moves == []
 
-  Railway { platforms, in_depot: trains }
+  Railway { platforms, drawn: proof_only(trains), in_depot: trains }
 }
 
 pub fn Railway.is_in_depot(self, name: Str) -> Bool { @in_depot.has(name) }
@@ -138,6 +149,10 @@ pub fn Railway.into_calls(take self) -> List<Call> {
     if (old self).has_coach(id) { ends_at_last_call(result, id) }
   }
 
+  claim every id: CoachId {
+    is_drawn(old @drawn, id) or every call in result { not call.train.has(id) }
+  }
+
   claim every call in result { have_distinct_numbers(call.train.coaches) }
 
   var all = @departed + @standing.values(), calls = List<Call>()
@@ -162,7 +177,9 @@ pub fn Railway.into_calls(take self) -> List<Call> {
 pub fn Railway.run(edit self, first_name: Str, head: Line, steps: [Step]) {
   claim if succeeds { @moves == old @moves + moves_of(first_name, steps) }
 
-  // No coach is lost, and none appears from nowhere.
+  claim identical(@drawn, old @drawn)
+
+  // No coach is lost.
   claim if succeeds {
     every id: CoachId { @has_coach(id) == (old self).has_coach(id) }
   }

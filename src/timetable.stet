@@ -1,18 +1,34 @@
 // Puts the sections of the editor's files together, and runs the journeys.
+import ./coach { CoachId }
 import ./drawing { have_own_ids }
 import ./language { Language }
 import ./platform { Platform, PlatformName }
-import ./railway { Railway }
+import ./railway { Railway, ends_at_last_call, is_drawn, stops_of }
 import ./routes { Routes, gets_there }
 import ./source { Section }
 import ./steps
-import ./train { Train }
+import ./trail { Move, trail_of }
+import ./train { Train, have_distinct_numbers }
 
-pub data Timetable {
-  routes: Routes,
-  languages: Map<Text, Language>,
-  abbreviations: Map<Text, Text>,
+pub type Timetable {
+  pub readonly routes: Routes,
+  pub readonly languages: Map<Text, Language>,
+  pub readonly abbreviations: Map<Text, Text>,
+  drawn: ProofOnly<Map<Text, Train>>,
+  moves: ProofOnly<List<Move>>,  // the lines of all the journeys
 }
+  // The advice takes a later index in the calls to be a later stop of the coach. This is why it
+  // may.
+  claim every id: CoachId {
+    if is_drawn(@drawn, id) {
+      stops_of(@routes.calls, id) == trail_of(id, @moves).platforms
+        and ends_at_last_call(@routes.calls, id)
+    } else {
+      every call in @routes.calls { not call.train.has(id) }
+    }
+  }
+
+  claim every call in @routes.calls { have_distinct_numbers(call.train.coaches) }
 
 type Kind = platform | train | journey | language | abbreviation
 
@@ -37,6 +53,9 @@ pub fn read(sections: [Section]) -> Timetable {
   trains = read_trains(drawings, abbreviations)
   var railway = Railway(read_platforms(of_kind(sections, :platform)), trains)
   for journey in of_kind(sections, :journey) {
+    invariant identical(railway.drawn, trains)
+    invariant every id: CoachId { railway.has_coach(id) == is_drawn(trains, id) }
+
     railway.run(name_of(journey), journey.head, steps.read(journey.body))
   }
 
@@ -44,13 +63,20 @@ pub fn read(sections: [Section]) -> Timetable {
     fail idle.head.mistake("{name_of(idle)} needs a journey with some stops")
   }
 
+  moves = railway.moves
   routes = Routes(railway.into_calls())
   for section in drawings {
     train = trains.get(name_of(section)) else panic("every drawing was read")
     check_brackets(train, section, routes)
   }
 
-  Timetable { routes, languages: read_languages(of_kind(sections, :language)), abbreviations }
+  Timetable {
+    routes,
+    languages: read_languages(of_kind(sections, :language)),
+    abbreviations,
+    drawn: proof_only(trains),
+    moves,
+  }
 }
 
 fn check_brackets(train: Train, section: Section, routes: Routes) {
