@@ -68,6 +68,7 @@ test "faulty brackets are refused" {
     (`\______/`, misdrawn),
     (` \_ Brig _/`, "f:3: coach 2 has no destination bracket below it"),
     (` \_ Brig __/\ Sion _/`, "f:3: coach 2 is above the brackets for both Brig and Sion"),
+    (` \_ Brig_/\_ Sion __/`, "f:3: coach 1 is above the brackets for both Brig and Sion"),
     (` \______ Brig ______/\Sion/`, "f:3: the bracket for Sion isn't under any passenger coach"),
   ] {
     expect mistake_of(() => drawn("<[: 1 1st ][: 2 2nd ]", brackets)) == message

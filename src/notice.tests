@@ -49,3 +49,27 @@ test "an abbreviation is printed only where the name doesn't fit" {
   )
   expect lines[4] == `    \_ IO _/\_ Y __/\ Interlaken Ost _/`
 }
+
+// A notice in French, which has this name for Z. The bracket has room for seven columns.
+fn with_z_as(name: Str) -> List<Text> {
+  journeys = [
+    "stop X; stop Z; stop W / abbreviation Ex = X",
+    `train Q; <[: 1 1st]; \_ Z _/ / journey Q; stop X; stop Z`,
+  ]
+  translated = phrases.replace("station Thun = Thoune", "station Z = {name}")
+  plan = timetable.read(source.sections("f", translated + small_world(journeys.join(" / "))))
+  french = plan.languages.get("fr") else panic("the sample phrases have French")
+  write(plan, 3, french).lines().map(line => Text(line.trim()))
+}
+
+test "a bracket has the same translation as the advice, and is as long as its coach" {
+  for (name, bracket) in [
+    ("Zoé", `\_ Zoé _/`),
+    ("Zürch", `\ Zürch /`),
+    ("Zénithé", `\Zénithé/`),
+    ("Zofingue", `\Zofing…/`),
+    ("苏黎", `\ 苏黎 _/`),
+  ] {
+    expect with_z_as(name)[4..7] == [bracket, "", "Pour {name}"]
+  }
+}

@@ -39,6 +39,12 @@ test "a train divides, and its portions meet again under a new name" {
     == ["Q X 2:1<", "P X 5:23<", "Q Y 6:1>", "R Z 6:123>", "R X 2:321< ends"]
 }
 
+test "a train may join another at its first stop, and give both its own name" {
+  expect calls_of(
+    "train Q; <[9]\njourney P; stop X, 1\njourney Q; stop X, 1; join P as Q; stop Z, 1"
+  ) == ["Q X 2:1239<", "Q Z -3:9321> ends"]
+}
+
 test "a portion with no journey ends where it was split off" {
   expect calls_of("journey P; stop X, 1; split 3 as Q; stop Z, 1")
     == ["P X 2:12<", "Q X 8:3< ends", "P Z 3:21> ends"]
@@ -56,6 +62,11 @@ test "a journey that can't be made is refused" {
     ("; split 1", "f:2: expected coaches and a name for them, as in 'split 21 22 as R 11'"),
     ("; stop X, 1; split 1 as P", "f:3: there's already a train P"),
     ("; stop X, 1; split 4 as Q", "f:3: the train has no coach 4 here"),
+    (
+      "; stop X, 1; split 2 as Q",
+      "f:3: the coaches to split off have to be together at one end of the train",
+    ),
+    ("; stop X, 1; split 1 2 3 as Q", "f:3: a split has to leave some of the train behind"),
     ("; stop X, 1; join", "f:3: expected a train, as in 'join RE 1'"),
     ("; stop X, 1; join P", "f:3: no other train P has stopped at X, 1 above this line"),
     ("; stop X, 1; reverse; join Q", "f:4: a join has to come straight after its stop"),
@@ -66,6 +77,18 @@ test "a journey that can't be made is refused" {
   ] {
     expect mistake_of(() => with_network("journey P{steps}")) == message
   }
+}
+
+test "a split or a join can't take the name of a train that's standing, or yet to start" {
+  other = "\ntrain R; <[9]"
+  taken = "there's already a train R"
+  expect mistake_of(() => with_network("journey P; stop X, 1; split 1 as R{other}"))
+    == "f:3: {taken}"
+
+  rejoin = "split 1 as Q; stop X, 1; join Q as R"
+  expect mistake_of(() => with_network("journey P; stop X, 1; {rejoin}{other}")) == "f:5: {taken}"
+  expect mistake_of(() => with_network("journey P; stop X, 1; split 3 as R; {rejoin}"))
+    == "f:6: {taken}"
 }
 
 test "a faulty or repeated heading is refused" {
