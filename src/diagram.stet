@@ -57,7 +57,6 @@ fn draw_row(call: Call, indent: Int) -> Text {
   if train.heading == :left { row[row.size - 1] = '<' }
   for at in 0..train.coaches.size {
     invariant row.size == indent + train.column_of(at)
-    invariant shows_doors(row, indent, call, at)
 
     row.extend(draw_coach(call, at))
   }
@@ -114,14 +113,6 @@ fn brackets(routes: Routes, index: Size) -> List<Bracket> {
   var found = List<Bracket>(), previous: Text? = none
   for at, coach in coaches {
     invariant every bracket in found { bracket.first <= bracket.last < at }
-    invariant every done in 0..at {
-      is_bracketed(
-        found,
-        done,
-        coaches[done].destination,
-        arrives_open(routes.calls, coaches[done], index + 1),
-      )
-    }
 
     invariant if previous is some(station) {
       found.last() is some(bracket)

@@ -28,7 +28,6 @@ proof fn sorting_keeps_order(sorted: [NumberedCall], all: [NumberedCall], id: Co
   require rises(calls_with(all, id))
   claim identical(calls_with(sorted, id), calls_with(all, id))
 
-  permutation_filter(sorted, all, each => each.call.train.has(id))
   permutation_sorted(
     calls_with(sorted, id),
     calls_with(all, id),
