@@ -51,9 +51,9 @@ test "an abbreviation is printed only where the name doesn't fit" {
 }
 
 // A notice in French, which has this name for Z. The bracket has room for seven columns.
-fn with_z_as(name: Str) -> List<Text> {
+fn with_z_as(name: Str, abbreviated: Str = "X") -> List<Text> {
   journeys = [
-    "stop X; stop Z; stop W / abbreviation Ex = X",
+    "stop X; stop Z; stop W / abbreviation Ab = {abbreviated}",
     `train Q; <[: 1 1st]; \_ Z _/ / journey Q; stop X; stop Z`,
   ]
   translated = phrases.replace("station Thun = Thoune", "station Z = {name}")
@@ -72,4 +72,9 @@ test "a bracket has the same translation as the advice, and is as long as its co
   ] {
     expect with_z_as(name)[4..7] == [bracket, "", "Pour {name}"]
   }
+}
+
+test "a name that just fits its bracket isn't abbreviated" {
+  expect with_z_as("Zénithé", abbreviated: "Z")[4] == `\Zénithé/`
+  expect with_z_as("Zofingue", abbreviated: "Z")[4] == `\_ Ab __/`
 }
