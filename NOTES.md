@@ -13,6 +13,10 @@
 4. If a coach of my class, or with room for my bicycle, can take me there, I'm told of it.
 5. No coach is lost, doubled or moved along the platform when a train reverses, divides or joins.
 6. A train stops with its nose at the mark, or against the train that it joins.
+7. A coach makes just the stops that its journeys give it, and its notices come in that order.
+8. I'm told of every sector where I can board one of the coaches that I'm sent to.
+9. A diagram's doors and brackets agree with the advice and the warnings below it.
+10. A bracket is refused unless each of its coaches calls at that station after its first stop.
 
 ## Other rules that a user would notice
 - A door under a platform's outer bar is beyond it. One under an inner bar is in the sector to the right.

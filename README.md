@@ -86,33 +86,48 @@ a name.
 
 ## What's proved, and what's tested
 
-Proved, for every train and platform:
+Proved of each move, for every train and platform:
 
 - A reversed train reaches the next platform with its order and its doors flipped, and each coach
   has its old number.
-- A stop puts the train's front at the mark, and a join puts it against the standing train.
+- A stop puts the train's front at the mark, and a join puts it against the end of the standing
+  train that it meets.
 - A reversal, a split or a join loses and doubles no coach, and moves none that was standing.
   Some coaches at either end can always be uncoupled, and any two trains can be coupled unless they
   share a coach number.
-- A whole timetable loses no coach, and has none that wasn't drawn. No coach is ever in two trains
-  at once, and no train has two vehicles with one number.
-- Each coach's calls are exactly the stops that the journeys' lines give it, through any splits and
-  joins, and are in that order. Its train ends at the last of them, and at no other.
-- Given where each train stands at each station, the coaches chosen for a passenger are exactly
-  those that have the class or the bicycle space, have a door on to this platform, and later reach
-  the passenger's station, still open and with a door on to the platform there. Any trip to
-  another station that has such a coach gets advice.
+
+Proved of whole journeys, in any timetable that's accepted:
+
+- No coach is lost, and none appears that wasn't drawn. No coach is ever in two trains at once, and
+  no train has two vehicles with one number.
+- Each coach's calls are exactly the stops that the lines that were run give it, through any splits
+  and joins, and are in that order. Its train ends at the last of them, and at no other.
+  [src/trail.stet](src/trail.stet) says what each line means for a coach.
+
+Proved, given where each train stands at each station:
+
+- The check of a train's brackets fails exactly when one of its coaches makes no call at its
+  bracket's station after its first stop.
+- The coaches chosen for a passenger are exactly those that have the class or the bicycle space,
+  have a door on to this platform, and later reach the passenger's station, still open and with a
+  door on to the platform there. Any trip to another station that has such a coach gets advice.
 - The sectors chosen are exactly those that a door of one of those coaches opens on to, each once
   and in alphabetical order. No two sectors of a platform overlap or share a letter.
-- A bracket is refused as never reached exactly when one of its coaches makes no call at that
-  station after its first stop.
 - The doors listed as beyond the platform are exactly those that are in none of its sectors.
-- In a diagram's row of coaches, the column of the ruler where a door stops has a `!` exactly when
-  that door is beyond the platform.
+- In a diagram, the column of the ruler where a door stops has a `!` below it exactly when that
+  door is beyond the platform.
 - The brackets chosen for a diagram give each open coach its own destination and no other, and
   give a closed coach none.
 
-Only tested: reading the drawings and phrases, putting the moves together into journeys, and
-turning the results into diagrams and sentences. Besides examples, the printed diagrams, advice and warnings
-are compared with a separate model's on random journeys. Every run checks that each coach gets to
-the station in its bracket.
+Only tested:
+
+- Reading the drawings, journeys and phrases.
+- That a sound timetable is accepted, that every journey is run, and that every train's brackets
+  are checked.
+- That a journey puts the moves together so that each train stands at the right mark and the right
+  way round, and each coach keeps its doors, classes and destination.
+- The rest of a diagram, including its brackets' columns and labels, and all the sentences.
+
+Besides examples, the printed diagrams, advice and warnings are compared with a separate model's, on
+random trains, platforms and journeys. The proofs don't rule out a panic. Damaged input is tested
+for that.

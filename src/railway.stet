@@ -24,6 +24,8 @@ pub type Railway {
 }
   claim every name, platform in @platforms { platform.name == name }
   claim every name, here in @standing { here.call.name == name and not @in_depot.has(name) }
+  claim every _, here in @standing { not here.call.departs }
+  claim every gone in @departed { gone.call.departs }
 
   // No coach appears from nowhere.
   claim every id: CoachId {
@@ -54,9 +56,7 @@ pub type Railway {
     }
   }
 
-  claim every gone in @departed { gone.call.departs }
-  claim every _, here in @standing { not here.call.departs }
-
+  // A coach in the depot has made no call yet.
   claim every _, train in @in_depot {
     every gone in @departed { share_no_coach(train, gone.call.train) }
   }
@@ -176,7 +176,6 @@ pub fn Railway.into_calls(take self) -> List<Call> {
 // Moves the named train on from wherever it is.
 pub fn Railway.run(edit self, first_name: Str, head: Line, steps: [Step]) {
   claim if succeeds { @moves == old @moves + moves_of(first_name, steps) }
-
   claim identical(@drawn, old @drawn)
 
   // No coach is lost.

@@ -45,7 +45,7 @@ spec fn is_listed(visits: Map<CoachId, List<Visit>>, id: CoachId, visit: Visit) 
   visits.get(id) is some(list) and list.has(visit)
 }
 
-// The calls of each coach have to be in the order that it makes them.
+// The calls of each coach have to be in the order that it makes them, which Timetable claims.
 pub fn Routes.new(take calls: List<Call>) -> Routes {
   claim result.calls == old calls
 

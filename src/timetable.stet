@@ -17,8 +17,7 @@ pub type Timetable {
   drawn: ProofOnly<Map<Text, Train>>,
   moves: ProofOnly<List<Move>>,  // the lines of all the journeys
 }
-  // The advice takes a later index in the calls to be a later stop of the coach. This is why it
-  // may.
+  // The advice relies on this: a later index in the calls is a later stop of the coach.
   claim every id: CoachId {
     if is_drawn(@drawn, id) {
       stops_of(@routes.calls, id) == trail_of(id, @moves).platforms
