@@ -35,6 +35,17 @@ test "brackets are lined up by columns, whatever is in their names" {
     == "- Zürich Biel/Bienne Biel/Bienne Sion"
 }
 
+test "a no-break space before the brackets is one column" {
+  train =
+    drawn(`<[: 1 2nd :][: 2 2nd :][: 3 2nd :]`, "\u{a0}" + `\___ Y ___/          \___ Z ____/`)
+  expect train.coaches.map(coach => coach.destination else "-").join(" ") == "Y Z Z"
+}
+
+test "a no-break space in a coach is refused, and its column is named" {
+  expect mistake_of(() => drawn("[: 1 2nd :\u{a0}]>", `\___ Y ____/`))
+    == "f:2: coaches are drawn in plain ASCII, but column 13 has U+00A0"
+}
+
 expect drawn("<[Loco]").coaches.size == 1
 expect drawn("<[:1 1st]", `\_ IO _/`).coaches[0].destination == "Interlaken Ost"
 
