@@ -1,3 +1,5 @@
+import unicode
+import ./call { Call }
 import ./helpers { mistake_of }
 
 const network = """
@@ -100,4 +102,42 @@ test "a faulty or repeated heading is refused" {
     == "f:1: expected one line, as in 'abbreviation IO = Interlaken Ost'"
   expect mistake_of(() => with_network(each("stop X, 1", "train")))
     .starts_with("f:1: expected an indented line, or a name after one of: platform, train, journey")
+}
+
+// Coach 2 is above just one column of its bracket, so the brackets can't move unnoticed.
+const pictures = """
+  platform X, 1
+    <  |---A---|---B---| >
+  platform Y, 1
+    |<--A---|
+  train P
+    <[ : 1 2nd : ][: 2 : : 2nd .][' 3 1st :]
+     \\____ X ____/             \\____ Y ____/
+  """
+
+fn calls_with_pictures(text: Str) -> List<Call> {
+  journey = "\njourney P\n stop Y, 1\n stop X, 1 >\n stop Y, 1"
+  read(source.sections("f", text + journey)).routes.calls
+}
+
+// Every blank that isn't ASCII, and some other characters of no, one and two columns.
+fn odd_characters() -> List<Text> {
+  all = List.filled_by(0x10000, code => Char.of(u32(code))).filter_map(char => char)
+  all
+    .map(char => "{char}")
+    .filter(text => text.size > 1 and (text.is_blank() or "\u{ad}\u{301}é—苏".contains(text)))
+}
+
+test "a character in a drawing is refused, or takes just the columns that it's seen to" {
+  expect calls_with_pictures(pictures).size == 3
+
+  for odd in odd_characters() {
+    spaces = " ".repeat(unicode.display_width(odd))
+    for at in 0..pictures.size {
+      for rest in [pictures[at..], pictures[at + 1..]] {
+        calls = calls_with_pictures("{pictures[..at]}{odd}{rest}") catch _ { continue }
+        expect calls == calls_with_pictures("{pictures[..at]}{spaces}{rest}")
+      }
+    }
+  }
 }
