@@ -32,3 +32,4 @@
 - There are no times or tracks between platforms, so nothing checks that one train is in another's way.
 - Every train that's drawn needs a journey. Only the first mistake is reported, and then nothing is printed.
 - Tabs are refused outside comments, because they would shift a drawing's columns.
+- A row of coaches has to be plain ASCII, so a no-break space in it is refused.

@@ -49,6 +49,14 @@ pub fn read(name: Str, section: Section, abbreviations: Map<Text, Text>) -> Trai
 fn read_row(name: Str, line: Line) -> Train {
   claim if succeeds { have_own_ids(result.coaches, name) }
 
+  // From here on a byte is a column. A no-break space, for one, would count as two.
+  for index, char in line.text.char_list() {
+    if char.utf8_size() > 1 {
+      code = Int(char).hex(4).upper_ascii()
+      fail line.mistake("coaches are drawn in plain ASCII, but column {index + 1} has U+{code}")
+    }
+  }
+
   row = line.text.trim()
   heading: Heading = match (row.starts_with("<"), row.ends_with(">")) {
     (true, false) => :left
@@ -127,7 +135,7 @@ fn read_brackets(line: Line, abbreviations: Map<Text, Text>) -> List<Bracket> {
   pieces = line.text.split('\\').list()
   if not pieces[0].is_blank() { fail misdrawn }
 
-  var brackets = List<Bracket>(), start: Int = pieces[0].size
+  var brackets = List<Bracket>(), start = unicode.display_width(pieces[0])
   for piece in pieces[1..] {
     // Only the last slash closes the bracket, because of names such as Biel/Bienne.
     inside = piece.trim_end().strip_suffix("/") else fail misdrawn
