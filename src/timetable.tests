@@ -104,6 +104,13 @@ test "a faulty or repeated heading is refused" {
     .starts_with("f:1: expected an indented line, or a name after one of: platform, train, journey")
 }
 
+test "an abbreviation can't be the name of another station" {
+  journey = "\njourney P; stop X, 1"
+  expect mistake_of(() => with_network("abbreviation X = Z{journey}"))
+    == "f:1: X is a station, so it can't stand for Z"
+  expect calls_of("abbreviation X = X{journey}") == ["P X 2:123< ends"]
+}
+
 // Coach 2 is above just one column of its bracket, so the brackets can't move unnoticed.
 const pictures = """
   platform X, 1
