@@ -441,6 +441,22 @@ test "a join of two trains that share a number is refused at its line" (seed: u6
   }
 }
 
+// The random brackets all give a station's name in full.
+test "an abbreviation is refused, or leaves a bracket that names a station as it is" (seed: u64) {
+  world = World(seed)
+  calls = world.read(world.journeys).routes.calls
+  for short in stations + ["V"] {
+    for station in stations {
+      plan = world.read("abbreviation {short} = {station}\n{world.journeys}") catch mistake {
+        expect mistake.message.starts_with("f:1: ") and short != "V"
+        continue
+      }
+
+      expect plan.routes.calls == calls
+    }
+  }
+}
+
 // A change to the generator could lose one of these, and the comparison would still pass.
 test "the random journeys include the awkward cases" {
   worlds = List.filled_by(20, seed => World(u64(seed)))
