@@ -48,9 +48,11 @@ pub fn read(sections: [Section]) -> Timetable {
   }
 
   drawings = of_kind(sections, :train)
-  abbreviations = read_abbreviations(of_kind(sections, :abbreviation))
+  platforms = read_platforms(of_kind(sections, :platform))
+  stations = Set.of(platforms.keys().map(name => name.station))
+  abbreviations = read_abbreviations(of_kind(sections, :abbreviation), stations)
   trains = read_trains(drawings, abbreviations)
-  var railway = Railway(read_platforms(of_kind(sections, :platform)), trains)
+  var railway = Railway(platforms, trains)
   for journey in of_kind(sections, :journey) {
     invariant identical(railway.drawn, trains)
     invariant every id: CoachId { railway.has_coach(id) == is_drawn(trains, id) }
@@ -111,22 +113,27 @@ fn read_platforms(sections: [Section]) -> Map<PlatformName, Frozen<Platform>> {
   platforms
 }
 
-fn read_abbreviations(sections: [Section]) -> Map<Text, Text> {
-  var stations = Map<Text, Text>()
+fn read_abbreviations(sections: [Section], stations: Set<Text>) -> Map<Text, Text> {
+  var meanings = Map<Text, Text>()
   for section in sections {
     names = name_of(section).split('=').map(name => source.tidy_name(name))
     if names.size != 2 or names.has("") or not section.body.is_empty() {
       fail section.head.mistake("expected one line, as in 'abbreviation IO = Interlaken Ost'")
     }
 
-    if stations.has(names[0]) {
+    if meanings.has(names[0]) {
       fail section.head.mistake("there's already an abbreviation {names[0]}")
     }
 
-    stations[names[0]] = names[1]
+    // A bracket with this label could mean either station.
+    if stations.has(names[0]) and names[0] != names[1] {
+      fail section.head.mistake("{names[0]} is a station, so it can't stand for {names[1]}")
+    }
+
+    meanings[names[0]] = names[1]
   }
 
-  stations
+  meanings
 }
 
 fn read_trains(sections: [Section], abbreviations: Map<Text, Text>) -> Map<Text, Train> {
