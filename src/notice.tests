@@ -78,3 +78,16 @@ test "a name that just fits its bracket isn't abbreviated" {
   expect with_z_as("Zénithé", abbreviated: "Z")[4] == `\Zénithé/`
   expect with_z_as("Zofingue", abbreviated: "Z")[4] == `\_ Ab __/`
 }
+
+test "of a station's abbreviations, a bracket shows the first that fits" {
+  lines = in_english(
+    3,
+    [
+      `stop X; stop Z; stop W / platform Interlaken Ost, 1; |<--A--|`,
+      `abbreviation Interl. Ost = Interlaken Ost / abbreviation IO = Interlaken Ost`,
+      `train Q; <[:1 1st][:2 2nd][: 3 2nd   :]` + `;  \_ IO _/\_ Y __/\___ IO ____/`,
+      `journey Q; stop X; stop Y; stop Interlaken Ost, 1`,
+    ].join(" / "),
+  )
+  expect lines[4] == `    \_ IO _/\_ Y __/\Interl. Ost/`
+}
