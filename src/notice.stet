@@ -32,6 +32,17 @@ pub fn write(plan: Timetable, index: Size, language: Language) -> Text {
 
 // A bracket shows a station's abbreviation only if there's no room for its name.
 fn label(station: Str, room: Int, plan: Timetable, language: Language) -> Text {
+  // It never names another station.
+  claim result == language.station_name(station) or plan.abbreviations.get(result) == station
+
+  // It's too long for its bracket only if the name and all of its abbreviations are.
+  claim if unicode.display_width(result) > room {
+    unicode.display_width(language.station_name(station)) > room
+      and every abbreviation, meaning in plan.abbreviations {
+        meaning != station or unicode.display_width(abbreviation) > room
+      }
+  }
+
   name = language.station_name(station)
   if unicode.display_width(name) <= room { return name }
 
