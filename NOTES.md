@@ -24,7 +24,8 @@
 - A coach's doors are numbered from the front of the train in that diagram.
 - A coach that calls at its bracket's station twice stays open until the last time.
 - A printed bracket runs on under a vehicle with no offer, but not under a closed coach.
-- A name that's too long for its printed bracket is cut short with "…", unless it has an abbreviation.
+- A name that's too long for its printed bracket gives way to the first of its abbreviations that
+  fits. If none does, the name is cut short with "…".
 - An abbreviation can't be the name of another station that has a platform.
 - A class, or bicycles, get no line of advice on a train where no open coach has them.
 - No advice is given for the station that the train is at, even on a round trip.

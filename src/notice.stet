@@ -47,7 +47,7 @@ fn label(station: Str, room: Int, plan: Timetable, language: Language) -> Text {
   if unicode.display_width(name) <= room { return name }
 
   for abbreviation, meaning in plan.abbreviations {
-    if meaning == station { return abbreviation }
+    if meaning == station and unicode.display_width(abbreviation) <= room { return abbreviation }
   }
 
   name
