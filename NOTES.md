@@ -5,6 +5,18 @@
 - Does a coach "reach" a station where all of its doors miss the platform? No: nobody could get
   off, and the drawing doesn't say whether they could walk through to another coach.
 - May a coach travel past the station in its bracket? Yes, closed. Nobody is sent to it from there on.
+- Should a bracket name a station where its coach's doors all miss the platform? It does, since the
+  coach goes there, though the advice sends nobody to it for that station. It could be marked instead.
+- May two brackets be cut short to the same label? They are: Interlaken Ost and Interlaken West both
+  become "Interlak…" if neither has an abbreviation. The editor could be made to give one instead.
+- May a train join another from an end that has no stopping mark? Yes, and any doors that then miss
+  the platform are reported. Refusing it would catch a `>` that was typed for a `<`.
+- May a train join another where a third may still be standing, such as a portion that was just split
+  off? Yes: there are no times, so it's taken to have left. Their notices then show the same place.
+- Is a journey that's given twice a mistake? No, it's a second lap. So if a file of journeys is named
+  twice, passengers at the terminus are told to board. A stop could need a word to begin a new lap.
+- Should `--train` follow a train into a join? It doesn't: a notice has only the name that the train
+  leaves under. So for examples/joining.txt, `-t 'R 12' -s Spiez` says that no R 12 stops there.
 
 ## Rules that must always hold
 1. Reversing a train flips its order and its doors, and no coach gets a new number.
@@ -23,6 +35,7 @@
 - A notice shows the train as it leaves, or as it ends. Each portion of a split has its own notice.
 - A coach's doors are numbered from the front of the train in that diagram.
 - A coach that calls at its bracket's station twice stays open until the last time.
+- A drawn bracket covers each passenger coach that it touches, if only by one column.
 - A printed bracket runs on under a vehicle with no offer, but not under a closed coach.
 - A name that's too long for its printed bracket gives way to the first of its abbreviations that
   fits. If none does, the name is cut short with "…".
