@@ -93,8 +93,8 @@ Proved of each move, for every train and platform:
 - A stop puts the train's front at the mark, and a join puts it against the end of the standing
   train that it meets.
 - A reversal, a split or a join loses and doubles no coach, and moves none that was standing.
-  Some coaches at either end can always be uncoupled, and any two trains can be coupled unless they
-  share a coach number.
+  A train can be divided between any two of its coaches, and any two trains can be coupled unless
+  they share a coach number.
 
 Proved of whole journeys, in any timetable that's accepted:
 
@@ -113,11 +113,13 @@ Proved, given where each train stands at each station:
   door on to the platform there. Any trip to another station that has such a coach gets advice.
 - The sectors chosen are exactly those that a door of one of those coaches opens on to, each once
   and in alphabetical order. No two sectors of a platform overlap or share a letter.
-- The doors listed as beyond the platform are exactly those that are in none of its sectors.
+- The doors chosen for a warning are exactly those that are in none of the platform's sectors.
 - In a diagram, the column of the ruler where a door stops has a `!` below it exactly when that
   door is beyond the platform.
 - The brackets chosen for a diagram give each open coach its own destination and no other, and
   give a closed coach none.
+- The label chosen for a bracket is its station's name or one of its abbreviations, and it fits if
+  any of those does.
 
 Only tested:
 
@@ -126,7 +128,8 @@ Only tested:
   are checked.
 - That a journey puts the moves together so that each train stands at the right mark and the right
   way round, and each coach keeps its doors, classes and destination.
-- The rest of a diagram, including its brackets' columns and labels, and all the sentences.
+- That the coaches, sectors and doors that were chosen all appear in the printed sentences.
+- The rest of a diagram, including its brackets' columns, and the translation of names.
 
 Besides examples, the printed diagrams, advice and warnings are compared with a separate model's, on
 random trains, platforms and journeys. The proofs don't rule out a panic. Damaged input is tested
