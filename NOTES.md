@@ -1,20 +1,12 @@
 # Notes
 
 ## Open questions
-- Does "flips its doors" mean their places along the coach, or their sides? Both are flipped.
-- Does a coach "reach" a station where all of its doors miss the platform? No: nobody could get
-  off, and the drawing doesn't say whether they could walk through to another coach.
-- May a coach travel past the station in its bracket? Yes, closed. Nobody is sent to it from there on.
 - Should a bracket name a station where its coach's doors all miss the platform? It does, since the
   coach goes there, though the advice sends nobody to it for that station. It could be marked instead.
 - May two brackets be cut short to the same label? They are: Interlaken Ost and Interlaken West both
   become "Interlak…" if neither has an abbreviation. The editor could be made to give one instead.
-- May a train join another from an end that has no stopping mark? Yes, and any doors that then miss
-  the platform are reported. Refusing it would catch a `>` that was typed for a `<`.
-- May a train join another where a third may still be standing, such as a portion that was just split
-  off? Yes: there are no times, so it's taken to have left. Their notices then show the same place.
-- Is a journey that's given twice a mistake? No, it's a second lap. So if a file of journeys is named
-  twice, passengers at the terminus are told to board. A stop could need a word to begin a new lap.
+- Is a file of journeys that's named twice a mistake? No, it's a second lap, so passengers at the
+  terminus are told to board.
 - Should `--train` follow a train into a join? It doesn't: a notice has only the name that the train
   leaves under. So for examples/joining.txt, `-t 'R 12' -s Spiez` says that no R 12 stops there.
 
@@ -31,6 +23,9 @@
 10. A bracket is refused unless each of its coaches calls at that station after its first stop.
 
 ## Other rules that a user would notice
+- Reversing flips both the places of a coach's doors and their sides.
+- A coach doesn't reach a station where none of its doors opens on to the platform.
+- A coach may travel on, closed, past its bracket's station. Nobody is sent to it from there on.
 - A door under a platform's outer bar is beyond it. One under an inner bar is in the sector to the right.
 - A notice shows the train as it leaves, or as it ends. Each portion of a split has its own notice.
 - A coach's doors are numbered from the front of the train in that diagram.
@@ -44,7 +39,9 @@
 - No advice is given for the station that the train is at, even on a round trip.
 - Two vehicles in one train can't share a number, so such a join is refused.
 - A train that joins another may run in from either end, whichever marks the platform has.
-- There are no times or tracks between platforms, so nothing checks that one train is in another's way.
+- There are no times or tracks between platforms, so nothing checks that one train is in another's way,
+  or that a third is in the way of a join.
+- A journey that's written out twice is a second lap.
 - Every train that's drawn needs a journey. Only the first mistake is reported, and then nothing is printed.
 - Tabs are refused outside comments, because they would shift a drawing's columns.
 - A row of coaches has to be plain ASCII, so a no-break space in it is refused.
