@@ -91,3 +91,131 @@ test "a slip of the hand gives notices or names a line" (position: u16, key: u8,
     for index in 0..plan.routes.calls.size { expect notice.write(plan, index, language).has('[') }
   }
 }
+
+fn in_english(timetable: Str, options: Str = "") -> CommandResult {
+  run_command("-l en {options}", input: phrases + timetable)
+}
+
+fn printed(lines: [Str]) -> CommandResult { CommandResult { stdout: "{lines.join("\n")}\n" } }
+
+const long_platforms = """
+  platform Bern, 1
+    |<-----A-----|------B------|------C------|------D------|------E------|
+  platform Brig, 1
+    |<-----A-----|------B------|------C------|------D------|------E------|
+  """
+
+test "a coach whose doors all miss the platform at its destination has no bracket" with scenarios {
+  r5 = """
+    {long_platforms}
+    platform Thun, 1
+      |<-----A-----|------B------|------C------|------D------|------E------|
+    platform Faulensee, 1
+      |<-----A-----|----B---|
+    train R 5
+      <[: 11 1st :][: 12 2nd :][: 13 2nd bike :]
+       \\______________ Faulensee ______________/
+    journey R 5
+      stop Bern, 1
+      stop Thun, 1
+      stop Faulensee, 1
+    """
+  with_tool(() => {
+    expect in_english(r5, "-s Bern") == printed([
+      `R 5 at Bern, platform 1`,
+      "",
+      `  |<-----A-----|------B------|------C------|------D------|------E------|`,
+      `   <[: 11 1st :][: 12 2nd :][: 13 2nd bike :]`,
+      `    \_____ Faulensee ______/`,
+      "",
+      `  To Thun`,
+      `    1st class: sector A (coach 11)`,
+      `    2nd class: sectors B, C and D (coaches 12 and 13)`,
+      `    Bicycles: sectors C and D (coach 13)`,
+      `  To Faulensee`,
+      `    1st class: sector A (coach 11)`,
+      `    2nd class: sector B (coach 12)`,
+      `    Bicycles: no suitable coach`,
+    ])
+  })
+}
+
+test "a bracket doesn't run on under a coach whose doors are on the far side" with scenarios {
+  ic6 = """
+    {long_platforms}
+    train IC 6
+      <[: 1 1st :][WR][: 2 1st :][Van][. 3 2nd .][: 4 2nd :]
+       \\______________________ Brig _______________________/
+    journey IC 6
+      stop Bern, 1
+      stop Brig, 1
+    """
+  with_tool(() => {
+    expect in_english(ic6, "-s Bern") == printed([
+      `IC 6 at Bern, platform 1`,
+      "",
+      `  |<-----A-----|------B------|------C------|------D------|------E------|`,
+      `   <[: 1 1st :][WR][: 2 1st :][Van][. 3 2nd .][: 4 2nd :]`,
+      `    \_________ Brig _________/                \_ Brig __/`,
+      "",
+      `  To Brig`,
+      `    1st class: sectors A and B (coaches 1 and 2)`,
+      `    2nd class: sector D (coach 4)`,
+    ])
+  })
+}
+
+test "a coach that can't be boarded keeps its bracket, and an empty row is left out"
+    with scenarios {
+  r7 = """
+    {long_platforms}
+    platform Thun, 1
+      |------A------|--B-->|
+    platform Visp, 1
+      |<-A-|
+    train R 7
+      <[: 1 2nd :][: 2 2nd :][: 3 2nd :]
+       \\_ Brig __/\\_ Visp __/\\_ Brig __/
+    journey R 7
+      stop Thun, 1
+      stop Brig, 1
+      stop Visp, 1
+    """
+  with_tool(() => {
+    expect in_english(r7) == printed([
+      `R 7 at Thun, platform 1`,
+      "",
+      `               |------A------|--B-->|`,
+      `  [! 3 2nd !][! 2 2nd :][: 1 2nd :]>`,
+      `  \_ Brig __/           \_ Brig __/`,
+      "",
+      `  To Brig`,
+      `    2nd class: sectors A and B (coaches 2 and 1)`,
+      `  To Visp`,
+      `    2nd class: no suitable coach`,
+      "",
+      `  ! Coach 3: doors 1 and 2 (from the front) stop beyond the platform.`,
+      `  ! Coach 2: door 2 (from the front) stops beyond the platform.`,
+      "",
+      `R 7 at Brig, platform 1`,
+      "",
+      `  |<-----A-----|------B------|------C------|------D------|------E------|`,
+      `   <[: 1 2nd :][: 2 2nd :][: 3 2nd :]`,
+      "",
+      `  To Visp`,
+      `    2nd class: no suitable coach`,
+      `  Do not board coaches 1 and 3.`,
+      "",
+      `R 7 at Visp, platform 1`,
+      "",
+      `  |<-A-|`,
+      `   <[: 1 2nd !][! 2 2nd !][! 3 2nd !]`,
+      "",
+      `  This train ends here. Do not board.`,
+      "",
+      `  ! Coach 1: door 2 (from the front) stops beyond the platform.`,
+      `  ! Coach 2: doors 1 and 2 (from the front) stop beyond the platform.`,
+      `  ! Coach 3: doors 1 and 2 (from the front) stop beyond the platform.`,
+    ])
+  })
+}
