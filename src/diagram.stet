@@ -1,7 +1,8 @@
 // Draws a train beneath its platform's ruler.
 import unicode
 import ./call { Call }
-import ./routes { Routes, arrives_open }
+import ./coach { Coach }
+import ./routes { Routes, carries }
 
 // A bracket is under the coaches at the positions from `first` to `last`.
 data Bracket { station: Text, first: Size, last: Size }
@@ -92,13 +93,14 @@ fn draw_coach(call: Call, at: Size) -> List<u8> {
   cells
 }
 
-// An open passenger coach has a bracket for its own destination and no other. A closed one has
-// none.
-spec fn is_bracketed(brackets: [Bracket], at: Int, destination: Text?, is_open: Bool) -> Bool {
-  station = destination else return true
+// A passenger coach has a bracket just if someone who stays in it can get off at its destination,
+// and that's the only station named below it.
+spec fn is_bracketed(brackets: [Bracket], at: Int, coach: Coach, calls: [Call], from: Int) -> Bool {
+  station = coach.destination else return true
+  can_get_off = carries(calls, coach, from, station)
   (every bracket in brackets {
-    if bracket.first <= at <= bracket.last { is_open and bracket.station == station }
-  }) and (not is_open or any bracket in brackets { bracket.first <= at <= bracket.last })
+    if bracket.first <= at <= bracket.last { can_get_off and bracket.station == station }
+  }) and (not can_get_off or any bracket in brackets { bracket.first <= at <= bracket.last })
 }
 
 // Neighbors with one destination share a bracket. It runs on under a dining car, but not under a
@@ -106,7 +108,7 @@ spec fn is_bracketed(brackets: [Bracket], at: Int, destination: Text?, is_open: 
 fn brackets(routes: Routes, index: Size) -> List<Bracket> {
   require index < routes.calls.size
   claim every at, coach in routes.calls[index].train.coaches {
-    is_bracketed(result, at, coach.destination, arrives_open(routes.calls, coach, index + 1))
+    is_bracketed(result, at, coach, routes.calls, index)
   }
 
   coaches = routes.calls[index].train.coaches

@@ -288,6 +288,12 @@ fn World.ride(self, coach: Int, from: Int) -> List<Unit> {
   ride
 }
 
+// The coach's destination, if someone who stays in it can get off there.
+fn World.bracket_below(self, coach: Int, from: Int) -> Int? {
+  exits = @log[from + 1..].filter(unit => not unit.ways_in(coach).is_empty())
+  exits.map(unit => unit.track.station).first_where(to => to == @cars[coach].destination)
+}
+
 fn World.expected_facts(self, from: Int) -> List<Text> {
   here = @log[from]
   coaches = if here.step == 1 { here.coaches().reversed() } else { here.coaches() }
@@ -352,9 +358,9 @@ fn World.expected_diagram(self, from: Int) -> List<Text> {
 
   labeled = here.coaches()
     .filter(coach => @cars[coach].takes_passengers())
-    .map(coach => (coach, @ride(coach, from).last()?.track.station))
+    .map(coach => (coach, @bracket_below(coach, from)))
   for run in labeled.chunks_by(((_, station)) => station) {
-    to = run[0].1 else continue  // These coaches are closed.
+    to = run[0].1 else continue  // These coaches have no bracket.
     facts.push("bracket {stations[to]} at {here.span(run.map(((coach, _)) => coach))}")
   }
 
