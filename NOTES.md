@@ -1,8 +1,6 @@
 # Notes
 
 ## Open questions
-- Should a bracket name a station where its coach's doors all miss the platform? It does, since the
-  coach goes there, though the advice sends nobody to it for that station. It could be marked instead.
 - May two brackets be cut short to the same label? They are: Interlaken Ost and Interlaken West both
   become "Interlak…" if neither has an abbreviation. The editor could be made to give one instead.
 - Is a file of journeys that's named twice a mistake? No, it's a second lap, so passengers at the
@@ -21,6 +19,8 @@
 8. I'm told of every sector where I can board one of the coaches that I'm sent to.
 9. A diagram's doors and brackets agree with the advice and the warnings below it.
 10. A bracket is refused unless each of its coaches calls at that station after its first stop.
+11. If a passenger coach has a bracket below it, I can get off that coach at that station. Every coach
+    that I can get off at its destination has its bracket.
 
 ## Other rules that a user would notice
 - Reversing flips both the places of a coach's doors and their sides.
@@ -31,7 +31,9 @@
 - A coach's doors are numbered from the front of the train in that diagram.
 - A coach that calls at its bracket's station twice stays open until the last time.
 - A drawn bracket covers each passenger coach that it touches, if only by one column.
-- A printed bracket runs on under a vehicle with no offer, but not under a closed coach.
+- A printed bracket runs on under a vehicle with no offer, but not under a passenger coach that has
+  no bracket. If no bracket is left, the row is left out.
+- A coach that can't be boarded at this platform keeps its bracket.
 - A name that's too long for its printed bracket gives way to the first of its abbreviations that
   fits. If none does, the name is cut short with "…".
 - An abbreviation can't be the name of another station that has a platform.

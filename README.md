@@ -60,7 +60,7 @@ stands for a station in a bracket that's too narrow for its name.
 
 You see the train from above, with the platform along the top. `:` is a door on both sides, `'` one
 on the upper side only, and `.` one on the lower side only. In the output, `!` is a door beyond the
-platform.
+platform, and a coach has its bracket only if passengers can get off it at that station.
 
 ### Journeys
 
@@ -116,8 +116,8 @@ Proved, given where each train stands at each station:
 - The doors chosen for a warning are exactly those that are in none of the platform's sectors.
 - In a diagram, the column of the ruler where a door stops has a `!` below it exactly when that
   door is beyond the platform.
-- The brackets chosen for a diagram give each open coach its own destination and no other, and
-  give a closed coach none.
+- The brackets chosen for a diagram give a passenger coach its own destination and no other, and
+  do so exactly when it has a door on to the platform at a later call there.
 - The label chosen for a bracket is its station's name or one of its abbreviations, and it fits if
   any of those does.
 

@@ -104,7 +104,7 @@ spec fn is_bracketed(brackets: [Bracket], at: Int, coach: Coach, calls: [Call], 
 }
 
 // Neighbors with one destination share a bracket. It runs on under a dining car, but not under a
-// coach that's closed.
+// coach that's closed, or that nobody could get off there.
 fn brackets(routes: Routes, index: Size) -> List<Bracket> {
   require index < routes.calls.size
   claim every at, coach in routes.calls[index].train.coaches {
@@ -123,7 +123,7 @@ fn brackets(routes: Routes, index: Size) -> List<Bracket> {
     }
 
     station = coach.destination else continue
-    if not routes.leaves_open(coach, index) {
+    if not routes.serves(coach, index, station) {
       previous = none
     } else if previous == station {
       found[found.size - 1].last = at

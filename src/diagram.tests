@@ -28,7 +28,7 @@ test "a train is drawn to scale at each platform" {
   expect picture(routes, 0) == [
     `|<---A----|----B----|----C----|----D----|----E----|`,
     ` <[Re][' 1 1st  ][WR][2 2nd :  bike][:3 2nd.]`,
-    `      \___________ Thun ___________/\Zürich…/`,
+    `                     \___ Thun ____/\Zürich…/`,  // At Thun, coach 1's door is on the far side.
   ]
   expect picture(routes, 1) == [
     `           |----A----|----B----|----C----|  >`,

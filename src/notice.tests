@@ -42,7 +42,7 @@ test "an abbreviation is printed only where the name doesn't fit" {
     3,
     [
       `stop Short; stop Z; stop W / abbreviation IO = Interlaken Ost`,
-      `platform Interlaken Ost, 1; |<--A--|`,
+      `platform Interlaken Ost, 1; |<--------A---------|`,
       `train Q; <[:1 1st][:2 2nd][: 3 2nd bike    :]` + `;  \_ IO _/\_ Y __/\______ IO _______/`,
       `journey Q; stop X; stop Y; stop Interlaken Ost, 1`,
     ].join(" / "),
@@ -83,7 +83,7 @@ test "of a station's abbreviations, a bracket shows the first that fits" {
   lines = in_english(
     3,
     [
-      `stop X; stop Z; stop W / platform Interlaken Ost, 1; |<--A--|`,
+      `stop X; stop Z; stop W / platform Interlaken Ost, 1; |<--------A---------|`,
       `abbreviation Interl. Ost = Interlaken Ost / abbreviation IO = Interlaken Ost`,
       `train Q; <[:1 1st][:2 2nd][: 3 2nd   :]` + `;  \_ IO _/\_ Y __/\___ IO ____/`,
       `journey Q; stop X; stop Y; stop Interlaken Ost, 1`,

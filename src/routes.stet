@@ -123,6 +123,16 @@ pub fn Routes.stations_served(self, coach: Coach, from: Size) -> Set<Text> {
   Set.of(exits.map(visit => @calls[visit.call].platform.name.station))
 }
 
+// This is quicker than `stations_served`, since it looks at the doors at just one station.
+pub fn Routes.serves(self, coach: Coach, from: Size, station: Str) -> Bool {
+  claim result == carries(@calls, coach, from, station)
+
+  @onward(coach, from).any(visit => {
+    call = @calls[visit.call]
+    call.station() == station and call.has_usable_door(visit.at)
+  })
+}
+
 // The coach makes a call, and a later one at the station in its bracket. So starting there doesn't
 // count.
 pub spec fn gets_there(calls: [Call], coach: Coach) -> Bool {
