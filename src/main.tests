@@ -219,3 +219,73 @@ test "a coach that can't be boarded keeps its bracket, and an empty row is left 
     ])
   })
 }
+
+const oberland = """
+  platform Bern, 1
+    |<-----A-----|------B------|
+  platform Spiez, 1
+    |<-----A-----|------B------|
+  platform Interlaken Ost, 1
+    |<-----A-----|------B------|
+  platform Interlaken West, 1
+    |<-----A-----|------B------|
+  """
+
+test "a label that could stand for two stations is refused, if it would be printed" with scenarios {
+  ic6 = """
+    {oberland}
+    train IC 6
+            <[: 11 2nd :][: 21 2nd :]
+      \\_ Interlaken Ost_/\\_ Interlaken West _/
+    journey IC 6
+      stop Bern, 1
+      stop Spiez, 1
+      split 21 as R 6
+      stop Interlaken Ost, 1
+    journey R 6
+      stop Interlaken West, 1
+    """
+  with_tool(() => {
+    expect in_english(ic6, "-s Spiez -t 'IC 6'") == refusal(
+      1,
+      "in language en, the bracket for Interlaken Ost is cut to 'Interlake…', which could be taken"
+        + " for Interlaken West, so give it an abbreviation of at most 10 columns",
+    )
+    expect in_english(ic6, "-s 'Interlaken Ost'").exit_code == 0
+  })
+}
+
+test "an abbreviation that fits avoids the refusal, and other names are still cut" with scenarios {
+  ic6 = """
+    {oberland}
+    platform Zweisimmen, 1
+      |<-----A-----|------B------|
+    abbreviation IO = Interlaken Ost
+    train IC 6
+            <[: 11 2nd :][: 2 2nd :]
+      \\_ Interlaken Ost_/\\_ Zweisimmen _/
+    journey IC 6
+      stop Bern, 1
+      stop Spiez, 1
+      split 2 as R 6
+      stop Interlaken Ost, 1
+    journey R 6
+      stop Zweisimmen, 1
+    """
+  with_tool(() => {
+    expect in_english(ic6, "-s Bern") == printed([
+      `IC 6 at Bern, platform 1`,
+      "",
+      `  |<-----A-----|------B------|`,
+      `   <[: 11 2nd :][: 2 2nd :]`,
+      `    \___ IO ___/\Zweisimm…/`,
+      "",
+      `  To Spiez`,
+      `    2nd class: sectors A and B (coaches 11 and 2)`,
+      `  To Interlaken Ost`,
+      `    2nd class: sector A (coach 11)`,
+      `  To Zweisimmen`,
+      `    2nd class: sector B (coach 2)`,
+    ])
+  })
+}
