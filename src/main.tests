@@ -1,4 +1,6 @@
 // These tests run the real main on a simulated machine.
+import random { Rng }
+import unicode
 import server/scenarios { CommandResult, run_command, start_command }
 import ./helpers { phrases }
 
@@ -287,5 +289,77 @@ test "an abbreviation that fits avoids the refusal, and other names are still cu
       `  To Zweisimmen`,
       `    2nd class: sector B (coach 2)`,
     ])
+  })
+}
+
+// A station, and a train of one coach that goes there. Its bracket has `room` columns for a label.
+data Terminus { name: Text, in_french: Text, abbreviation: Text?, room: Int }
+
+// Names often begin alike, and one may be all of another's beginning.
+fn random_name(edit rng: Rng) -> Text {
+  ["Sankt", "Sänkt", "Sankt Gal", "Sankt\u{a0}Gal", "苏黎世"][rng.below(5)]
+    + ["", "len", "len Ost", "lus", " West", "苏黎", "… Nord"][rng.below(7)]
+}
+
+fn random_termini(edit rng: Rng) -> List<Terminus> {
+  names = Set.of(List.filled_by(4, _ => random_name(edit rng))).keys()
+  List.filled_by(names.size, at => Terminus {
+    name: names[at],
+    in_french: if rng.below(3) == 0 { random_name(edit rng) } else { names[at] },
+    abbreviation: if rng.below(3) == 0 { "{"S".repeat(1 + rng.below(12))}{at}" } else { none },
+    room: 5 + rng.below(12),
+  })
+}
+
+// Train T0 goes from Bern to the first terminus, and so on. Each terminus has two platforms.
+fn timetable_of(termini: [Terminus]) -> Text {
+  var text = "platform Bern, 1\n |<--A--|\n", translations = ""
+  for at, to in termini {
+    for number in 1..=2 { text += "platform {to.name}, {number}\n |<--A--|\n" }
+    if to.abbreviation is some(short) { text += "abbreviation {short} = {to.name}\n" }
+    text += "train T{at}\n <[{"1:1st".pad_end(to.room)}]\n \\{to.name}/\n"
+    text += "journey T{at}\n stop Bern, 1\n stop {to.name}, 1\n"
+    translations += "  station {to.name} = {to.in_french}\n"
+  }
+
+  phrases.replace("language fr\n", "language fr\n{translations}") + text
+}
+
+// The label below the train to this terminus, or none if a passenger could take it for another's.
+fn expected_label(to: Terminus, termini: [Terminus], language: Str) -> Text? {
+  names = termini.map(terminus => if language == "fr" { terminus.in_french } else { terminus.name })
+  var label = if language == "fr" { copy to.in_french } else { copy to.name }
+  if unicode.display_width(label) <= to.room { return label }
+  if to.abbreviation is some(short) and short.size <= to.room { return short }
+
+  while unicode.display_width("{label}…") > to.room { _ = label.pop() }
+  seen = label.replace("\u{a0}", " ")
+  if names.count(name => name.replace("\u{a0}", " ").starts_with(seen)) > 1 { return none }
+  "{label}…"
+}
+
+test "notices are printed just if each cut label fits one station" (seed: u64) with scenarios {
+  var rng = random.new(seed)
+  termini = random_termini(edit rng)
+  languages = ["en", "fr", "en fr"][rng.below(3)].words().list()
+  train = rng.below(termini.size)
+  (option, shown) = match rng.below(4) {
+    0 => ("", termini[..])
+    1 => ("-s '{termini[train].name}'", termini[..0])  // There's no bracket at a terminus.
+    else => ("-t T{train}", termini[train..train + 1])
+  }
+
+  labels = languages.flat_map(language => shown.map(to => expected_label(to, termini, language)))
+  with_tool(() => {
+    run = run_command("-l {languages.join(" -l ")} {option}", input: timetable_of(termini))
+    if labels.find(none) is some(first) {
+      expect (run.exit_code, run.stdout) == (1, "")
+      expect run.stderr.contains("the bracket for {shown[first % shown.size].name} ")
+    } else {
+      brackets = run.stdout.lines().filter(line => line.has('\\'))
+      expect run.exit_code == 0
+      expect brackets.map(line => Text(line.trim_chars(ascii_set("\\/_ "))))
+        == labels.filter_map(label => label)
+    }
   })
 }
