@@ -1,8 +1,6 @@
 # Notes
 
 ## Open questions
-- May two brackets be cut short to the same label? They are: Interlaken Ost and Interlaken West both
-  become "Interlak…" if neither has an abbreviation. The editor could be made to give one instead.
 - Is a file of journeys that's named twice a mistake? No, it's a second lap, so passengers at the
   terminus are told to board.
 - Should `--train` follow a train into a join? It doesn't: a notice has only the name that the train
@@ -21,6 +19,7 @@
 10. A bracket is refused unless each of its coaches calls at that station after its first stop.
 11. If a passenger coach has a bracket below it, I can get off that coach at that station. Every coach
     that I can get off at its destination has its bracket.
+12. A name that's cut short can't be taken for another station's.
 
 ## Other rules that a user would notice
 - Reversing flips both the places of a coach's doors and their sides.
@@ -36,6 +35,8 @@
 - A coach that can't be boarded at this platform keeps its bracket.
 - A name that's too long for its printed bracket gives way to the first of its abbreviations that
   fits. If none does, the name is cut short with "…".
+- What's left of a cut name is compared with the other stations' names letter by letter. A space
+  before the "…" counts, so "Biel …" isn't taken for Biel, and a no-break space counts as a space.
 - An abbreviation can't be the name of another station that has a platform.
 - A class, or bicycles, get no line of advice on a train where no open coach has them.
 - No advice is given for the station that the train is at, even on a round trip.

@@ -24,8 +24,8 @@ RE 1 at Mülenen, platform 1
 
 It reads the files that you name, or standard input. Everything is printed unless you choose by
 `-l`/`--language` (repeatable), `-s`/`--station` or `-t`/`--train`. It exits with 1 for a mistake in
-the input, naming the file and line, 2 for a wrong option or an unreadable file, and 3 if output
-was lost.
+the input, naming the file and line, or the station that needs an abbreviation. It exits with 2 for
+a wrong option or an unreadable file, and 3 if output was lost.
 
 ## What you write
 
@@ -57,6 +57,10 @@ abbreviation IO = Interlaken Ost
 The arrow, at either end, is the front. Inside a coach come its number, and any of `1st`, `2nd` and
 `bike`. Nobody is sent to a vehicle with none of those, and it needs no bracket. An abbreviation
 stands for a station in a bracket that's too narrow for its name.
+
+If none fits, the name is cut short with "…". But if what's left is also how the name of another
+station with a platform begins, in the notice's language, nothing is printed and you're asked for an
+abbreviation. Only the notices that you chose to print count.
 
 You see the train from above, with the platform along the top. `:` is a door on both sides, `'` one
 on the upper side only, and `.` one on the lower side only. In the output, `!` is a door beyond the
@@ -129,6 +133,7 @@ Only tested:
 - That a journey puts the moves together so that each train stands at the right mark and the right
   way round, and each coach keeps its doors, classes and destination.
 - That the coaches, sectors and doors that were chosen all appear in the printed sentences.
+- That a name is cut short only where it can't be taken for another station's.
 - The rest of a diagram, including its brackets' columns, and the translation of names.
 
 Besides examples, the printed diagrams, advice and warnings are compared with a separate model's, on

@@ -5,7 +5,12 @@ import ./coach { Coach }
 import ./routes { Routes, carries }
 
 // A bracket is under the coaches at the positions from `first` to `last`.
-data Bracket { station: Text, first: Size, last: Size }
+pub data Bracket { station: Text, first: Size, last: Size }
+
+// The columns between the bracket's two ends.
+pub fn Bracket.room(self, call: Call) -> Int {
+  call.train.left_of(@last + 1) - call.train.left_of(@first) - 2
+}
 
 // Among the coaches before this position, a door is drawn as "!" just if it's beyond the platform.
 // `indent` is where the ruler begins, on the line above.
@@ -40,10 +45,9 @@ pub fn draw(routes: Routes, index: Size, label: fn(Str, Int) -> Text) -> List<Te
   var below = "", column = margin
   for bracket in brackets(routes, index) {
     start = call.train.left_of(bracket.first)
-    end = call.train.left_of(bracket.last + 1)
-    room = end - start - 2
+    room = bracket.room(call)
     below += " ".repeat(start - column) + draw_bracket(label(bracket.station, room), room)
-    column = end
+    column = start + room + 2
   }
 
   if not below.is_empty() { lines.push(below) }
@@ -105,7 +109,7 @@ spec fn is_bracketed(brackets: [Bracket], at: Int, coach: Coach, calls: [Call], 
 
 // Neighbors with one destination share a bracket. It runs on under a dining car, but not under a
 // coach that's closed, or that nobody could get off there.
-fn brackets(routes: Routes, index: Size) -> List<Bracket> {
+pub fn brackets(routes: Routes, index: Size) -> List<Bracket> {
   require index < routes.calls.size
   claim every at, coach in routes.calls[index].train.coaches {
     is_bracketed(result, at, coach, routes.calls, index)
@@ -136,11 +140,19 @@ fn brackets(routes: Routes, index: Size) -> List<Bracket> {
   found
 }
 
+// What's left before the "…", if the label is too long for its bracket.
+pub fn cut_short(label: Str, room: Int) -> Text? {
+  if unicode.display_width(label) <= room { return none }
+  unicode.truncate(label, room - 1, ellipsis: "")
+}
+
 fn draw_bracket(label: Str, room: Int) -> Text {
-  fitted = if unicode.display_width(label) + 2 <= room {
+  fitted: Text = if cut_short(label, room) is some(beginning) {
+    "{beginning}…"
+  } else if unicode.display_width(label) + 2 <= room {
     " {label} "
   } else {
-    unicode.truncate(label, room)
+    label
   }
 
   "\\{unicode.center(fitted, room, '_')}/"

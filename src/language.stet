@@ -23,7 +23,11 @@ type Piece =
   | blank(Blank)                        // {sectors}
   | form(Blank, one: Text, many: Text)  // {sectors:sector|sectors}
 
-pub type Language { phrases: Map<Phrase, List<Piece>>, station_names: Map<Text, Text> }
+pub type Language {
+  pub readonly name: Text,
+  phrases: Map<Phrase, List<Piece>>,
+  station_names: Map<Text, Text>,
+}
 
 pub fn Language.station_name(self, station: Str) -> Text {
   @station_names.get(station) else station
@@ -57,8 +61,8 @@ fn Language.list(self, items: [Text]) -> Text {
   "{items[..last].join(", ")} {@say(:conjunction)} {items[last]}"
 }
 
-pub fn read(section: Section) -> Language {
-  var language = Language { phrases: Map(), station_names: Map() }
+pub fn read(name: Str, section: Section) -> Language {
+  var language = Language { name, phrases: Map(), station_names: Map() }
   for line in section.body { language.define(line) }
 
   missing = Phrase.all.filter(phrase => not language.phrases.has(phrase))

@@ -1,6 +1,6 @@
 import ./helpers { mistake_of, phrases, section_of }
 
-fn french() -> Language { read(source.sections("f", phrases)[1]) }
+fn french() -> Language { read("fr", source.sections("f", phrases)[1]) }
 
 test "blanks are filled with lists, and words agree with them" {
   expect french().say(:closed, [(:coaches, ["1"])]) == "Voiture 1: ne pas monter."
@@ -31,6 +31,6 @@ test "faulty phrases are refused" {
       "f:1: these phrases are missing: title, to, board, none, beyond, closed, and",
     ),
   ] {
-    expect mistake_of(() => read(section_of("language de\n {lines}"))) == message
+    expect mistake_of(() => read("de", section_of("language de\n {lines}"))) == message
   }
 }

@@ -65,6 +65,10 @@ fn main() -> u8 {
     return report(2, e.message)
   }
 
+  notice.check_labels(plan, selected.calls, selected.languages) catch e {
+    return report(1, e.message)
+  }
+
   print_notices(plan, selected) catch e { return report(3, "the output is incomplete: {e}") }
   0
 }

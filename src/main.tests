@@ -292,6 +292,20 @@ test "an abbreviation that fits avoids the refusal, and other names are still cu
   })
 }
 
+test "the refusal gives the editor's names as well as their translations" with scenarios {
+  timetable = timetable_of([
+    Terminus { name: "Genf", in_french: "Genève-Cornavin", abbreviation: none, room: 8 },
+    Terminus { name: "Flughafen", in_french: "Genève-Aéroport", abbreviation: none, room: 16 },
+  ])
+  with_tool(() => {
+    expect run_command("", input: timetable) == refusal(
+      1,
+      "in language fr, the bracket for Genf (Genève-Cornavin) is cut to 'Genève-…', which could be"
+        + " taken for Flughafen (Genève-Aéroport), so give it an abbreviation of at most 8 columns",
+    )
+  })
+}
+
 // A station, and a train of one coach that goes there. Its bracket has `room` columns for a label.
 data Terminus { name: Text, in_french: Text, abbreviation: Text?, room: Int }
 

@@ -53,6 +53,43 @@ fn label(station: Str, room: Int, plan: Timetable, language: Language) -> Text {
   name
 }
 
+pub data UnclearLabel { message: Text }
+
+// Fails if one of these notices would cut a name down to how another station's begins too.
+pub fn check_labels(plan: Timetable, calls: [Size], languages: [Language]) {
+  // Most brackets come up again and again, so each is looked at once.
+  var spaces = Set<(Text, Int)>()
+  for index in calls {
+    for bracket in diagram.brackets(plan.routes, index) {
+      spaces.add((bracket.station, bracket.room(plan.routes.calls[index])))
+    }
+  }
+
+  for language in languages {
+    names = plan.stations.map(station => (station, as_seen(language.station_name(station))))
+    for (station, room) in spaces {
+      beginning = diagram.cut_short(label(station, room, plan, language), room) else continue
+      seen = as_seen(beginning)
+      (other, _) = names.first_where(((other, name)) => name.starts_with(seen) and other != station)
+        else continue
+      fail UnclearLabel {
+        message: "in language {language.name}, the bracket for {both_names(station, language)} is "
+          + "cut to '{beginning}…', which could be taken for {both_names(other, language)}, "
+          + "so give it an abbreviation of at most {room} columns",
+      }
+    }
+  }
+}
+
+// A passenger can't tell a no-break space, for one, from a space.
+fn as_seen(name: Str) -> Text { unicode.nfkc(name) }
+
+// An abbreviation is given for the editor's own name, and not for its translation.
+fn both_names(station: Str, language: Language) -> Text {
+  translated = language.station_name(station)
+  if translated == station { station } else { "{station} ({translated})" }
+}
+
 fn title(call: Call, language: Language) -> Text {
   language.say(:title, [
     (:train, [call.name]),

@@ -13,6 +13,7 @@ import ./train { Train, have_distinct_numbers }
 pub type Timetable {
   pub readonly routes: Routes,
   pub readonly languages: Map<Text, Language>,
+  pub readonly stations: Set<Text>,  // all that have a platform
   pub readonly abbreviations: Map<Text, Text>,
   drawn: ProofOnly<Map<Text, Train>>,
   moves: ProofOnly<List<Move>>,  // the lines of all the journeys
@@ -74,6 +75,7 @@ pub fn read(sections: [Section]) -> Timetable {
   Timetable {
     routes,
     languages: read_languages(of_kind(sections, :language)),
+    stations,
     abbreviations,
     drawn: proof_only(trains),
     moves,
@@ -159,7 +161,7 @@ fn read_languages(sections: [Section]) -> Map<Text, Language> {
       fail section.head.mistake("there's already a language {name}")
     }
 
-    languages[name] = language.read(section)
+    languages[name] = language.read(name, section)
   }
 
   languages
