@@ -5,6 +5,7 @@ import server/scenarios { CommandResult, run_command, start_command }
 import ./helpers { phrases }
 
 const loetschberg: Str = embed "../examples/loetschberg.txt"
+const joining: Str = embed "../examples/joining.txt"
 
 fn with_tool(scene: fn()) {
   scenarios.run(
@@ -375,5 +376,62 @@ test "notices are printed just if each cut label fits one station" (seed: u64) w
       expect brackets.map(line => Text(line.trim_chars(ascii_set("\\/_ "))))
         == labels.filter_map(label => label)
     }
+  })
+}
+
+test "a train is found at the stop where it joins another" with scenarios {
+  with_tool(() => {
+    expect in_english(joining, "-t 'R 12' -s Spiez") == printed([
+      `RE 2 at Spiez, platform 2`,
+      "",
+      `  |-<---A------|------B------|------C------|------D---->-|`,
+      `    <[Loco][: 11 1st :][: 12 2nd bike :][: 21 2nd :]`,
+      `           \________________ Bern _________________/`,
+      "",
+      `  To Bern`,
+      `    1st class: sectors A and B (coach 11)`,
+      `    2nd class: sectors B, C and D (coaches 12 and 21)`,
+      `    Bicycles: sectors B and C (coach 12)`,
+    ])
+  })
+}
+
+test "a standing train that's renamed is found in the portion with its vehicles" with scenarios {
+  regrouped = joining.replace("join RE 2", "join RE 2 as IC 9\n  split 21 as S 1")
+    + "journey S 1\n  stop Bern, 8"
+  with_tool(() => {
+    expect in_english(regrouped, "-t 'RE 2'") == printed([
+      `RE 2 at Brig, platform 7`,
+      "",
+      `  |-<---A------|------B------|------C------|`,
+      `    <[Loco][: 11 1st :][: 12 2nd bike :]`,
+      `           \__________ Bern ___________/`,
+      "",
+      `  To Spiez and Bern`,
+      `    1st class: sectors A and B (coach 11)`,
+      `    2nd class: sectors B and C (coach 12)`,
+      `    Bicycles: sectors B and C (coach 12)`,
+      "",
+      `IC 9 at Spiez, platform 2`,
+      "",
+      `  |-<---A------|------B------|------C------|------D---->-|`,
+      `    <[Loco][: 11 1st :][: 12 2nd bike :]`,
+      `           \__________ Bern ___________/`,
+      "",
+      `  To Bern`,
+      `    1st class: sectors A and B (coach 11)`,
+      `    2nd class: sectors B and C (coach 12)`,
+      `    Bicycles: sectors B and C (coach 12)`,
+    ])
+  })
+}
+
+test "a stop after a join is found only under the new name, but isn't denied" with scenarios {
+  with_tool(() => {
+    expect in_english(joining, "-t 'RE 2' -s Bern").stdout.starts_with("RE 2 at Bern")
+    expect in_english(joining, "-t 'R 12' -s Bern") == refusal(
+      2,
+      "no train R 12 stops at Bern under that name, which it loses in a join at Spiez",
+    )
   })
 }
