@@ -4,6 +4,7 @@
 import random { Rng }
 import ./helpers { mistake_of }
 import ./notice
+import ./selection
 import ./source
 import ./timetable { Timetable }
 
@@ -47,7 +48,14 @@ fn random_track(edit rng: Rng, station: Int, number: Int) -> Track {
 }
 
 // `step` is 1 for a train that heads right, and -1 for one that heads left.
-data Unit { name: Text, cells: List<Cell>, track: Track = Track {}, nose: Int = 0, step: Int = 0 }
+data Unit {
+  name: Text,
+  cells: List<Cell>,
+  track: Track = Track {},
+  nose: Int = 0,
+  step: Int = 0,
+  stop: Int = 0,  // where the stop that it's standing at is written in the journeys
+}
 
 fn Unit.column(self, cell: Int) -> Int { @nose - @step * (cell + 1) }
 
@@ -124,7 +132,8 @@ data World {
   tracks: List<Track> = [],
   cars: List<Car> = [],
   units: List<Unit> = [],
-  log: List<Unit> = [],  // each train as it left each station
+  log: List<Unit> = [],      // each train as it left each station
+  renamed: List<Unit> = [],  // each train that lost its name, as it was just before the join
   journeys: Text = "",
   moving: Text = "",           // the train that the last journey would move next
   drawings: Text = "",         // the platforms and the trains
@@ -165,6 +174,7 @@ fn World.stop(edit self, edit unit: Unit, track: Track, joins: Bool = false) {
   arrows = track.ruler.bytes.filter(byte => "<>".has(byte))
   arrow = if joins { "<>"[@rng.below(2)] } else { arrows[@rng.below(arrows.size)] }
   unit.track = track
+  unit.stop = @journeys.size
   unit.step = if arrow == '<' { -1 } else { 1 }
   unit.nose = track.ruler.bytes.find_or_end(arrow)
 
@@ -200,7 +210,9 @@ fn World.join(edit self, edit unit: Unit) {
   }
 
   @stop(edit unit, standing.track, joins: true)
+  unit.stop = standing.stop
   name = if @rng.below(2) == 0 { standing.name } else { @free_name() }
+  @renamed.extend([unit, standing].filter(train => train.name != name))
   @journeys += " join {standing.name}{if name == standing.name { "" } else { " as {name}" }}\n"
   @moving = name
   standing.name = name
@@ -444,6 +456,52 @@ test "a join of two trains that share a number is refused at its line" (seed: u6
   for journeys in world.bad_joins {
     expect mistake_of(() => world.read(journeys))
       .starts_with("f:{journeys.count("\n")}: both trains have a coach ")
+  }
+}
+
+fn World.is_chosen(self, here: Unit, name: Str) -> Bool {
+  here.name == name or @renamed.any(former => {
+    former.name == name
+      and former.stop == here.stop
+      and former.coaches().any(coach => here.coaches().has(coach))
+  })
+}
+
+test "choosing a train gives its own notices, and those where it loses its name" (seed: u64) {
+  world = World(seed)
+  plan = world.read(world.journeys)
+  for name in Set.of((world.log + world.renamed).map(unit => unit.name)) {
+    chosen = selection.select(plan, [], none, name).calls
+    expect chosen.is_sorted()
+
+    found = chosen.map(index => plan.routes.calls[index]).map(call => {
+      (call.name, "{call.platform.name}", call.train.coaches.map(coach => coach.id.number).sorted())
+    })
+
+    expected = world.log.filter(unit => world.is_chosen(unit, name)).map(unit => {
+      numbers = unit.coaches().map(coach => "{world.cars[coach].number}")
+      (unit.name, unit.track.name(), numbers.sorted())
+    })
+
+    expect found.sorted() == expected.sorted()
+  }
+}
+
+test "no stop that's written in a train's journey is denied" (seed: u64) {
+  world = World(seed)
+  plan = world.read(world.journeys)
+  for journey in source.sections("f", world.journeys) {
+    train = journey.head.keyword_and_rest().1
+    var has_joined = false
+    for line in journey.body {
+      (keyword, rest) = line.keyword_and_rest()
+      if keyword == "join" { has_joined = true }
+      if keyword != "stop" { continue }
+
+      _ = selection.select(plan, [], Text(rest.cut(',').0), Text(train)) catch refusal {
+        expect has_joined and refusal.message.contains(" under that name")
+      }
+    }
   }
 }
 
