@@ -3,8 +3,10 @@
 ## Open questions
 - Is a file of journeys that's named twice a mistake? No, it's a second lap, so passengers at the
   terminus are told to board.
-- Should `--train` follow a train into a join? It doesn't: a notice has only the name that the train
-  leaves under. So for examples/joining.txt, `-t 'R 12' -s Spiez` says that no R 12 stops there.
+- What should `-t` say of a stop that's written in a train's journey after a join has taken its name?
+  It's found only under the new name, and yet mustn't be denied. So for examples/joining.txt,
+  `-t 'R 12' -s Bern` exits with 2, and says that no R 12 stops there "under that name, which it loses
+  in a join at Spiez".
 
 ## Rules that must always hold
 1. Reversing a train flips its order and its doors, and no coach gets a new number.
@@ -20,6 +22,7 @@
 11. If a passenger coach has a bracket below it, I can get off that coach at that station. Every coach
     that I can get off at its destination has its bracket.
 12. A name that's cut short can't be taken for another station's.
+13. `-t` never says that a train doesn't stop at a station where its journey has a stop.
 
 ## Other rules that a user would notice
 - Reversing flips both the places of a coach's doors and their sides.
@@ -42,6 +45,9 @@
 - No advice is given for the station that the train is at, even on a round trip.
 - Two vehicles in one train can't share a number, so such a join is refused.
 - A train that joins another may run in from either end, whichever marks the platform has.
+- For `-t`, a train that loses its name has the vehicles that it had just before that join, and not
+  those split off earlier. If they leave, and come back to join a portion that's still standing at that
+  stop, its notice is chosen too.
 - There are no times or tracks between platforms, so nothing checks that one train is in another's way,
   or that a third is in the way of a join.
 - A journey that's written out twice is a second lap.

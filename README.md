@@ -27,6 +27,9 @@ It reads the files that you name, or standard input. Everything is printed unles
 the input, naming the file and line, or the station that needs an abbreviation. It exits with 2 for
 a wrong option or an unreadable file, and 3 if output was lost.
 
+Where a join takes a train's name away, `-t` with that name also chooses each notice of that stop
+that shows any of its vehicles. Later stops are found only under the new name.
+
 ## What you write
 
 A section is a heading at the margin, with indented lines below it. A line that begins with `#` is
@@ -134,6 +137,7 @@ Only tested:
   way round, and each coach keeps its doors, classes and destination.
 - That the coaches, sectors and doors that were chosen all appear in the printed sentences.
 - That a name is cut short only where it can't be taken for another station's.
+- Which notices the options choose.
 - The rest of a diagram, including its brackets' columns, and the translation of names.
 
 Besides examples, the printed diagrams, advice and warnings are compared with a separate model's, on

@@ -4,7 +4,13 @@ import ./platform { Platform, Sector }
 import ./train { Train }
 
 // The train is as it stands after any reversal, split or join here, when passengers board it.
-pub data Call { name: Text, train: Train, platform: Frozen<Platform>, departs: Bool = false }
+pub data Call {
+  name: Text,
+  train: Train,
+  platform: Frozen<Platform>,
+  stop_id: Int,  // The portions of a split share it, and so does a train that joins one of them.
+  departs: Bool = false,
+}
 
 pub fn Call.station(self) -> Str { @platform.name.station }
 

@@ -1,7 +1,7 @@
 // These tests run the real main on a simulated machine.
 import random { Rng }
 import unicode
-import server/scenarios { CommandResult, run_command, start_command }
+import server/scenarios { CommandResult, run_command, start_command, write_file }
 import ./helpers { phrases }
 
 const loetschberg: Str = embed "../examples/loetschberg.txt"
@@ -423,6 +423,30 @@ test "a standing train that's renamed is found in the portion with its vehicles"
       `    2nd class: sectors B and C (coach 12)`,
       `    Bicycles: sectors B and C (coach 12)`,
     ])
+  })
+}
+
+test "a train's vehicles are followed through more joins and splits at that stop" with scenarios {
+  regrouped = joining.replace("  stop Bern, 8", "") + """
+    train S 3
+      <[Van]
+    journey S 3
+      stop Spiez, 2 <
+      join RE 2 as IC 9
+      split Loco as L
+      split Van 21 as S 1
+      stop Bern, 8
+      stop Spiez, 2 <
+    journey S 1
+      stop Bern, 8
+    """
+  with_tool(() => {
+    write_file("trains", regrouped)
+    for (train, shown) in [("R 12", "S 1"), ("S 3", "S 1"), ("RE 2", "IC 9, S 1, L")] {
+      names = titles("phrases trains -l en -s Spiez -t '{train}'")
+        .map(title => title.replace(" at Spiez, platform 2", ""))
+      expect names.join(", ") == shown
+    }
   })
 }
 

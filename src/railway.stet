@@ -13,12 +13,16 @@ import ./train { CouplingError, Heading, Train, have_distinct_numbers }
 // Stops are numbered as they're made. The portions of a split share their stop's number.
 data NumberedCall { stop_number: Int, call: Call }
 
+// A train whose name was taken away by a join, with the vehicles that it had just before.
+pub data FormerTrain { name: Text, station: Text, stop_id: Int, vehicles: List<CoachId> }
+
 pub type Railway {
   platforms: Map<PlatformName, Frozen<Platform>>,
   in_depot: Map<Text, Train>,  // drawn, and yet to make a stop
   standing: Map<Text, NumberedCall> = Map(),
   departed: List<NumberedCall> = [],
   stops_made: Int = 0,
+  pub readonly former_trains: List<FormerTrain> = [],
   pub readonly drawn: ProofOnly<Map<Text, Train>>,
   pub readonly moves: ProofOnly<List<Move>> = proof_only([]),  // every line that has been run
 }
@@ -212,11 +216,11 @@ fn Railway.stop(edit self, name: Str, stop: Stop, line: Line) -> Text {
   heading = stop.heading else only_heading(platform, line)
   moving = @depart(name)
   call = if stop.join is some(join) {
-    @couple(moving, heading, stop.platform, join)
+    @couple(name, moving, heading, stop.platform, join)
   } else {
     mark = platform.marks.first_where(mark => mark.heading == heading)
       else fail line.mistake("{stop.platform} has no stopping mark '{Char(heading.arrow)}'")
-    Call { name, train: moving.stopped_at(mark.column, heading), platform }
+    Call { name, train: moving.stopped_at(mark.column, heading), platform, stop_id: @stops_made }
   }
 
   @moves = proof_only(@moves + [Move { train: name, action: :stop(stop) }])
@@ -252,6 +256,7 @@ fn Railway.depart(edit self, name: Str) -> Train {
 
 fn Railway.couple(
   edit self,
+  moving_name: Str,
   moving: Train,
   heading: Heading,
   at: PlatformName,
@@ -266,7 +271,20 @@ fn Railway.couple(
 
   @check_name_is_free(join.name, join.line)
   train = standing.train.joined_by(moving, heading) catch e { fail join.line.mistake(explain(e)) }
+  if moving_name != join.name {
+    @former_trains.push(former_train(moving_name, moving, standing))
+  }
+
+  if standing.name != join.name {
+    @former_trains.push(former_train(standing.name, standing.train, standing))
+  }
+
   Call { ..standing, name: join.name, train }
+}
+
+fn former_train(name: Str, train: Train, at: Call) -> FormerTrain {
+  vehicles = train.coaches.map(coach => coach.id)
+  FormerTrain { name, station: at.station(), stop_id: at.stop_id, vehicles }
 }
 
 fn Railway.reverse(edit self, name: Str, line: Line) {

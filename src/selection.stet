@@ -1,6 +1,8 @@
 // Picks the notices that the command line asks for.
 import unicode
+import ./call { Call }
 import ./language { Language }
+import ./railway { FormerTrain }
 import ./source
 import ./timetable { Timetable }
 
@@ -26,18 +28,27 @@ fn find_language(plan: Timetable, name: Str) -> Language {
 }
 
 fn find_calls(plan: Timetable, station: Text?, train: Text?) -> List<Size> {
+  joined = plan.former_trains.filter(former => train == former.name)
   var found = List<Size>()
   for index, call in plan.routes.calls {
-    if (station is none or station == call.station()) and (train is none or train == call.name) {
-      found.push(index)
-    }
+    is_of_train = train is none or train == call.name or joined.any(former => shows(call, former))
+    if is_of_train and (station is none or station == call.station()) { found.push(index) }
   }
 
   if found.is_empty() {
     subject = train.map(name => "train {name}") else "train"
     place = station.map(name => "at {name}") else "anywhere"
-    fail NoMatch { message: "no {subject} stops {place}" }
+
+    // Its journey may well stop there, after the join.
+    caveat =
+      joined.first().map(former => " under that name, which it loses in a join at {former.station}")
+    fail NoMatch { message: "no {subject} stops {place}{caveat else ""}" }
   }
 
   found
+}
+
+// The call is at the stop where the train lost its name, and has one of its vehicles.
+fn shows(call: Call, former: FormerTrain) -> Bool {
+  call.stop_id == former.stop_id and call.train.coaches.any(coach => former.vehicles.has(coach.id))
 }

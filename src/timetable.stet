@@ -3,7 +3,7 @@ import ./coach { CoachId }
 import ./drawing { have_own_ids }
 import ./language { Language }
 import ./platform { Platform, PlatformName }
-import ./railway { Railway, ends_at_last_call, is_drawn, stops_of }
+import ./railway { FormerTrain, Railway, ends_at_last_call, is_drawn, stops_of }
 import ./routes { Routes, gets_there }
 import ./source { Section }
 import ./steps
@@ -12,6 +12,7 @@ import ./train { Train, have_distinct_numbers }
 
 pub type Timetable {
   pub readonly routes: Routes,
+  pub readonly former_trains: List<FormerTrain>,
   pub readonly languages: Map<Text, Language>,
   pub readonly stations: Set<Text>,  // all that have a platform
   pub readonly abbreviations: Map<Text, Text>,
@@ -66,6 +67,7 @@ pub fn read(sections: [Section]) -> Timetable {
   }
 
   moves = railway.moves
+  former_trains = railway.former_trains
   routes = Routes(railway.into_calls())
   for section in drawings {
     train = trains.get(name_of(section)) else panic("every drawing was read")
@@ -74,6 +76,7 @@ pub fn read(sections: [Section]) -> Timetable {
 
   Timetable {
     routes,
+    former_trains,
     languages: read_languages(of_kind(sections, :language)),
     stations,
     abbreviations,
