@@ -459,3 +459,18 @@ test "a stop after a join is found only under the new name, but isn't denied" wi
     )
   })
 }
+
+test "a file of journeys that's named twice is refused" with scenarios {
+  r5 = """
+    {long_platforms}
+    train R 5
+      <[: 11 1st :][: 12 2nd :][: 13 2nd bike :]
+       \\________________ Brig _________________/
+    """
+  with_tool(() => {
+    write_file("trains", r5)
+    write_file("journeys.txt", "journey R 5\n  stop Bern, 1\n  stop Brig, 1\n")
+    expect run_command("phrases trains journeys.txt journeys.txt")
+      == refusal(2, "the file journeys.txt is named twice")
+  })
+}
