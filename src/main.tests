@@ -474,3 +474,31 @@ test "a file of journeys that's named twice is refused" with scenarios {
       == refusal(2, "the file journeys.txt is named twice")
   })
 }
+
+// Each file has a part of one timetable, and the first three are enough to print it.
+const parts: List<(Text, Text)> = [
+  ("phrases", phrases),
+  ("trains", "platform X, 1\n |<-A-|\ntrain P\n <[1]"),
+  ("journey", "journey P\n stop X, 1"),
+  ("more", "journey P\n stop X, 1"),
+  ("empty", ""),
+]
+
+test "files are read just if none is named twice, in any order" (seed: u64) with scenarios {
+  var rng = random.new(seed), named = copy parts[..3]
+  for _ in 0..rng.below(4) { named.push(parts[rng.below(parts.size)]) }
+  rng.shuffle(edit named)
+
+  names = named.map(file => file.0)
+  all_in_one = named.map(file => file.1).join("\n")
+  repeated = names.filter(name => names.count(other => other == name) > 1)
+  with_tool(() => {
+    for (name, text) in parts { write_file(name, text) }
+    run = run_command(names.join(" "))
+    if repeated.is_empty() {
+      expect run.exit_code == 0 and run == run_command("", input: all_in_one)
+    } else {
+      expect repeated.any(name => run == refusal(2, "the file {name} is named twice"))
+    }
+  })
+}
