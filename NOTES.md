@@ -1,8 +1,6 @@
 # Notes
 
 ## Open questions
-- Is a file of journeys that's named twice a mistake? No, it's a second lap, so passengers at the
-  terminus are told to board.
 - What should `-t` say of a stop that's written in a train's journey after a join has taken its name?
   It's found only under the new name, and yet mustn't be denied. So for examples/joining.txt,
   `-t 'R 12' -s Bern` exits with 2, and says that no R 12 stops there "under that name, which it loses

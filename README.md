@@ -25,7 +25,8 @@ RE 1 at Mülenen, platform 1
 It reads the files that you name, or standard input. Everything is printed unless you choose by
 `-l`/`--language` (repeatable), `-s`/`--station` or `-t`/`--train`. It exits with 1 for a mistake in
 the input, naming the file and line, or the station that needs an abbreviation. It exits with 2 for
-a wrong option or an unreadable file, and 3 if output was lost.
+a wrong option, an unreadable file or a file that's named twice, and 3 if output was lost. Only the
+same name is caught: with two spellings of one path, or a copy, the journeys are run twice.
 
 Where a join takes a train's name away, `-t` with that name also chooses each notice of that stop
 that shows any of its vehicles. Later stops are found only under the new name.
@@ -137,7 +138,7 @@ Only tested:
   way round, and each coach keeps its doors, classes and destination.
 - That the coaches, sectors and doors that were chosen all appear in the printed sentences.
 - That a name is cut short only where it can't be taken for another station's.
-- Which notices the options choose.
+- Which notices the options choose, and that a file that's named twice is refused.
 - The rest of a diagram, including its brackets' columns, and the translation of names.
 
 Besides examples, the printed diagrams, advice and warnings are compared with a separate model's, on

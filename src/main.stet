@@ -22,6 +22,16 @@ Options is cli.Cli {
   train as "-t --train NAME"
 }
 
+// Reading a file twice would run its journeys twice. Names are compared as they're spelled.
+fn named_twice(files: [cli.File]) -> Text? {
+  var names = Set<Text>()
+  for file in files {
+    if not names.add(file.text()) { return file.text() }
+  }
+
+  none
+}
+
 fn read_sections(files: [cli.File]) -> List<Section> {
   if files.is_empty() { return source.sections("stdin", io.read_stdin()) }
 
@@ -51,6 +61,8 @@ fn report(exit_code: u8, message: Str) -> u8 {
 
 fn main() -> u8 {
   options = cli.read<Options>("coachstop") catch e { return cli.report(e) }
+  if named_twice(options.files) is some(name) { return report(2, "the file {name} is named twice") }
+
   plan = timetable.read(read_sections(options.files)) catch e {
     return match e {
       Mistake(mistake) => report(1, mistake.message)

@@ -61,8 +61,8 @@ test "nothing is printed for input that's missing or faulty" with scenarios {
     expect run_command("phrases x") == refusal(2, "\"x\": no such file or folder")
     expect run_command("phrases") == refusal(1, "the input has no 'train' section")
     expect run_command("trains") == refusal(1, "the input has no 'language' section")
-    expect run_command("phrases trains phrases")
-      == refusal(1, "phrases:3: there's already a language de")
+    write_file("copy", phrases)
+    expect run_command("phrases trains copy") == refusal(1, "copy:3: there's already a language de")
     expect run_command("--help").stdout.contains("usage")
   })
 }
