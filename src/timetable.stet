@@ -67,7 +67,7 @@ pub fn read(sections: [Section]) -> Timetable {
   }
 
   moves = railway.moves
-  former_trains = railway.former_trains
+  former_trains = copy railway.former_trains  // or into_calls would copy the whole railway
   routes = Routes(railway.into_calls())
   for section in drawings {
     train = trains.get(name_of(section)) else panic("every drawing was read")
