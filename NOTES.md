@@ -1,10 +1,9 @@
 # Notes
 
 ## Open questions
-- What should `-t` say of a stop that's written in a train's journey after a join has taken its name?
-  It's found only under the new name, and yet mustn't be denied. So for examples/joining.txt,
-  `-t 'R 12' -s Bern` exits with 2, and says that no R 12 stops there "under that name, which it loses
-  in a join at Spiez".
+- May a drawn train whose first stop is a join be put in place with another train behind it? The
+  ticket asks for the track behind "also for a join", but only for a train's own columns "at its first
+  stop". It's allowed, since such a train doesn't run in.
 
 ## Rules that must always hold
 1. Reversing a train flips its order and its doors, and no coach gets a new number.
@@ -21,6 +20,9 @@
     that I can get off at its destination has its bracket.
 12. A name that's cut short can't be taken for another station's.
 13. `-t` never says that a train doesn't stop at a station where its journey has a stop.
+14. In a timetable with times that's accepted, no train runs into or through another.
+15. No coach goes back in time, through any splits and joins.
+16. Times never change which coach or sector I'm sent to.
 
 ## Other rules that a user would notice
 - Reversing flips both the places of a coach's doors and their sides.
@@ -46,9 +48,20 @@
 - For `-t`, a train that loses its name has the vehicles that it had just before that join, and not
   those split off earlier. If they leave, and come back to join a portion that's still standing at that
   stop, its notice is chosen too.
-- There are no times or tracks between platforms, so nothing checks that one train is in another's way,
-  or that a third is in the way of a join.
-- A journey that's written out twice is a second lap.
+- `-t` doesn't find a stop that's written in a train's journey after a join has taken its name. It exits
+  with 2, and says that no such train stops there "under that name, which it loses in a join at Spiez".
+- There are no tracks between platforms, so trains can only clash at one. Without times, nothing checks
+  that one train is in another's way.
+- Without times, a journey that's written out twice is a second lap. With them, it goes back in time.
+- A drawn train can't have a `leave` before its first stop.
+- If only some stops have times, the mistake is at one that has none, and also names one that has.
+- A platform whose own name ends like a time, as "Bern, 1 at night" does, is still that platform.
+- A clash is reported at the line of the train that moves: its `stop`, or its `leave`. If it leaves
+  without one, that's the `stop` that it leaves for. Both trains have the names that they have in that
+  minute, and a split takes no time.
+- Messages give a time as the input does, so 24:10 stays 24:10.
+- A period doesn't wrap around midnight: `--until 0:30` leaves out 24:10, and a `--from` that's after
+  the `--until` leaves no notice.
 - Every train that's drawn needs a journey. Only the first mistake is reported, and then nothing is printed.
 - Tabs are refused outside comments, because they would shift a drawing's columns.
 - A row of coaches has to be plain ASCII, so a no-break space in it is refused.
