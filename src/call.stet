@@ -1,7 +1,12 @@
 // A train at a platform, and where its doors come to rest.
+import ./clock { Time }
 import ./coach { Door }
 import ./platform { Platform, Sector }
 import ./train { Train }
+
+// A joined train arrives when its later part did, and a portion when the train that it was split
+// from did. A train that ends is taken away in the minute that it arrives.
+pub data Times { arrives: Time, leaves: Time }
 
 // The train is as it stands after any reversal, split or join here, when passengers board it.
 pub data Call {
@@ -10,6 +15,7 @@ pub data Call {
   platform: Frozen<Platform>,
   stop_id: Int,  // The portions of a split share it, and so does a train that joins one of them.
   departs: Bool = false,
+  times: Times? = none,
 }
 
 pub fn Call.station(self) -> Str { @platform.name.station }

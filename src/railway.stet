@@ -1,7 +1,8 @@
 // Carries the trains along their journeys, in the order that the editor wrote them.
 part proofs/railway
 
-import ./call { Call }
+import ./call { Call, Times }
+import ./clock { for_editor }
 import ./coach { CoachId }
 import ./drawing { have_own_ids }
 import ./platform { Platform, PlatformName }
@@ -16,12 +17,16 @@ data NumberedCall { stop_number: Int, call: Call }
 // A train whose name was taken away by a join, with the vehicles that it had just before.
 pub data FormerTrain { name: Text, station: Text, stop_id: Int, vehicles: List<CoachId> }
 
+// The first stop in the input decides whether they all have times.
+data FirstStop { line: Line, has_time: Bool }
+
 pub type Railway {
   platforms: Map<PlatformName, Frozen<Platform>>,
   in_depot: Map<Text, Train>,  // drawn, and yet to make a stop
   standing: Map<Text, NumberedCall> = Map(),
   departed: List<NumberedCall> = [],
   stops_made: Int = 0,
+  first_stop: FirstStop? = none,
   pub readonly former_trains: List<FormerTrain> = [],
   pub readonly drawn: ProofOnly<Map<Text, Train>>,
   pub readonly moves: ProofOnly<List<Move>> = proof_only([]),  // every line that has been run
@@ -214,15 +219,19 @@ fn Railway.stop(edit self, name: Str, stop: Stop, line: Line) -> Text {
   platform = @platforms.get(stop.platform)
     else fail line.mistake("there's no ruler for platform {stop.platform}")
   heading = stop.heading else only_heading(platform, line)
+  @check_all_or_no_times(stop, line)
+  @check_travel_time(name, stop, line)
+
   moving = @depart(name)
-  call = if stop.join is some(join) {
-    @couple(name, moving, heading, stop.platform, join)
+  var call = if stop.join is some(join) {
+    @couple(name, moving, heading, stop, join, line)
   } else {
     mark = platform.marks.first_where(mark => mark.heading == heading)
       else fail line.mistake("{stop.platform} has no stopping mark '{Char(heading.arrow)}'")
     Call { name, train: moving.stopped_at(mark.column, heading), platform, stop_id: @stops_made }
   }
 
+  call.times = stop.arrives.map(arrives => Times { arrives, leaves: arrives })
   @moves = proof_only(@moves + [Move { train: name, action: :stop(stop) }])
   @stops_made += 1
   @standing[call.name] = NumberedCall { stop_number: @stops_made, call }
@@ -234,6 +243,28 @@ fn only_heading(platform: Platform, line: Line) -> Heading {
     "{platform.name} has two stopping marks, so end this line with '<' or '>'"
   )
   mark.heading
+}
+
+fn Railway.check_all_or_no_times(edit self, stop: Stop, line: Line) {
+  has_time = stop.arrives is not none
+  first = @first_stop else {
+    @first_stop = FirstStop { line, has_time }
+    return
+  }
+
+  if has_time != first.has_time {
+    (timed, untimed) = if has_time { (line, first.line) } else { (first.line, line) }
+    fail untimed.mistake("this stop needs a time, because the one at {timed.place()} has one")
+  }
+}
+
+fn Railway.check_travel_time(self, name: Str, stop: Stop, line: Line) {
+  times = @standing.get(name)?.call.times else return
+  if stop.arrives is some(arrives) and arrives <= times.leaves {
+    fail line.mistake(
+      "{name} has to arrive after it leaves its last stop, at {for_editor(times.leaves)}"
+    )
+  }
 }
 
 fn Railway.depart(edit self, name: Str) -> Train {
@@ -259,14 +290,22 @@ fn Railway.couple(
   moving_name: Str,
   moving: Train,
   heading: Heading,
-  at: PlatformName,
+  stop: Stop,
   join: Join,
+  line: Line,
 ) -> Call {
+  at = stop.platform
   standing = @standing.swap_remove(join.standing)?.call else fail join.line.mistake(
     "no other train {join.standing} has stopped at {at} above this line"
   )
   if standing.platform.name != at {
     fail join.line.mistake("by now {join.standing} is at {standing.platform.name}, and not at {at}")
+  }
+
+  if stop.arrives is some(arrives) and standing.times is some(times) and arrives <= times.arrives {
+    fail line.mistake(
+      "{moving_name} has to arrive after {standing.name}, which gets here at {for_editor(times.arrives)}"
+    )
   }
 
   @check_name_is_free(join.name, join.line)

@@ -6,9 +6,9 @@ pub data Mistake { message: Text }
 
 pub data Line { file: Text, number: Int, text: Text }
 
-pub fn Line.mistake(self, problem: Str) -> Mistake {
-  Mistake { message: "{@file}:{@number}: {problem}" }
-}
+pub fn Line.place(self) -> Text { "{@file}:{@number}" }
+
+pub fn Line.mistake(self, problem: Str) -> Mistake { Mistake { message: "{@place()}: {problem}" } }
 
 // The line's first word, and all that follows it.
 pub fn Line.keyword_and_rest(self) -> (Str, Str) {

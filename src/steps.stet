@@ -1,4 +1,5 @@
 // Reads the lines of a journey.
+import ./clock { Time }
 import ./platform { PlatformName }
 import ./source { Line, tidy_name }
 import ./train { Heading }
@@ -6,17 +7,22 @@ import ./train { Heading }
 pub data Join { standing: Text, name: Text, line: Line }
 
 // A join decides where the train comes to rest, so it's part of the stop above it.
-pub data Stop { platform: PlatformName, heading: Heading?, join: Join? = none }
+pub data Stop {
+  platform: PlatformName,
+  heading: Heading?,
+  arrives: Time? = none,
+  join: Join? = none,
+}
 
 pub type Action = stop(Stop) | reversal | split(numbers: List<Text>, name: Text)
 
 pub data Step { action: Action, line: Line }
 
-pub fn read(lines: [Line]) -> List<Step> {
+pub fn read(lines: [Line], platforms: Set<PlatformName>) -> List<Step> {
   var steps = List<Step>()
   for line in lines {
     match line.keyword_and_rest() {
-      ("stop", rest) => steps.push(Step { action: :stop(read_stop(rest, line)), line })
+      ("stop", rest) => steps.push(Step { action: :stop(read_stop(rest, line, platforms)), line })
       ("reverse", "") => steps.push(Step { action: :reversal, line })
       ("split", rest) => steps.push(Step { action: read_split(rest, line), line })
       ("join", rest) => steps.push(with_join(steps.pop(), read_join(rest, line)))
@@ -27,7 +33,22 @@ pub fn read(lines: [Line]) -> List<Step> {
   steps
 }
 
-fn read_stop(text: Str, line: Line) -> Stop {
+fn read_stop(text: Str, line: Line, platforms: Set<PlatformName>) -> Stop {
+  whole = read_place(text, line)
+
+  // A station or a platform may have "at" in its own name.
+  (before, some(time)) = text.cut_last(' ') else return whole
+  place = before.trim_end().strip_suffix(" at") else return whole
+  if time.has(',') or platforms.has(whole.platform) { return whole }
+
+  Stop { ..read_place(place.trim_end(), line), arrives: read_time(time, line) }
+}
+
+fn read_time(text: Str, line: Line) -> Time {
+  clock.read(text) else fail line.mistake("'{text}' isn't a time: {clock.how_to_write}")
+}
+
+fn read_place(text: Str, line: Line) -> Stop {
   heading: Heading? = Heading.all.first_where(way => text.bytes.last() == way.arrow)
   name = if heading is none { text } else { text[..text.size - 1] }
   Stop { platform: platform.read_name(name, line), heading }

@@ -51,6 +51,7 @@ pub fn read(sections: [Section]) -> Timetable {
 
   drawings = of_kind(sections, :train)
   platforms = read_platforms(of_kind(sections, :platform))
+  platform_names = Set.of(platforms.keys())
   stations = Set.of(platforms.keys().map(name => name.station))
   abbreviations = read_abbreviations(of_kind(sections, :abbreviation), stations)
   trains = read_trains(drawings, abbreviations)
@@ -59,7 +60,7 @@ pub fn read(sections: [Section]) -> Timetable {
     invariant identical(railway.drawn, trains)
     invariant every id: CoachId { railway.has_coach(id) == is_drawn(trains, id) }
 
-    railway.run(name_of(journey), journey.head, steps.read(journey.body))
+    railway.run(name_of(journey), journey.head, steps.read(journey.body, platform_names))
   }
 
   if drawings.first_where(section => railway.is_in_depot(name_of(section))) is some(idle) {

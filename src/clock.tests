@@ -1,0 +1,13 @@
+expect read("9:05") == 9 * 60 + 5
+expect read("0:00") == 0
+expect read("47:59") == 48 * 60 - 1
+expect for_editor(24 * 60 + 10) == "24:10"
+
+test "every time is read back as it's written" {
+  for time in 0..48 * 60 { expect read(for_editor(time)) == time }
+}
+
+test "anything else isn't a time" {
+  expect read(each("", ":", "9", "9:", ":05", "9:5", "9:005", "009:05", "9.05", "9:05:00")) is none
+  expect read(each("48:00", "9:60", "-1:05", "+9:05", "9:+5", " 9:05", "9: 5", "a:05")) is none
+}
