@@ -7,7 +7,7 @@ import ./coach { CoachId }
 import ./drawing { have_own_ids }
 import ./platform { Platform, PlatformName }
 import ./source { Line }
-import ./steps { Join, Step, Stop }
+import ./steps { Join, Leave, Step, Stop }
 import ./trail { Move, moves_of, name_after, trail_of }
 import ./train { CouplingError, Heading, Train, have_distinct_numbers }
 
@@ -220,6 +220,7 @@ fn Railway.stop(edit self, name: Str, stop: Stop, line: Line) -> Text {
     else fail line.mistake("there's no ruler for platform {stop.platform}")
   heading = stop.heading else only_heading(platform, line)
   @check_all_or_no_times(stop, line)
+  if stop.leave is some(leave) { @wait(name, leave) }
   @check_travel_time(name, stop, line)
 
   moving = @depart(name)
@@ -256,6 +257,17 @@ fn Railway.check_all_or_no_times(edit self, stop: Stop, line: Line) {
     (timed, untimed) = if has_time { (line, first.line) } else { (first.line, line) }
     fail untimed.mistake("this stop needs a time, because the one at {timed.place()} has one")
   }
+}
+
+fn Railway.wait(edit self, name: Str, leave: Leave) {
+  edit here =
+    @standing.get(name) else fail leave.line.mistake("{name} has to stop before it can leave")
+  times = here.call.times else fail leave.line.mistake("a 'leave' needs times at the stops")
+  if leave.time < times.arrives {
+    fail leave.line.mistake("{name} can't leave before it arrives, at {for_editor(times.arrives)}")
+  }
+
+  here.call.times = Times { ..times, leaves: leave.time }
 }
 
 fn Railway.check_travel_time(self, name: Str, stop: Stop, line: Line) {

@@ -6,10 +6,14 @@ import ./train { Heading }
 
 pub data Join { standing: Text, name: Text, line: Line }
 
-// A join decides where the train comes to rest, so it's part of the stop above it.
+pub data Leave { time: Time, line: Line }
+
+// A join decides where the train comes to rest, so it's part of the stop above it. A `leave` is
+// part of the stop below it, which the train leaves for.
 pub data Stop {
   platform: PlatformName,
   heading: Heading?,
+  leave: Leave? = none,
   arrives: Time? = none,
   join: Join? = none,
 }
@@ -19,14 +23,18 @@ pub type Action = stop(Stop) | reversal | split(numbers: List<Text>, name: Text)
 pub data Step { action: Action, line: Line }
 
 pub fn read(lines: [Line], platforms: Set<PlatformName>) -> List<Step> {
-  var steps = List<Step>()
-  for line in lines {
+  var steps = List<Step>(), leave: Leave? = none
+  for at, line in lines {
     match line.keyword_and_rest() {
-      ("stop", rest) => steps.push(Step { action: :stop(read_stop(rest, line, platforms)), line })
+      ("stop", rest) => {
+        stop = Stop { ..read_stop(rest, line, platforms), leave: leave.take() }
+        steps.push(Step { action: :stop(stop), line })
+      }
+      ("leave", rest) => leave = read_leave(rest, line, lines[at + 1..])
       ("reverse", "") => steps.push(Step { action: :reversal, line })
       ("split", rest) => steps.push(Step { action: read_split(rest, line), line })
       ("join", rest) => steps.push(with_join(steps.pop(), read_join(rest, line)))
-      else => fail line.mistake("expected 'stop …', 'reverse', 'split …' or 'join …'")
+      else => fail line.mistake("expected 'stop …', 'leave …', 'reverse', 'split …' or 'join …'")
     }
   }
 
@@ -42,6 +50,14 @@ fn read_stop(text: Str, line: Line, platforms: Set<PlatformName>) -> Stop {
   if time.has(',') or platforms.has(whole.platform) { return whole }
 
   Stop { ..read_place(place.trim_end(), line), arrives: read_time(time, line) }
+}
+
+fn read_leave(text: Str, line: Line, below: [Line]) -> Leave {
+  if below.is_empty() or below[0].keyword_and_rest().0 != "stop" {
+    fail line.mistake("a 'leave' has to come straight before a stop of the same journey")
+  }
+
+  Leave { time: read_time(text, line), line }
 }
 
 fn read_time(text: Str, line: Line) -> Time {

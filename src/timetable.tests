@@ -56,7 +56,7 @@ test "a portion with no journey ends where it was split off" {
 test "a journey that can't be made is refused" {
   for (steps, message) in [
     ("", "network:7: P needs a journey with some stops"),
-    ("; halt X, 1", "f:2: expected 'stop …', 'reverse', 'split …' or 'join …'"),
+    ("; halt X, 1", "f:2: expected 'stop …', 'leave …', 'reverse', 'split …' or 'join …'"),
     ("; stop X, 2", "f:2: there's no ruler for platform X, 2"),
     ("; stop X, 1 >", "f:2: X, 1 has no stopping mark '>'"),
     ("; stop Y, 1", "f:2: Y, 1 has two stopping marks, so end this line with '<' or '>'"),
@@ -201,6 +201,44 @@ test "a faulty time is refused" {
     (
       "stop X, 1 at 9:00{joiner} at 9:30; join P; split 1 as R\njourney R; stop Z, 1 at 9:20",
       "f:10: R has to arrive after it leaves its last stop, at 09:30",
+    ),
+  ] {
+    expect mistake_of(() => with_network("journey P; {steps}")) == message
+  }
+}
+
+test "each portion leaves at its own time, which may be in a later journey" {
+  journeys = """
+    journey P; stop X, 1 at 9:00; split 3 as Q; leave 9:05; stop Z, 1 at 9:06
+    journey Q; leave 9:10; stop Y, 1 < at 9:20; leave 9:20; stop X, 1 at 9:30
+    """
+  expect times_of(journeys) == [
+    "P X 09:00-09:05",
+    "Q X 09:00-09:10",
+    "P Z 09:06-09:06",
+    "Q Y 09:20-09:20",
+    "Q X 09:30-09:30",
+  ]
+}
+
+test "a faulty or misplaced leave is refused" {
+  misplaced = "f:3: a 'leave' has to come straight before a stop of the same journey"
+  first = "stop X, 1 at 9:00"
+  next = "stop Z, 1 at 9:30"
+  for (steps, message) in [
+    ("{first}; leave 9:05", misplaced),
+    ("{first}; leave 9:05\njourney P; {next}", misplaced),
+    ("{first}; leave 9:05; reverse; {next}", misplaced),
+    ("{first}; leave 9:05; leave 9:06; {next}", misplaced),
+    ("{first}; leave 9:05; join Q; {next}", misplaced),
+    ("{first}; leave soon; {next}", "f:3: 'soon' isn't a time: {clock.how_to_write}"),
+    ("leave 8:55; {first}", "f:2: P has to stop before it can leave"),
+    ("stop X, 1; leave 9:05; stop Z, 1", "f:3: a 'leave' needs times at the stops"),
+    ("{first}; leave 8:59; {next}", "f:3: P can't leave before it arrives, at 09:00"),
+    ("{first}; leave 9:30; {next}", "f:4: P has to arrive after it leaves its last stop, at 09:30"),
+    (
+      "{first}\ntrain Q; <[9]\njourney Q; stop X, 1 at 9:10; join P; leave 9:09; {next}",
+      "f:8: P can't leave before it arrives, at 09:10",
     ),
   ] {
     expect mistake_of(() => with_network("journey P; {steps}")) == message
