@@ -12,6 +12,8 @@ language de
   closed = Wagen {coaches}: Bitte nicht einsteigen.
   ends   = Dieser Zug endet hier. Bitte nicht einsteigen.
   and    = und
+  departs = Abfahrt {time}
+  arrives = Ankunft {time}
 
 language fr
   title  = {train} à {station}, voie {platform}
@@ -25,6 +27,8 @@ language fr
   closed = {coaches:Voiture|Voitures} {coaches}: ne pas monter.
   ends   = Terminus du train. Ne pas monter.
   and    = et
+  departs = Départ {time}
+  arrives = Arrivée {time}
   station Bern = Berne
   station Brig = Brigue
   station Thun = Thoune
@@ -41,6 +45,8 @@ language it
   closed = {coaches:Carrozza|Carrozze} {coaches}: non salire.
   ends   = Il treno termina qui. Non salire.
   and    = e
+  departs = Partenza {time}
+  arrives = Arrivo {time}
   station Bern = Berna
   station Brig = Briga
 
@@ -56,3 +62,5 @@ language en
   closed = Do not board {coaches:coach|coaches} {coaches}.
   ends   = This train ends here. Do not board.
   and    = and
+  departs = Departs {time}
+  arrives = Arrives {time}

@@ -20,6 +20,11 @@ pub data Call {
 
 pub fn Call.station(self) -> Str { @platform.name.station }
 
+// The time on its notice: when the train departs, or when it arrives if it ends here.
+pub fn Call.time(self) -> Time? {
+  @times.map(times => if @departs { times.leaves } else { times.arrives })
+}
+
 // Here and below, `at` is a coach's position in the train, counted from the left.
 spec fn Call.is_in(self, at: Int, door: Door, sector: Sector) -> Bool {
   0 <= at < @train.coaches.size and sector.start <= @train.column_of(at) + door.offset < sector.end

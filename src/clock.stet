@@ -17,3 +17,6 @@ pub fn read(text: Str) -> Time? {
 
 // Ten past midnight that night is 24:10 here, so that the editor can find it in the input.
 pub fn for_editor(time: Time) -> Text { "{(time / 60).zero_pad(2)}:{(time % 60).zero_pad(2)}" }
+
+// The time as a station's clock shows it, so 24:10 is 00:10.
+pub fn for_passenger(time: Time) -> Text { for_editor(time % (24 * 60)) }

@@ -1,21 +1,33 @@
 // The editor's phrases for one language. Every word that a passenger reads comes from here.
 import ./source { Line, Section, tidy_name }
 
-pub type Blank = train | station | platform | stations | offer | sectors | coaches | coach | doors
+pub type Blank =
+  | train
+  | station
+  | platform
+  | stations
+  | offer
+  | sectors
+  | coaches
+  | coach
+  | doors
+  | time
 
 // A phrase has to show all of its blanks, so that no wording can hide a coach or a door.
-pub table Phrase | key: Str | blanks: [Blank] {
-  title          | "title"  | [:train, :station, :platform]
-  to             | "to"     | [:stations]
-  first          | "1st"    | []
-  second         | "2nd"    | []
-  bike           | "bike"   | []
-  board          | "board"  | [:offer, :sectors, :coaches]
-  no_coach       | "none"   | [:offer]
-  beyond         | "beyond" | [:coach, :doors]
-  closed         | "closed" | [:coaches]
-  ends           | "ends"   | []
-  conjunction    | "and"    | []
+pub table Phrase | key: Str  | blanks: [Blank] {
+  title          | "title"   | [:train, :station, :platform]
+  to             | "to"      | [:stations]
+  first          | "1st"     | []
+  second         | "2nd"     | []
+  bike           | "bike"    | []
+  board          | "board"   | [:offer, :sectors, :coaches]
+  no_coach       | "none"    | [:offer]
+  beyond         | "beyond"  | [:coach, :doors]
+  closed         | "closed"  | [:coaches]
+  ends           | "ends"    | []
+  conjunction    | "and"     | []
+  departs        | "departs" | [:time]
+  arrives        | "arrives" | [:time]
 }
 
 type Piece =
@@ -61,11 +73,13 @@ fn Language.list(self, items: [Text]) -> Text {
   "{items[..last].join(", ")} {@say(:conjunction)} {items[last]}"
 }
 
-pub fn read(name: Str, section: Section) -> Language {
+// The phrases that show a time are needed only if the stops have times.
+pub fn read(name: Str, section: Section, has_times: Bool = false) -> Language {
   var language = Language { name, phrases: Map(), station_names: Map() }
   for line in section.body { language.define(line) }
 
-  missing = Phrase.all.filter(phrase => not language.phrases.has(phrase))
+  needed = Phrase.all.filter(phrase => has_times or not phrase.blanks.has(:time))
+  missing = needed.filter(phrase => not language.phrases.has(phrase))
   if not missing.is_empty() {
     fail section.head.mistake(
       "these phrases are missing: {missing.map(phrase => phrase.key).join(", ")}"

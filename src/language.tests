@@ -26,6 +26,8 @@ test "faulty phrases are refused" {
     (`to = {doors}`, `f:2: 'to' has no {doors}`),
     (`to = {stations:a}`, `f:2: expected a singular and a plural, as in {stations:one|many}`),
     (`beyond = {coach} {doors:door|doors}`, `f:2: 'beyond' has to show {doors}`),
+    ("departs = Abfahrt", `f:2: 'departs' has to show {time}`),
+    ("arrives = Ankunft", `f:2: 'arrives' has to show {time}`),
     (
       "1st = a\n 2nd = b\n bike = c\n ends = d",
       "f:1: these phrases are missing: title, to, board, none, beyond, closed, and",

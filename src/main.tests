@@ -502,3 +502,193 @@ test "files are read just if none is named twice, in any order" (seed: u64) with
     }
   })
 }
+
+const bern_to_brig = """
+  platform Bern, 1
+    |<-----A------|------B------|------C------|------D------>|
+  platform Spiez, 3
+    |<-----A------|------B------|------C------|------D------>|
+  platform Brig, 7
+    |<-----A------|------B------|------C------|
+  platform Thun, 2
+    |<-----A------|------B------|------C------|
+  """
+
+// Runs a day's trains on those platforms.
+fn on_day(day: Str, options: Str = "") -> CommandResult {
+  write_file("net.txt", bern_to_brig)
+  write_file("day.txt", day)
+  run_command("phrases net.txt day.txt -l en {options}")
+}
+
+const dividing = """
+  train RE 1
+    <[: 11 1st :][: 12 2nd :][: 21 2nd bike :]
+     \\_________ Brig _______/\\_____ Thun ____/
+  journey RE 1
+    stop Bern, 1 < at 9:55
+    leave 10:02
+    stop Spiez, 3 < at 10:32
+    split 21 as R 11
+    leave 10:38
+    stop Brig, 7 at 11:40
+  journey R 11
+    reverse
+    leave 10:35
+    stop Thun, 2 at 10:45
+  """
+
+test "each notice has its time, and they come in that order" with scenarios {
+  with_tool(() => {
+    expect on_day(dividing) == printed([
+      `RE 1 at Bern, platform 1`,
+      `  Departs 10:02`,
+      "",
+      `  |<-----A------|------B------|------C------|------D------>|`,
+      `   <[: 11 1st :][: 12 2nd :][: 21 2nd bike :]`,
+      `    \________ Brig ________/\____ Thun _____/`,
+      "",
+      `  To Spiez`,
+      `    1st class: sector A (coach 11)`,
+      `    2nd class: sectors B and C (coaches 12 and 21)`,
+      `    Bicycles: sectors B and C (coach 21)`,
+      `  To Brig`,
+      `    1st class: sector A (coach 11)`,
+      `    2nd class: sector B (coach 12)`,
+      `    Bicycles: no suitable coach`,
+      `  To Thun`,
+      `    1st class: no suitable coach`,
+      `    2nd class: sectors B and C (coach 21)`,
+      `    Bicycles: sectors B and C (coach 21)`,
+      "",
+      `R 11 at Spiez, platform 3`,
+      `  Departs 10:35`,
+      "",
+      `  |<-----A------|------B------|------C------|------D------>|`,
+      `                            [: 21 2nd bike :]>`,
+      `                            \____ Thun _____/`,
+      "",
+      `  To Thun`,
+      `    2nd class: sectors B and C (coach 21)`,
+      `    Bicycles: sectors B and C (coach 21)`,
+      "",
+      `RE 1 at Spiez, platform 3`,
+      `  Departs 10:38`,
+      "",
+      `  |<-----A------|------B------|------C------|------D------>|`,
+      `   <[: 11 1st :][: 12 2nd :]`,
+      `    \________ Brig ________/`,
+      "",
+      `  To Brig`,
+      `    1st class: sector A (coach 11)`,
+      `    2nd class: sector B (coach 12)`,
+      "",
+      `R 11 at Thun, platform 2`,
+      `  Arrives 10:45`,
+      "",
+      `  |<-----A------|------B------|------C------|`,
+      `   <[: 21 2nd bike :]`,
+      "",
+      `  This train ends here. Do not board.`,
+      "",
+      `RE 1 at Brig, platform 7`,
+      `  Arrives 11:40`,
+      "",
+      `  |<-----A------|------B------|------C------|`,
+      `   <[: 11 1st :][: 12 2nd :]`,
+      "",
+      `  This train ends here. Do not board.`,
+    ])
+  })
+}
+
+const late_night = """
+  train R 3
+    <[: 31 2nd :]
+     \\__ Brig __/
+  train R 5
+    <[: 51 2nd :]
+     \\__ Brig __/
+  train R 7
+    <[: 71 2nd :]
+     \\__ Bern __/
+  train R 9
+    <[: 91 2nd :]
+     \\__ Thun __/
+  journey R 3
+    stop Bern, 1 < at 23:40
+    stop Thun, 2 at 24:10
+    stop Brig, 7 at 25:05
+  journey R 5
+    stop Thun, 2 at 23:45
+    leave 23:50
+    stop Brig, 7 at 24:45
+  journey R 7
+    stop Thun, 2 at 9:05
+    stop Bern, 1 > at 9:25
+  journey R 9
+    stop Brig, 7 at 22:50
+    stop Thun, 2 at 23:44
+  """
+
+test "a notice after midnight comes last, and shows the time on the clock" with scenarios {
+  with_tool(() => {
+    expect on_day(late_night, "-s Thun") == printed([
+      `R 7 at Thun, platform 2`,
+      `  Departs 09:05`,
+      "",
+      `  |<-----A------|------B------|------C------|`,
+      `   <[: 71 2nd :]`,
+      `    \__ Bern __/`,
+      "",
+      `  To Bern`,
+      `    2nd class: sector A (coach 71)`,
+      "",
+      `R 9 at Thun, platform 2`,
+      `  Arrives 23:44`,
+      "",
+      `  |<-----A------|------B------|------C------|`,
+      `   <[: 91 2nd :]`,
+      "",
+      `  This train ends here. Do not board.`,
+      "",
+      `R 5 at Thun, platform 2`,
+      `  Departs 23:50`,
+      "",
+      `  |<-----A------|------B------|------C------|`,
+      `   <[: 51 2nd :]`,
+      `    \__ Brig __/`,
+      "",
+      `  To Brig`,
+      `    2nd class: sector A (coach 51)`,
+      "",
+      `R 3 at Thun, platform 2`,
+      `  Departs 00:10`,
+      "",
+      `  |<-----A------|------B------|------C------|`,
+      `   <[: 31 2nd :]`,
+      `    \__ Brig __/`,
+      "",
+      `  To Brig`,
+      `    2nd class: sector A (coach 31)`,
+    ])
+  })
+}
+
+test "every language needs the phrases for times, but only if there are times" with scenarios {
+  with_tool(() => {
+    run = on_day(dividing, "-l de -l fr -l it -s Bern")
+    expect run.stdout.lines()
+        .filter(line => line.has(':') and line.ends_with("02"))
+        .map(line => Text(line))
+      == ["  Departs 10:02", "  Abfahrt 10:02", "  Départ 10:02", "  Partenza 10:02"]
+
+    without_times = run_command("phrases trains")
+    write_file(
+      "phrases",
+      phrases.replace(`departs = Abfahrt`, "#").replace(`arrives = Ankunft`, "#"),
+    )
+    expect on_day(dividing) == refusal(1, "phrases:3: these phrases are missing: departs, arrives")
+    expect run_command("phrases trains") == without_times
+  })
+}

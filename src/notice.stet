@@ -2,6 +2,7 @@
 import unicode
 import ./advice { Choice }
 import ./call { Call }
+import ./clock
 import ./coach { Offer }
 import ./diagram
 import ./language { Language, Phrase }
@@ -22,6 +23,11 @@ pub fn write(plan: Timetable, index: Size, language: Language) -> Text {
   picture = diagram.draw(routes, index, (station, room) => label(station, room, plan, language))
 
   var text = "{title(call, language)}\n"
+  if call.time() is some(time) {
+    phrase: Phrase = if call.departs { :departs } else { :arrives }
+    text += "  {language.say(phrase, [(:time, [clock.for_passenger(time)])])}\n"
+  }
+
   for lines in [picture, directions(routes, index, language), warnings(call, language)] {
     if not lines.is_empty() { text += "\n" }
     for line in lines { text += "  {line}\n" }

@@ -45,7 +45,9 @@ fn find_calls(plan: Timetable, station: Text?, train: Text?) -> List<Size> {
     fail NoMatch { message: "no {subject} stops {place}{caveat else ""}" }
   }
 
-  found
+  // Only the notices are sorted. The advice goes by the order of the calls, which times don't
+  // change.
+  found.sorted_by(index => plan.routes.calls[index].time() else 0)
 }
 
 // The call is at the stop where the train lost its name, and has one of its vehicles.

@@ -75,10 +75,11 @@ pub fn read(sections: [Section]) -> Timetable {
     check_brackets(train, section, routes)
   }
 
+  has_times = routes.calls.any(call => call.times is not none)
   Timetable {
     routes,
     former_trains,
-    languages: read_languages(of_kind(sections, :language)),
+    languages: read_languages(of_kind(sections, :language), has_times),
     stations,
     abbreviations,
     drawn: proof_only(trains),
@@ -157,7 +158,7 @@ fn read_trains(sections: [Section], abbreviations: Map<Text, Text>) -> Map<Text,
   trains
 }
 
-fn read_languages(sections: [Section]) -> Map<Text, Language> {
+fn read_languages(sections: [Section], has_times: Bool) -> Map<Text, Language> {
   var languages = Map<Text, Language>()
   for section in sections {
     name = name_of(section)
@@ -165,7 +166,7 @@ fn read_languages(sections: [Section]) -> Map<Text, Language> {
       fail section.head.mistake("there's already a language {name}")
     }
 
-    languages[name] = language.read(name, section)
+    languages[name] = language.read(name, section, has_times)
   }
 
   languages
