@@ -13,13 +13,17 @@ data Options {
   languages: List<Text>,  // print only this language
   station: Text?,         // print only the notices for this station
   train: Text?,           // print only the notices for this train
+  from: Text?,            // print only the notices for this time or later
+  until: Text?,           // print only the notices for this time or earlier
 }
 
 Options is cli.Cli {
   files as "FILE",
   languages as "-l --language NAME",
   station as "-s --station NAME",
-  train as "-t --train NAME"
+  train as "-t --train NAME",
+  from as "--from TIME",
+  until as "--until TIME"
 }
 
 // Reading a file twice would run its journeys twice. Names are compared as they're spelled.
@@ -62,6 +66,9 @@ fn report(exit_code: u8, message: Str) -> u8 {
 fn main() -> u8 {
   options = cli.read<Options>("coachstop") catch e { return cli.report(e) }
   if named_twice(options.files) is some(name) { return report(2, "the file {name} is named twice") }
+  period = selection.read_period(options.from, options.until) catch e {
+    return report(2, e.message)
+  }
 
   plan = timetable.read(read_sections(options.files)) catch e {
     return match e {
@@ -73,7 +80,9 @@ fn main() -> u8 {
   if plan.routes.calls.is_empty() { return report(1, "the input has no 'train' section") }
   if plan.languages.is_empty() { return report(1, "the input has no 'language' section") }
 
-  selected = selection.select(plan, options.languages, options.station, options.train) catch e {
+  selected = selection.select(
+    plan, options.languages, options.station, options.train, period,
+  ) catch e {
     return report(2, e.message)
   }
 

@@ -2,6 +2,7 @@
 import random { Rng }
 import unicode
 import server/scenarios { CommandResult, run_command, start_command, write_file }
+import ./clock
 import ./helpers { phrases }
 
 const loetschberg: Str = embed "../examples/loetschberg.txt"
@@ -690,5 +691,143 @@ test "every language needs the phrases for times, but only if there are times" w
     )
     expect on_day(dividing) == refusal(1, "phrases:3: these phrases are missing: departs, arrives")
     expect run_command("phrases trains") == without_times
+  })
+}
+
+const coupling = """
+  train RE 2
+    <[: 11 2nd :]
+     \\__ Bern __/
+  train R 12
+    <[: 21 2nd :]
+     \\__ Bern __/
+  journey RE 2
+    stop Brig, 7 at 13:20
+    stop Spiez, 3 < at 14:20
+  journey R 12
+    stop Thun, 2 at 14:05
+    leave 14:10
+    stop Spiez, 3 < at 14:24
+    join RE 2
+    stop Bern, 1 < at 14:54
+  """
+
+test "a period includes its ends, and the advice goes on past it" with scenarios {
+  with_tool(() => {
+    expect on_day(coupling, "--from 14:10 --until 14:24") == printed([
+      `R 12 at Thun, platform 2`,
+      `  Departs 14:10`,
+      "",
+      `  |<-----A------|------B------|------C------|`,
+      `   <[: 21 2nd :]`,
+      `    \__ Bern __/`,
+      "",
+      `  To Spiez and Bern`,
+      `    2nd class: sector A (coach 21)`,
+      "",
+      `RE 2 at Spiez, platform 3`,
+      `  Departs 14:24`,
+      "",
+      `  |<-----A------|------B------|------C------|------D------>|`,
+      `   <[: 11 2nd :][: 21 2nd :]`,
+      `    \________ Bern ________/`,
+      "",
+      `  To Bern`,
+      `    2nd class: sectors A and B (coaches 11 and 21)`,
+    ])
+  })
+}
+
+test "a train can't join one that isn't there yet" with scenarios {
+  with_tool(() => {
+    expect on_day(coupling.replace("14:24", "14:19"))
+      == refusal(1, "day.txt:13: R 12 has to arrive after RE 2, which gets here at 14:20")
+  })
+}
+
+const back_to_back = """
+  train S 1
+    <[: 11 2nd :]
+     \\__ Thun __/
+  train S 2
+    <[: 21 2nd :]
+     \\__ Brig __/
+  journey S 2
+    stop Bern, 1 > at 6:05
+    leave 6:10
+    stop Brig, 7 at 7:15
+  journey S 1
+    stop Bern, 1 < at 6:00
+    leave 6:10
+    stop Thun, 2 at 6:30
+  """
+
+test "notices with the same time keep the order of the journeys" with scenarios {
+  with_tool(() => {
+    expect on_day(back_to_back, "--until 6:30") == printed([
+      `S 2 at Bern, platform 1`,
+      `  Departs 06:10`,
+      "",
+      `  |<-----A------|------B------|------C------|------D------>|`,
+      `                                              [: 21 2nd :]>`,
+      `                                              \__ Brig __/`,
+      "",
+      `  To Brig`,
+      `    2nd class: sector D (coach 21)`,
+      "",
+      `S 1 at Bern, platform 1`,
+      `  Departs 06:10`,
+      "",
+      `  |<-----A------|------B------|------C------|------D------>|`,
+      `   <[: 11 2nd :]`,
+      `    \__ Thun __/`,
+      "",
+      `  To Thun`,
+      `    2nd class: sector A (coach 11)`,
+      "",
+      `S 1 at Thun, platform 2`,
+      `  Arrives 06:30`,
+      "",
+      `  |<-----A------|------B------|------C------|`,
+      `   <[: 11 2nd :]`,
+      "",
+      `  This train ends here. Do not board.`,
+    ])
+  })
+}
+
+fn times_on(day: Str, options: Str) -> Text {
+  lines = on_day(day, options).stdout.lines()
+  lines
+    .filter(line => line.starts_with("  Departs") or line.starts_with("  Arrives"))
+    .map(line => line.last_bytes(5))
+    .join(" ")
+}
+
+test "a period goes by the time on a notice, and works with the other options" with scenarios {
+  with_tool(() => {
+    expect times_on(late_night, "--from 24:00") == "00:10 00:45 01:05"
+    expect times_on(late_night, "--until 23:49 -s Thun") == "09:05 23:44"
+    expect times_on(late_night, "--from 23:46 -t 'R 5'") == "23:50 00:45"
+    expect times_on(coupling, "--from 14:11 -t 'R 12'") == "14:24"
+    expect times_on(dividing, "-l en --from 10:33 --until 10:38") == "10:35 10:38 10:35 10:38"
+  })
+}
+
+test "a period that can't be used is refused, with the reason" with scenarios {
+  with_tool(() => {
+    expect on_day(dividing, "--from 9")
+      == refusal(2, "--from '9' isn't a time: {clock.how_to_write}")
+    expect on_day(dividing, "--until 48:00")
+      == refusal(2, "--until '48:00' isn't a time: {clock.how_to_write}")
+    expect run_command("phrases trains {each("--from 0:00", "--until 47:59")}")
+      == refusal(2, "--from and --until need times, and the input has none")
+    expect on_day(late_night, "--until 0:30")
+      == refusal(2, "the period until 00:30 leaves no notice")
+    expect on_day(dividing, "--from 11:00 --until 10:00")
+      == refusal(2, "the period from 11:00 until 10:00 leaves no notice")
+    expect on_day(dividing, "-t 'RE 1' -s Bern --from 10:03")
+      == refusal(2, "the period from 10:03 leaves no notice")
+    expect on_day(dividing, "-s Chur --from 10:03") == refusal(2, "no train stops at Chur")
   })
 }

@@ -1,6 +1,7 @@
 // Picks the notices that the command line asks for.
 import unicode
 import ./call { Call }
+import ./clock { Time, for_editor }
 import ./language { Language }
 import ./railway { FormerTrain }
 import ./source
@@ -10,12 +11,38 @@ pub data Selection { languages: List<Language>, calls: List<Size> }
 
 pub data NoMatch { message: Text }
 
+// Both ends are included.
+pub data Period { from: Time? = none, until: Time? = none }
+
+pub fn read_period(from: Text?, until: Text?) -> Period {
+  Period { from: read_end("--from", from), until: read_end("--until", until) }
+}
+
+fn read_end(option: Str, typed: Text?) -> Time? {
+  text = try typed
+  time = clock.read(text)
+    else fail NoMatch { message: "{option} '{text}' isn't a time: {clock.how_to_write}" }
+  time
+}
+
+fn Period.has(self, time: Time) -> Bool { (@from else time) <= time <= (@until else time) }
+
 // Leaving a choice out selects everything.
-pub fn select(plan: Timetable, languages: [Text], station: Text?, train: Text?) -> Selection {
+pub fn select(
+  plan: Timetable,
+  languages: [Text],
+  station: Text?,
+  train: Text?,
+  period: Period = Period {},
+) -> Selection {
   names = if languages.is_empty() { plan.languages.keys() } else { languages.map(as_in_files) }
   Selection {
     languages: names.map(name => find_language(plan, name)),
-    calls: find_calls(plan, station.map(as_in_files), train.map(as_in_files)),
+    calls: in_period(
+      plan,
+      find_calls(plan, station.map(as_in_files), train.map(as_in_files)),
+      period,
+    ),
   }
 }
 
@@ -48,6 +75,26 @@ fn find_calls(plan: Timetable, station: Text?, train: Text?) -> List<Size> {
   // Only the notices are sorted. The advice goes by the order of the calls, which times don't
   // change.
   found.sorted_by(index => plan.routes.calls[index].time() else 0)
+}
+
+// This comes after the other choices, so that a period never makes `-t` deny a stop.
+fn in_period(plan: Timetable, calls: [Size], period: Period) -> List<Size> {
+  if period == Period {} { return calls }
+
+  var kept = List<Size>()
+  for index in calls {
+    time = plan.routes.calls[index].time()
+      else fail NoMatch { message: "--from and --until need times, and the input has none" }
+    if period.has(time) { kept.push(index) }
+  }
+
+  if kept.is_empty() {
+    from = period.from.map(time => " from {for_editor(time)}") else ""
+    until = period.until.map(time => " until {for_editor(time)}") else ""
+    fail NoMatch { message: "the period{from}{until} leaves no notice" }
+  }
+
+  kept
 }
 
 // The call is at the stop where the train lost its name, and has one of its vehicles.
