@@ -831,3 +831,34 @@ test "a period that can't be used is refused, with the reason" with scenarios {
     expect on_day(dividing, "-s Chur --from 10:03") == refusal(2, "no train stops at Chur")
   })
 }
+
+test "a clash is refused, whichever notices are chosen" with scenarios {
+  with_tool(() => {
+    expect on_day(dividing.replace("  reverse\n", ""), "-s Bern")
+      == refusal(1, "day.txt:12: R 11 can't leave Spiez, 3 at 10:35, because RE 1 is in the way")
+    expect on_day(late_night.replace("24:10", "23:50"), each("", "--until 9:05"))
+      == refusal(1, "day.txt:15: R 3 can't arrive at Thun, 2 at 23:50, because R 5 is in the way")
+  })
+}
+
+test "a train can't run through another to the far end of the platform" with scenarios {
+  day = """
+    train S 1
+      <[: 11 2nd :]
+       \\__ Thun __/
+    train S 2
+      <[: 21 2nd :]
+       \\__ Bern __/
+    journey S 1
+      stop Bern, 1 < at 6:00
+      leave 6:10
+      stop Thun, 2 at 6:30
+    journey S 2
+      stop Spiez, 3 < at 5:35
+      stop Bern, 1 > at 6:05
+    """
+  with_tool(() => {
+    expect on_day(day)
+      == refusal(1, "day.txt:13: S 2 can't arrive at Bern, 1 at 06:05, because S 1 is in the way")
+  })
+}

@@ -8,11 +8,22 @@ import ./drawing { have_own_ids }
 import ./platform { Platform, PlatformName }
 import ./source { Line }
 import ./steps { Join, Leave, Step, Stop }
+import ./track { Movement, Stay, Way, berth_of }
 import ./trail { Move, moves_of, name_after, trail_of }
 import ./train { CouplingError, Heading, Train, have_distinct_numbers }
 
 // Stops are numbered as they're made. The portions of a split share their stop's number.
 data NumberedCall { stop_number: Int, call: Call }
+
+fn NumberedCall.stay(self) -> Stay? {
+  times = try @call.times
+  Stay {
+    berth: berth_of(@call),
+    from: times.arrives,
+    through: times.leaves,
+    stop_number: @stop_number,
+  }
+}
 
 // A train whose name was taken away by a join, with the vehicles that it had just before.
 pub data FormerTrain { name: Text, station: Text, stop_id: Int, vehicles: List<CoachId> }
@@ -27,6 +38,8 @@ pub type Railway {
   departed: List<NumberedCall> = [],
   stops_made: Int = 0,
   first_stop: FirstStop? = none,
+  movements: List<Movement> = [],       // each arrival and departure, if there are times
+  stays_before_joins: List<Stay> = [],  // These trains have no call of their own.
   pub readonly former_trains: List<FormerTrain> = [],
   pub readonly drawn: ProofOnly<Map<Text, Train>>,
   pub readonly moves: ProofOnly<List<Move>> = proof_only([]),  // every line that has been run
@@ -182,6 +195,14 @@ pub fn Railway.into_calls(take self) -> List<Call> {
   calls
 }
 
+// Fails if one train is in another's way. A train that's still standing ends where it is.
+pub fn Railway.check_track(self) {
+  stays = @stays_before_joins
+    + @departed.filter_map(gone => gone.stay())
+    + @standing.filter_map((_, here) => here.stay())
+  track.check(stays, @movements)
+}
+
 // Moves the named train on from wherever it is.
 pub fn Railway.run(edit self, first_name: Str, head: Line, steps: [Step]) {
   claim if succeeds { @moves == old @moves + moves_of(first_name, steps) }
@@ -221,8 +242,9 @@ fn Railway.stop(edit self, name: Str, stop: Stop, line: Line) -> Text {
   heading = stop.heading else only_heading(platform, line)
   @check_all_or_no_times(stop, line)
   if stop.leave is some(leave) { @wait(name, leave) }
-  @check_travel_time(name, stop, line)
+  @time_departure(name, stop, line)
 
+  way: Way = if @is_in_depot(name) { :put_in_place } else { :arriving(heading) }
   moving = @depart(name)
   var call = if stop.join is some(join) {
     @couple(name, moving, heading, stop, join, line)
@@ -232,9 +254,14 @@ fn Railway.stop(edit self, name: Str, stop: Stop, line: Line) -> Text {
     Call { name, train: moving.stopped_at(mark.column, heading), platform, stop_id: @stops_made }
   }
 
-  call.times = stop.arrives.map(arrives => Times { arrives, leaves: arrives })
   @moves = proof_only(@moves + [Move { train: name, action: :stop(stop) }])
   @stops_made += 1
+  call.times = stop.arrives.map(arrives => Times { arrives, leaves: arrives })
+  if stop.arrives is some(time) {
+    berth = berth_of(call).rear(name, moving.length(), heading)
+    @movements.push(Movement { berth, way, time, stop_number: @stops_made, line })
+  }
+
   @standing[call.name] = NumberedCall { stop_number: @stops_made, call }
   call.name
 }
@@ -270,13 +297,23 @@ fn Railway.wait(edit self, name: Str, leave: Leave) {
   here.call.times = Times { ..times, leaves: leave.time }
 }
 
-fn Railway.check_travel_time(self, name: Str, stop: Stop, line: Line) {
-  times = @standing.get(name)?.call.times else return
+// Notes when the train leaves for this stop, which has to be before it gets there.
+fn Railway.time_departure(edit self, name: Str, stop: Stop, line: Line) {
+  here = @standing.get(name) else return
+  times = here.call.times else return
   if stop.arrives is some(arrives) and arrives <= times.leaves {
     fail line.mistake(
       "{name} has to arrive after it leaves its last stop, at {for_editor(times.leaves)}"
     )
   }
+
+  @movements.push(Movement {
+    berth: berth_of(here.call),
+    way: :leaving(here.call.train.heading),
+    time: times.leaves,
+    stop_number: here.stop_number,
+    line: stop.leave?.line else line,
+  })
 }
 
 fn Railway.depart(edit self, name: Str) -> Train {
@@ -307,17 +344,23 @@ fn Railway.couple(
   line: Line,
 ) -> Call {
   at = stop.platform
-  standing = @standing.swap_remove(join.standing)?.call else fail join.line.mistake(
+  here = @standing.swap_remove(join.standing) else fail join.line.mistake(
     "no other train {join.standing} has stopped at {at} above this line"
   )
+  standing = here.call
   if standing.platform.name != at {
     fail join.line.mistake("by now {join.standing} is at {standing.platform.name}, and not at {at}")
   }
 
-  if stop.arrives is some(arrives) and standing.times is some(times) and arrives <= times.arrives {
-    fail line.mistake(
-      "{moving_name} has to arrive after {standing.name}, which gets here at {for_editor(times.arrives)}"
-    )
+  if stop.arrives is some(arrives) and here.stay() is some(stay) {
+    if arrives <= stay.from {
+      fail line.mistake(
+        "{moving_name} has to arrive after {standing.name}, which gets here at {for_editor(stay.from)}"
+      )
+    }
+
+    // From then on, its vehicles stand there as part of the joined train.
+    @stays_before_joins.push(Stay { ..stay, through: arrives - 1 })
   }
 
   @check_name_is_free(join.name, join.line)

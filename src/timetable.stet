@@ -67,6 +67,8 @@ pub fn read(sections: [Section]) -> Timetable {
     fail idle.head.mistake("{name_of(idle)} needs a journey with some stops")
   }
 
+  railway.check_track()
+
   moves = railway.moves
   former_trains = copy railway.former_trains  // or into_calls would copy the whole railway
   routes = Routes(railway.into_calls())

@@ -1,0 +1,104 @@
+import ./helpers { mistake_of }
+import ./source
+import ./timetable
+
+// At X, P stops on columns 2 to 7 or 10 to 15, and Q and R on 2 to 4 or 13 to 15. At Tight, the two
+// ends have no column between P and Q, and at Short they have one too few.
+const network = """
+  platform X, 1
+    |<------A------->|
+  platform Tight, 1
+    |<---A----->|
+  platform Short, 1
+    |<---A---->|
+  platform Y, 1
+    |<--A--|
+  train P
+    <[1][2]
+  train Q
+    <[8]
+  train R
+    <[9]
+  """
+
+// Each journey is a train's name and its steps, with ";" between the lines. R keeps away unless it
+// has a journey.
+fn clash_in(journeys: [Str]) -> Text {
+  text = journeys.map(journey => "journey {journey.replace(";", "\n")}\n").join("")
+  idle = if text.contains("journey R") { "" } else { "journey R\n stop Y, 1 at 0:00" }
+  mistake_of(
+    () => timetable.read(source.sections("network", network) + source.sections("f", text + idle))
+  )
+}
+
+const clear = "no mistake"
+
+const p_waits = "P; stop X, 1 < at 9:00; leave 9:10; stop Y, 1 at 12:00"
+
+test "a train stands from the minute that it arrives through the minute that it leaves" {
+  expect clash_in([p_waits, "Q; stop X, 1 < at {each("8:59", "9:11")}"]) == clear
+  expect clash_in([p_waits, "Q; stop X, 1 < at 9:10"])
+    == "f:6: Q can't start from X, 1 at 09:10, because P is in the way"
+  expect clash_in([p_waits, "Q; stop X, 1 < at 9:00"]).contains(" at 09:00, because ")
+}
+
+test "trains may stand end to end, but can't share a column" {
+  expect clash_in(["P; stop Tight, 1 < at 9:00", "Q; stop Tight, 1 > at 9:00"]) == clear
+  expect clash_in(["P; stop Short, 1 < at 9:00", "Q; stop Short, 1 > at 9:00"]) != clear
+}
+
+test "a train needs the track behind it to arrive, but not to be put in place" {
+  expect clash_in([p_waits, "Q; stop X, 1 > at 9:05"]) == clear
+  expect clash_in([p_waits, "Q; stop Y, 1 at 8:00; stop X, 1 > at 9:05"])
+    == "f:7: Q can't arrive at X, 1 at 09:05, because P is in the way"
+}
+
+test "a train leaves by the arrow on its notice" {
+  expect clash_in([p_waits, "Q; stop X, 1 > at 9:05; stop Y, 1 at 10:00"]) == clear
+  expect clash_in([p_waits, "Q; stop X, 1 > at 9:05; reverse; stop Y, 1 at 10:00"])
+    == "f:8: Q can't leave X, 1 at 09:05, because P is in the way"
+}
+
+test "a rear portion can leave only after the front one has gone" {
+  q = "Q; stop Y, 1 at 1:00"
+  divides = "P; stop X, 1 < at 24:00; split 2 as S; leave 24:10; stop Y, 1 at 25:00"
+  expect clash_in([divides, "S; leave 24:11; stop Y, 1 at 26:00", q]) == clear
+  expect clash_in([divides, "S; leave 24:10; stop Y, 1 at 26:00", q])
+    == "f:7: S can't leave X, 1 at 24:10, because P is in the way"
+
+  // A portion that ends is taken away after the minute that it arrives.
+  front_ends = "P; stop X, 1 < at 9:00; split 1 as S"
+  expect clash_in(["{front_ends}; leave 9:01; stop Y, 1 at 10:00", q]) == clear
+  expect clash_in(["{front_ends}; stop Y, 1 at 10:00", q])
+    == "f:4: P can't leave X, 1 at 09:00, because S is in the way"
+}
+
+test "a train that waits for a join stands there, and the one that joins it doesn't yet" {
+  waits = "P; stop X, 1 < at 9:00"
+  joins = "Q; stop Y, 1 at 8:00; stop X, 1 < at 9:10; join P as J"
+  expect clash_in([waits, joins, "R; stop X, 1 < at 9:09"])
+    == "f:8: R can't start from X, 1 at 09:09, because P is in the way"
+  expect clash_in([waits, joins, "R; stop X, 1 < at 9:10"])
+    == "f:8: R can't start from X, 1 at 09:10, because J is in the way"
+  expect clash_in([waits, joins, "R; stop X, 1 < at 9:11"]) == clear
+
+  // At Tight, R stands just where Q will.
+  tight = [waits, joins].map(journey => journey.replace("X", "Tight"))
+  expect clash_in([tight[0], tight[1], "R; stop Tight, 1 > at 9:09"]) == clear
+}
+
+test "a join needs the track behind it, unless it's at the train's first stop" {
+  waits = "P; stop X, 1 < at 9:00"
+  behind = "R; stop X, 1 > at 9:10"
+  expect clash_in([waits, behind, "Q; stop Y, 1 at 8:00; stop X, 1 < at 9:10; join P"])
+    == "f:7: Q can't arrive at X, 1 at 09:10, because R is in the way"
+  expect clash_in([waits, behind, "Q; stop Y, 1 at 8:00; stop X, 1 > at 9:10; join P"]) == clear
+  expect clash_in([waits, behind, "Q; stop X, 1 < at 9:10; join P"]) == clear
+}
+
+test "a train can't join a portion through the other one" {
+  divides = "P; stop X, 1 < at 9:00; split 1 as S; reverse; leave 9:10; stop Y, 1 at 10:00"
+  expect clash_in([divides, "Q; stop Y, 1 at 8:00; stop X, 1 < at 9:11; join S"]) == clear
+  expect clash_in([divides, "Q; stop Y, 1 at 8:00; stop X, 1 < at 9:05; join S"])
+    == "f:9: Q can't arrive at X, 1 at 09:05, because P is in the way"
+}
