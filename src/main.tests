@@ -80,7 +80,16 @@ test "a reader that goes away ends the tool with 141" with scenarios {
 const slips = "[]<>|\\/:'.,=\{}_- \n1Aü"
 
 test "a slip of the hand gives notices or names a line" (position: u16, key: u8, removed: u8) {
-  var characters = (loetschberg + phrases).char_list()
+  try_slip(loetschberg + phrases, position, key, removed)
+}
+
+test "so does a slip in a timetable with times" (position: u16, key: u8, removed: u8) {
+  english = phrases.split_text("\n\n")[4]
+  try_slip("{each(dividing, coupling)}\n{bern_to_brig}\n{english}", position, key, removed)
+}
+
+fn try_slip(input: Str, position: u16, key: u8, removed: u8) {
+  var characters = input.char_list()
   at = Int(position) % characters.size
   characters.remove_range(at, min(at + removed % 3, characters.size))
   characters.insert(at, slips.char_list()[key % slips.char_count()])

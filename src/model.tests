@@ -4,14 +4,15 @@
 import random { Rng }
 import ./helpers { mistake_of }
 import ./notice
-import ./selection
+import ./selection { Period }
 import ./source
 import ./timetable { Timetable }
 
 const stations: List<Text> = ["W", "X", "Y", "Z"]
 const marks: List<Text> = ["1st", "2nd", "bike"]
 
-data Cell { coach: Int, opens_left: Bool, opens_right: Bool }
+// `since` is the minute in which the coach itself came to the platform.
+data Cell { coach: Int, opens_left: Bool, opens_right: Bool, since: Int = 0 }
 
 // `letters` has the sector of each column of the ruler, or a space where there's no platform.
 data Track { station: Int = 0, number: Int = 0, ruler: Text = "", letters: Text = "" }
@@ -55,6 +56,7 @@ data Unit {
   nose: Int = 0,
   step: Int = 0,
   stop: Int = 0,  // where the stop that it's standing at is written in the journeys
+  time: Int = 0,  // when it counts as arriving, and once it has left, when it did
 }
 
 fn Unit.column(self, cell: Int) -> Int { @nose - @step * (cell + 1) }
@@ -127,8 +129,22 @@ fn random_drawing(edit rng: Rng, number: Str) -> Text {
   "[{inside}]"
 }
 
+// A train comes or goes by this line. It needs the columns in `span`, and all that lie beyond them
+// in the direction `onward`, which is 0 if there are none.
+data Passage { unit: Unit, time: Int, span: (Int, Int), onward: Int, line: Int }
+
+fn Passage.needs(self, column: Int) -> Bool {
+  @span.0 <= column <= @span.1 or (column - @span.0) * @onward > 0
+}
+
+fn written(time: Int) -> Text { "{(time / 60).zero_pad(2)}:{(time % 60).zero_pad(2)}" }
+
 data World {
   rng: Rng,
+  clock: Rng,  // Times are drawn apart, so a seed makes the same moves with and without them.
+  has_times: Bool,
+  pace: Int = 1,  // A wait is shorter than this, and a trip no longer.
+  passages: List<Passage> = [],
   tracks: List<Track> = [],
   cars: List<Car> = [],
   units: List<Unit> = [],
@@ -169,17 +185,41 @@ fn World.free_name(edit self, except: Str = "") -> Text {
 }
 
 // A train that joins another needs no mark.
-fn World.stop(edit self, edit unit: Unit, track: Track, joins: Bool = false) {
-  if unit.step != 0 { @log.push(unit) }
+fn World.stop(edit self, edit unit: Unit, track: Track, joins: Unit? = none) {
+  is_first = unit.step == 0
+  writes_leave = @has_times and not is_first and @clock.below(4) > 0
+  if writes_leave { unit.time += @clock.below(@pace) }
+  leaving = copy unit
+  unit.time = max(unit.time, joins?.time else 0) + 1 + @clock.below(@pace)
+  for edit cell in unit.cells { cell.since = unit.time }
+
   arrows = track.ruler.bytes.filter(byte => "<>".has(byte))
-  arrow = if joins { "<>"[@rng.below(2)] } else { arrows[@rng.below(arrows.size)] }
+  arrow = if joins is not none { "<>"[@rng.below(2)] } else { arrows[@rng.below(arrows.size)] }
   unit.track = track
   unit.stop = @journeys.size
   unit.step = if arrow == '<' { -1 } else { 1 }
   unit.nose = track.ruler.bytes.find_or_end(arrow)
 
   heading = if arrows == [arrow] and @rng.below(2) == 0 { "" } else { "{Char(arrow)}" }
-  @write(unit.name, "stop {track.name()} {heading}")
+  leave = if writes_leave { "leave {written(leaving.time)}\n " } else { "" }
+  at = if @has_times { " at {written(unit.time)}" } else { "" }
+  @write(unit.name, "{leave}stop {track.name()} {heading}{at}")
+
+  line = @journeys.count("\n")
+  if not is_first {
+    @log.push(leaving)
+    ahead = leaving.nose + leaving.step
+    @passages.push(Passage {
+      unit: leaving,
+      time: leaving.time,
+      span: (ahead, ahead),
+      onward: leaving.step,
+      line: if writes_leave { line - 1 } else { line },
+    })
+  }
+
+  onward = if is_first { 0 } else { -unit.step }
+  @passages.push(Passage { unit, time: unit.time, span: unit.span(unit.coaches()), onward, line })
 }
 
 fn World.stop_anywhere(edit self, edit unit: Unit) {
@@ -209,8 +249,9 @@ fn World.join(edit self, edit unit: Unit) {
     return
   }
 
-  @stop(edit unit, standing.track, joins: true)
+  @stop(edit unit, standing.track, joins: standing)
   unit.stop = standing.stop
+  standing.time = unit.time
   name = if @rng.below(2) == 0 { standing.name } else { @free_name() }
   @renamed.extend([unit, standing].filter(train => train.name != name))
   @journeys += " join {standing.name}{if name == standing.name { "" } else { " as {name}" }}\n"
@@ -223,6 +264,10 @@ fn World.join(edit self, edit unit: Unit) {
     nose = standing.nose + standing.step * unit.cells.size
     unit = Unit { ..standing, cells: unit.cells + standing.cells, nose }
   }
+
+  // It has come to rest against the standing train, and not at a mark.
+  edit arrival = @passages[@passages.size - 1]
+  arrival.span = unit.span(arrival.unit.coaches())
 }
 
 // Makes random moves, and writes them down as an editor would.
@@ -231,10 +276,14 @@ fn World.play(edit self) {
     for number in 1..=2 { @tracks.push(random_track(edit @rng, station, number)) }
   }
 
+  // Some timetables are crowded, and some run past midnight. None has over 30 stops.
+  @pace = [2, 4, 12, 40][@clock.below(4)]
+  start = @clock.below(48 * 60 - 61 * @pace)
+
   var drawn = List<(Text, Bool, List<Int>)>()
   for name in ["P", "Q", "R"] {
     heads_left = @rng.below(2) == 0
-    var unit = Unit { name, cells: [] }
+    var unit = Unit { name, cells: [], time: start }
     first = 4 + @rng.below(10)  // The trains often share a number.
     for number in first..=first + @rng.below(4) { unit.cells.append(@new_car(number, heads_left)) }
     drawn.push(
@@ -276,8 +325,8 @@ fn World.play(edit self) {
   }
 }
 
-fn World.new(seed: u64) -> World {
-  var world = World { rng: random.new(seed) }
+fn World.new(seed: u64, has_times: Bool = false) -> World {
+  var world = World { rng: random.new(seed), clock: random.new(~seed), has_times }
   world.play()
   world
 }
@@ -399,6 +448,8 @@ const terse_phrases = """
     closed = closed \{coaches}
     ends = ends
     and = ,
+    departs = departs \{time}
+    arrives = arrives \{time}
   """
 
 fn printed_diagram(diagram: Str) -> List<Text> {
@@ -505,6 +556,107 @@ test "no stop that's written in a train's journey is denied" (seed: u64) {
   }
 }
 
+// How the message would begin for each passage that finds another train's coach in its way.
+fn World.clashes(self) -> List<(Text, Text)> {
+  @passages
+    .filter(passage => @log.any(other => is_in_the_way(other, passage)))
+    .map(
+      passage => (
+        "f:{passage.line}: {passage.unit.name} can't ",
+        " {passage.unit.track.name()} at {written(passage.time)}, ",
+      )
+    )
+}
+
+fn is_in_the_way(other: Unit, passage: Passage) -> Bool {
+  if other.track != passage.unit.track { return false }
+
+  own = passage.unit.coaches()
+  for at, cell in other.cells {
+    is_there = cell.since <= passage.time <= other.time
+    if is_there and not own.has(cell.coach) and passage.needs(other.column(at)) { return true }
+  }
+
+  false
+}
+
+test "times are refused just if the model finds a clash, and that's one of them" (seed: u64) {
+  // One clash hides any other, so this needs more timetables than the other tests.
+  for next in 0..10 {
+    world = World(seed +% u64(next), has_times: true)
+    clashes = world.clashes()
+    _ = world.read(world.journeys) catch mistake {
+      expect clashes.any(
+        ((who, place)) => mistake.message.starts_with(who) and mistake.message.contains(place)
+      )
+      continue
+    }
+
+    expect clashes == []
+  }
+}
+
+// The first timetable from this seed on that has no clash.
+fn sound_seed(seed: u64) -> u64 {
+  var next = seed
+  while not World(next, has_times: true).clashes().is_empty() { next +%= 1 }
+  next
+}
+
+fn notices(plan: Timetable, period: Period = Period {}) -> List<Text> {
+  chosen = selection.select(plan, [], none, none, period) catch _ { return [] }
+  chosen.calls.map(index => notice.write(plan, index, chosen.languages[0]))
+}
+
+// The model's line for the time of this notice, which was printed without one.
+fn World.with_time(self, printed: Str, from: Int) -> Text {
+  (title, rest) = printed.cut('\n')
+  verb = if from >= @log.size - @units.size { "arrives" } else { "departs" }
+  "{title}\n  {verb} {written(@log[from].time % (24 * 60))}\n{rest else ""}"
+}
+
+test "times add a line to each notice, sort them and choose a period, and change nothing else" (
+  first: u64,
+) {
+  seed = sound_seed(first)
+  world = World(seed, has_times: true)
+  untimed = World(seed)
+
+  // Each notice without times, in its order, with the place in the log that it shows.
+  var facts = List.filled_by(world.log.size, index => world.expected_facts(index))
+  var expected = List<(Int, Text)>()
+  for printed in notices(untimed.read(untimed.journeys)) {
+    wanted = printed_facts(printed)
+    from = facts.find(wanted) else panic("the model has every notice")
+    facts[from] = []
+    expected.push((world.log[from].time, world.with_time(printed, from)))
+  }
+
+  expected.sort_by(((time, _)) => time)
+  plan = world.read(world.journeys)
+  expect notices(plan) == expected.map(((_, text)) => text)
+
+  var rng = random.new(first)
+  from = expected[rng.below(expected.size)].0 + rng.below(2)
+  until = expected[rng.below(expected.size)].0 - rng.below(2)
+  expect notices(plan, Period { from, until })
+    == expected.filter(((time, _)) => from <= time <= until).map(((_, text)) => text)
+}
+
+test "in a timetable that's accepted, two coaches are never in one place" (seed: u64) {
+  world = World(seed, has_times: true)
+  _ = world.read(world.journeys) catch _ { return }
+
+  var taken = Set<(Text, Int, Int)>()
+  for unit in world.log {
+    for at, cell in unit.cells {
+      for minute in cell.since..=unit.time {
+        expect taken.add((unit.track.name(), unit.column(at), minute))
+      }
+    }
+  }
+}
+
 // The random brackets all give a station's name in full.
 test "an abbreviation is refused, or leaves a bracket that names a station as it is" (seed: u64) {
   world = World(seed)
@@ -545,4 +697,19 @@ test "the random journeys include the awkward cases" {
   expect calls.any(
     call => call.departs and call.train.coaches.all(coach => coach.offers.is_empty())
   )
+}
+
+test "the random times include the awkward cases" {
+  worlds = List.filled_by(100, seed => World(u64(seed), has_times: true))
+  expect worlds.count(world => world.clashes().size == 1) >= 10
+
+  sound = worlds.filter(world => world.clashes().is_empty())
+  expect sound.any(
+    world => world.journeys.contains(" join ") and world.journeys.contains(" split ")
+  )
+  expect sound.any(
+    world => world.log.any(unit => unit.time < 24 * 60)
+      and world.log.any(unit => unit.time >= 24 * 60)
+  )
+  expect sound.any(world => Set.of(world.log.map(unit => unit.time)).size < world.log.size)
 }
