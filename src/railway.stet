@@ -224,7 +224,10 @@ pub fn Railway.run(edit self, first_name: Str, head: Line, steps: [Step]) {
     invariant every id: CoachId { @has_coach(id) == (old self).has_coach(id) }
 
     match step.action {
-      :stop(stop) => name = @stop(name, stop, step.line)
+      :stop(stop) => {
+        @set_off(name, stop, step.line)
+        name = @stop(name, stop, step.line)
+      }
       :reversal => @reverse(name, step.line)
       :split(numbers, portion_name) => @split(name, numbers, portion_name, step.line)
     }
@@ -240,10 +243,6 @@ fn Railway.stop(edit self, name: Str, stop: Stop, line: Line) -> Text {
   platform = @platforms.get(stop.platform)
     else fail line.mistake("there's no ruler for platform {stop.platform}")
   heading = stop.heading else only_heading(platform, line)
-  @check_all_or_no_times(stop, line)
-  if stop.leave is some(leave) { @wait(name, leave) }
-  @time_departure(name, stop, line)
-
   way: Way = if @is_in_depot(name) { :put_in_place } else { :arriving(heading) }
   moving = @depart(name)
   var call = if stop.join is some(join) {
@@ -273,32 +272,15 @@ fn only_heading(platform: Platform, line: Line) -> Heading {
   mark.heading
 }
 
-fn Railway.check_all_or_no_times(edit self, stop: Stop, line: Line) {
-  has_time = stop.arrives is not none
-  first = @first_stop else {
-    @first_stop = FirstStop { line, has_time }
-    return
+// Settles when the train leaves for this stop, which has to be before it gets there.
+fn Railway.set_off(edit self, name: Str, stop: Stop, line: Line) {
+  claim every id: CoachId {
+    every train: Text { @is_in(id, train) == (old self).is_in(id, train) }
   }
 
-  if has_time != first.has_time {
-    (timed, untimed) = if has_time { (line, first.line) } else { (first.line, line) }
-    fail untimed.mistake("this stop needs a time, because the one at {timed.place()} has one")
-  }
-}
+  @check_all_or_no_times(stop, line)
+  if stop.leave is some(leave) { @wait(name, leave) }
 
-fn Railway.wait(edit self, name: Str, leave: Leave) {
-  edit here =
-    @standing.get(name) else fail leave.line.mistake("{name} has to stop before it can leave")
-  times = here.call.times else fail leave.line.mistake("a 'leave' needs times at the stops")
-  if leave.time < times.arrives {
-    fail leave.line.mistake("{name} can't leave before it arrives, at {for_editor(times.arrives)}")
-  }
-
-  here.call.times = Times { ..times, leaves: leave.time }
-}
-
-// Notes when the train leaves for this stop, which has to be before it gets there.
-fn Railway.time_departure(edit self, name: Str, stop: Stop, line: Line) {
   here = @standing.get(name) else return
   times = here.call.times else return
   if stop.arrives is some(arrives) and arrives <= times.leaves {
@@ -314,6 +296,34 @@ fn Railway.time_departure(edit self, name: Str, stop: Stop, line: Line) {
     stop_number: here.stop_number,
     line: stop.leave?.line else line,
   })
+}
+
+fn Railway.check_all_or_no_times(edit self, stop: Stop, line: Line) {
+  has_time = stop.arrives is not none
+  first = @first_stop else {
+    @first_stop = FirstStop { line, has_time }
+    return
+  }
+
+  if has_time != first.has_time {
+    (timed, untimed) = if has_time { (line, first.line) } else { (first.line, line) }
+    fail untimed.mistake("this stop needs a time, because the one at {timed.place()} has one")
+  }
+}
+
+fn Railway.wait(edit self, name: Str, leave: Leave) {
+  claim every id: CoachId {
+    every train: Text { @is_in(id, train) == (old self).is_in(id, train) }
+  }
+
+  edit here =
+    @standing.get(name) else fail leave.line.mistake("{name} has to stop before it can leave")
+  times = here.call.times else fail leave.line.mistake("a 'leave' needs times at the stops")
+  if leave.time < times.arrives {
+    fail leave.line.mistake("{name} can't leave before it arrives, at {for_editor(times.arrives)}")
+  }
+
+  here.call.times = Times { ..times, leaves: leave.time }
 }
 
 fn Railway.depart(edit self, name: Str) -> Train {
