@@ -6,7 +6,7 @@ import ./train { Train }
 
 // A joined train arrives when its later part did, and a portion when the train that it was split
 // from did. A train that ends is taken away in the minute that it arrives.
-pub data Times { arrives: Time, leaves: Time }
+pub data Times { arrives: Time, leaves: Time } where arrives <= leaves
 
 // The train is as it stands after any reversal, split or join here, when passengers board it.
 pub data Call {
@@ -23,6 +23,12 @@ pub fn Call.station(self) -> Str { @platform.name.station }
 // The time on its notice: when the train departs, or when it arrives if it ends here.
 pub fn Call.time(self) -> Time? {
   @times.map(times => if @departs { times.leaves } else { times.arrives })
+}
+
+// The train has left one call before it arrives at the other, or neither has times.
+pub spec fn is_before(earlier: Call, later: Call) -> Bool {
+  first = earlier.times else return later.times is none
+  later.times is some(second) and first.leaves < second.arrives
 }
 
 // Here and below, `at` is a coach's position in the train, counted from the left.

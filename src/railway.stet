@@ -1,7 +1,7 @@
 // Carries the trains along their journeys, in the order that the editor wrote them.
 part proofs/railway
 
-import ./call { Call, Times }
+import ./call { Call, Times, is_before }
 import ./clock { for_editor }
 import ./coach { CoachId }
 import ./drawing { have_own_ids }
@@ -83,7 +83,11 @@ pub type Railway {
     every gone in @departed { share_no_coach(train, gone.call.train) }
   }
 
-  // The calls of any one coach have rising numbers.
+  // Every call has times, or none has.
+  claim every gone in @departed { @has_times() == (gone.call.times is not none) }
+  claim every _, here in @standing { @has_times() == (here.call.times is not none) }
+
+  // The calls of any one coach have rising numbers and times.
   claim every gone in @departed { gone.stop_number <= @stops_made }
   claim every _, here in @standing {
     here.stop_number <= @stops_made and every gone in @departed { may_follow(here, gone) }
@@ -94,7 +98,19 @@ pub type Railway {
   }
 
 spec fn may_follow(later: NumberedCall, earlier: NumberedCall) -> Bool {
-  earlier.stop_number < later.stop_number or share_no_coach(earlier.call.train, later.call.train)
+  (earlier.stop_number < later.stop_number and is_before(earlier.call, later.call))
+    or share_no_coach(earlier.call.train, later.call.train)
+}
+
+// This is none until the first stop.
+spec fn Railway.has_times(self) -> Bool? { @first_stop?.has_time }
+
+// The train, if it's standing, leaves before the time of this stop.
+spec fn Railway.leaves_in_time(self, name: Text, stop: Stop) -> Bool {
+  @has_times() == (stop.arrives is not none)
+    and if @standing.get(name)?.call.times is some(times) and stop.arrives is some(arrives) {
+      times.leaves < arrives
+    }
 }
 
 spec fn share_no_coach(a: Train, b: Train) -> Bool {
@@ -160,6 +176,14 @@ pub spec fn ends_at_last_call(calls: [Call], id: CoachId) -> Bool {
   every at, call in own { call.departs == (at < own.size - 1) }
 }
 
+// The coach arrives at each of its calls after it has left all the earlier ones.
+pub spec fn runs_forward(calls: [Call], id: CoachId) -> Bool {
+  own = calls.filter(call => call.train.has(id))
+  every later in 0..own.size {
+    every earlier in 0..later { is_before(own[earlier], own[later]) }
+  }
+}
+
 // Every call so far, in the order of the stops. A train that's still standing ends where it is.
 pub fn Railway.into_calls(take self) -> List<Call> {
   // A coach's calls are the stops that it made, in that order, with none missing or repeated.
@@ -168,7 +192,7 @@ pub fn Railway.into_calls(take self) -> List<Call> {
   }
 
   claim every id: CoachId {
-    if (old self).has_coach(id) { ends_at_last_call(result, id) }
+    if (old self).has_coach(id) { ends_at_last_call(result, id) and runs_forward(result, id) }
   }
 
   claim every id: CoachId {
@@ -185,7 +209,9 @@ pub fn Railway.into_calls(take self) -> List<Call> {
   prove every id: CoachId {
     every name: Text {
       if (old self).is_in(id, name) {
-        stops_of(calls, id) == trail_of(id, old @moves).platforms and ends_at_last_call(calls, id)
+        stops_of(calls, id) == trail_of(id, old @moves).platforms
+          and ends_at_last_call(calls, id)
+          and runs_forward(calls, id)
       }
     }
   } by {
@@ -236,6 +262,7 @@ pub fn Railway.run(edit self, first_name: Str, head: Line, steps: [Step]) {
 
 // Returns the train's name from here on, which a join may change.
 fn Railway.stop(edit self, name: Str, stop: Stop, line: Line) -> Text {
+  proved require @leaves_in_time(name, stop)
   claim if succeeds {
     every id: CoachId { @has_coach(id) == (old self).has_coach(id) }
   }
@@ -274,6 +301,7 @@ fn only_heading(platform: Platform, line: Line) -> Heading {
 
 // Settles when the train leaves for this stop, which has to be before it gets there.
 fn Railway.set_off(edit self, name: Str, stop: Stop, line: Line) {
+  claim if succeeds { @leaves_in_time(name, stop) }
   claim every id: CoachId {
     every train: Text { @is_in(id, train) == (old self).is_in(id, train) }
   }

@@ -3,7 +3,7 @@ import ./coach { CoachId }
 import ./drawing { have_own_ids }
 import ./language { Language }
 import ./platform { Platform, PlatformName }
-import ./railway { FormerTrain, Railway, ends_at_last_call, is_drawn, stops_of }
+import ./railway { FormerTrain, Railway, ends_at_last_call, is_drawn, runs_forward, stops_of }
 import ./routes { Routes, gets_there }
 import ./source { Section }
 import ./steps
@@ -19,11 +19,13 @@ pub type Timetable {
   drawn: ProofOnly<Map<Text, Train>>,
   moves: ProofOnly<List<Move>>,  // the lines of all the journeys
 }
-  // The advice relies on this: a later index in the calls is a later stop of the coach.
+  // The advice relies on this: a later index in the calls is a later stop of the coach. It's
+  // also later by the clock, so no coach goes back in time.
   claim every id: CoachId {
     if is_drawn(@drawn, id) {
       stops_of(@routes.calls, id) == trail_of(id, @moves).platforms
         and ends_at_last_call(@routes.calls, id)
+        and runs_forward(@routes.calls, id)
     } else {
       every call in @routes.calls { not call.train.has(id) }
     }

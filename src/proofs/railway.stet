@@ -3,7 +3,10 @@ part of railway
 
 spec fn rises(calls: [NumberedCall]) -> Bool {
   every later in 0..calls.size {
-    every earlier in 0..later { calls[earlier].stop_number < calls[later].stop_number }
+    every earlier in 0..later {
+      calls[earlier].stop_number < calls[later].stop_number
+        and is_before(calls[earlier].call, calls[later].call)
+    }
   }
 }
 
@@ -53,6 +56,7 @@ proof fn sorted_calls_follow_the_trail(
   require sorted.sorted((a, b) => a.stop_number < b.stop_number)
   claim stops_of(sorted.map(each => each.call), id) == trail_of(id, railway.moves).platforms
   claim ends_at_last_call(sorted.map(each => each.call), id)
+  claim runs_forward(sorted.map(each => each.call), id)
 
   standing = railway.standing.values()
   if railway.standing.keys().find(name) is some(at) {
