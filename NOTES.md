@@ -55,7 +55,7 @@
 - Without times, a journey that's written out twice is a second lap. With them, it goes back in time.
 - A drawn train can't have a `leave` before its first stop.
 - If only some stops have times, the mistake is at one that has none, and also names one that has.
-- A platform whose own name ends like a time, as "Bern, 1 at night" does, is still that platform.
+- `stop Bern, 1 at night` has no time if there's a platform with all of that as its name.
 - A clash is reported at the line of the train that moves: its `stop`, or its `leave`. If it leaves
   without one, that's the `stop` that it leaves for. Both trains have the names that they have in that
   minute, and a split takes no time.

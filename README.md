@@ -23,10 +23,17 @@ RE 1 at Mülenen, platform 1
 ```
 
 It reads the files that you name, or standard input. Everything is printed unless you choose by
-`-l`/`--language` (repeatable), `-s`/`--station` or `-t`/`--train`. It exits with 1 for a mistake in
-the input, naming the file and line, or the station that needs an abbreviation. It exits with 2 for
-a wrong option, an unreadable file or a file that's named twice, and 3 if output was lost. Only the
-same name is caught: with two spellings of one path, or a copy, the journeys are run twice.
+`-l`/`--language` (repeatable), `-s`/`--station`, `-t`/`--train`, or `--from` and `--until`. It exits
+with 1 for a mistake in the input, naming the file and line, or the station that needs an
+abbreviation. It exits with 2 for a wrong option, an unreadable file or a file that's named twice,
+and 3 if output was lost. Only the same name is caught: with two spellings of one path, or a copy,
+the journeys are run twice.
+
+If the stops have [times](#times), each notice has one below its title, as in `Departs 10:02`, or
+`Arrives 11:40` for a train that ends. Within each language the notices come in that order, and ties
+in the order of the journeys. `--from 9:00` and `--until 24:30`, alone or together, keep the notices
+in that period, ends included. The advice still covers later stops. It exits with 2 if the input has
+no times, or if the period leaves no notice.
 
 Where a join takes a train's name away, `-t` with that name also chooses each notice of that stop
 that shows any of its vehicles. Later stops are found only under the new name.
@@ -76,7 +83,8 @@ platform, and a coach has its bracket only if passengers can get off it at that 
 
 | Line | Meaning |
 |-|-|
-| `stop Spiez, 3` | Run on to that platform. If it has two marks, end the line with `<` or `>`. |
+| `stop Spiez, 3` | Run on to that platform. If it has two marks, end the line with `<` or `>`. A time comes after that: `stop Spiez, 2 < at 10:32`. |
+| `leave 10:36` | Straight before a `stop` of the same journey: wait here until then. It needs times. |
 | `reverse` | Leave this station with the other end in front. |
 | `split 21 22 as R 11` | Uncouple these vehicles, from either end. `journey R 11` takes them further. |
 | `join IC 5` | Straight after a `stop`: pull up against IC 5, which is standing there, instead of at the mark. Both go on as IC 5, in its direction. `join IC 5 as IC 9` gives a new name. |
@@ -84,11 +92,37 @@ platform, and a coach has its bracket only if passengers can get off it at that 
 Journeys run in the order that they're written, and a train may have several. So for a join, bring
 the first train as far as the station, and then the second.
 
+### Times
+
+Either every stop has its time of arrival, or none has. A time is written as `9:05` or `09:05`, up
+to `47:59`. `24:10` is ten past midnight that night, and a notice shows it as `00:10`.
+
+Without a `leave`, a train leaves in the minute that it arrived. A joined train counts as arriving
+when its later part did, and a portion when the train that it was split from did. Each portion
+leaves at its own time. A train can't leave before it arrives, and takes at least a minute to its
+next stop. For a join, it has to arrive at least a minute after the standing train.
+
+Each platform has one track, which runs on beyond both ends. A vehicle stands on its columns, `[` to
+`]`, from the minute of its own arrival through the minute that its train leaves. A train that ends
+is taken away after the minute that it counts as arriving.
+
+| A train that | Needs |
+|-|-|
+| is at its first stop | its own columns |
+| arrives at a later one, also for a join | its own columns, and all of the track behind it |
+| leaves | all of the track ahead of the arrow on its notice |
+
+If another train's vehicle stands there in that minute, it's a mistake, whichever notices you chose.
+Otherwise trains may share a platform.
+
+    coachstop: day.txt:12: R 11 can't leave Spiez, 3 at 10:35, because RE 1 is in the way
+
 ### Languages
 
 `language de` is followed by lines such as `to = Nach {stations}`. Start from
-[examples/phrases.txt](examples/phrases.txt), which has all eleven phrases in German, French,
-Italian and English. A language needs every phrase, and a phrase has to keep all of its `{blanks}`.
+[examples/phrases.txt](examples/phrases.txt), which has all thirteen phrases in German, French,
+Italian and English. A language needs every phrase, though `departs` and `arrives` only if the stops
+have times. A phrase has to keep all of its `{blanks}`.
 `{sectors:Sektor|Sektoren}` chooses a singular or a plural, and `station Thun = Thoune` translates
 a name.
 
@@ -111,6 +145,14 @@ Proved of whole journeys, in any timetable that's accepted:
 - Each coach's calls are exactly the stops that the lines that were run give it, through any splits
   and joins, and are in that order. Its train ends at the last of them, and at no other.
   [src/trail.stet](src/trail.stet) says what each line means for a coach.
+- No coach goes back in time: through any splits and joins, it arrives at each of its calls after it
+  has left all the earlier ones. That no call is left before it's reached is checked as it runs.
+
+Proved, given a list of where and when trains stand, arrive and leave:
+
+- The check of the track fails exactly when another train stands on a column that one needs to
+  arrive or leave. So a train that passes it doesn't come to rest on another, or run in or out
+  through one. Making that list from the journeys is only tested.
 
 Proved, given where each train stands at each station:
 
@@ -136,11 +178,14 @@ Only tested:
   are checked.
 - That a journey puts the moves together so that each train stands at the right mark and the right
   way round, and each coach keeps its doors, classes and destination.
+- That each call has the times that were written for it, and that its notice shows the right one.
+- That the track check is given every train's stays, arrivals and departures, in the right columns.
+- That times change nothing in a notice but the line below its title, so never a coach or a sector.
 - That the coaches, sectors and doors that were chosen all appear in the printed sentences.
 - That a name is cut short only where it can't be taken for another station's.
-- Which notices the options choose, and that a file that's named twice is refused.
+- Which notices the options choose, their order, and that a file that's named twice is refused.
 - The rest of a diagram, including its brackets' columns, and the translation of names.
 
 Besides examples, the printed diagrams, advice and warnings are compared with a separate model's, on
-random trains, platforms and journeys. The proofs don't rule out a panic. Damaged input is tested
-for that.
+random trains, platforms and journeys. So are the times, the clashes and the periods. The proofs
+don't rule out a panic. Damaged input is tested for that.
