@@ -105,12 +105,22 @@ spec fn may_follow(later: NumberedCall, earlier: NumberedCall) -> Bool {
 // This is none until the first stop.
 spec fn Railway.has_times(self) -> Bool? { @first_stop?.has_time }
 
+spec fn is_left_before(call: Call, stop: Stop) -> Bool {
+  times = call.times else return stop.arrives is none
+  stop.arrives is some(arrives) and times.leaves < arrives
+}
+
+// Every call that any of the train's coaches has left, it left before the time of this stop.
+spec fn Railway.has_left_in_time(self, train: Train, stop: Stop) -> Bool {
+  every gone in @departed {
+    share_no_coach(gone.call.train, train) or is_left_before(gone.call, stop)
+  }
+}
+
 // The train, if it's standing, leaves before the time of this stop.
 spec fn Railway.leaves_in_time(self, name: Text, stop: Stop) -> Bool {
   @has_times() == (stop.arrives is not none)
-    and if @standing.get(name)?.call.times is some(times) and stop.arrives is some(arrives) {
-      times.leaves < arrives
-    }
+    and if @standing.get(name) is some(here) { is_left_before(here.call, stop) }
 }
 
 spec fn share_no_coach(a: Train, b: Train) -> Bool {
@@ -272,6 +282,8 @@ fn Railway.stop(edit self, name: Str, stop: Stop, line: Line) -> Text {
   heading = stop.heading else only_heading(platform, line)
   way: Way = if @is_in_depot(name) { :put_in_place } else { :arriving(heading) }
   moving = @depart(name)
+  prove @has_left_in_time(moving, stop)
+
   var call = if stop.join is some(join) {
     @couple(name, moving, heading, stop, join, line)
   } else {
@@ -381,6 +393,9 @@ fn Railway.couple(
   join: Join,
   line: Line,
 ) -> Call {
+  proved require @has_times() == (stop.arrives is not none), @has_left_in_time(moving, stop)
+  claim if succeeds { @has_left_in_time(result.train, stop) }
+
   at = stop.platform
   here = @standing.swap_remove(join.standing) else fail join.line.mistake(
     "no other train {join.standing} has stopped at {at} above this line"
