@@ -28,8 +28,8 @@ pub fn Berth.rear(self, name: Str, length: Int, heading: Heading) -> Berth {
   }
 }
 
-// A train stands still through these minutes. `stop_number` is the arrival that made it, or the
-// train that it was split from.
+// A train stands still through these minutes. It has the `stop_number` of the arrival that began
+// the stay, so the portions of a split share one, and a join begins a new stay.
 pub data Stay { berth: Berth, from: Time, through: Time, stop_number: Int }
 
 pub type Way = put_in_place | arriving(Heading) | leaving(Heading)
