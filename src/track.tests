@@ -102,3 +102,13 @@ test "a train can't join a portion through the other one" {
   expect clash_in([divides, "Q; stop Y, 1 at 8:00; stop X, 1 < at 9:05; join S"])
     == "f:9: Q can't arrive at X, 1 at 09:05, because P is in the way"
 }
+
+test "a train that's put in place for a join needs its own columns, at either end" {
+  arrow = each("<", ">")
+  other_end = if arrow == "<" { ">" } else { "<" }
+  expect clash_in([
+    "R; stop Tight, 1 {other_end} at 9:00; leave 9:20; stop Y, 1 at 10:00",
+    "P; stop Tight, 1 {arrow} at 9:00{each("", "; reverse")}",
+    "Q; stop Tight, 1 {arrow} at 9:10; join P",
+  ]).ends_with("Q can't start from Tight, 1 at 09:10, because R is in the way")
+}
