@@ -1,9 +1,14 @@
 # Notes
 
 ## Open questions
-- May a drawn train whose first stop is a join be put in place with another train behind it? The
-  ticket asks for the track behind "also for a join", but only for a train's own columns "at its first
-  stop". It's allowed, since such a train doesn't run in.
+- Which vehicles does a `split` take, if several have a name that it lists? The ticket only says that
+  such a train divides like any other. Taking them all would make `split 21 Loco` impossible with a
+  Loco at each end. So each name stands for one vehicle: `split Loco` takes one of two that are coupled
+  together, and `split Loco Loco` takes both.
+- And if the names fit both ends, as `split Loco` does with a Loco at each? A wrong guess would send
+  passengers to the wrong sectors further on, so it's refused until the editor adds `<` or `>` for the
+  left or the right end, as in `split Loco < as L 1`. The ticket doesn't ask for that arrow, but without
+  it `[Loco][: 11 2nd :][Loco]` couldn't be divided at all.
 
 ## Rules that must always hold
 1. Reversing a train flips its order and its doors, and no coach gets a new number.
@@ -23,6 +28,8 @@
 14. In a timetable with times that's accepted, no train runs into or through another.
 15. No coach goes back in time, through any splits and joins.
 16. Times never change which coach or sector I'm sent to.
+17. A coach that I'm sent to is the only vehicle in its train with that number.
+18. A timetable that was accepted before vehicles could share a name prints just what it did then.
 
 ## Other rules that a user would notice
 - Reversing flips both the places of a coach's doors and their sides.
@@ -43,7 +50,10 @@
 - An abbreviation can't be the name of another station that has a platform.
 - A class, or bicycles, get no line of advice on a train where no open coach has them.
 - No advice is given for the station that the train is at, even on a round trip.
-- Two vehicles in one train can't share a number, so such a join is refused.
+- Vehicles in one train may share a name if none of them has an offer. Any other drawing or join that
+  puts a number in a train twice is refused.
+- Vehicles that share a name each get their own warning about doors, under that name, from left to right.
+- A `split` that lists a name more often than the train has it takes all that there are.
 - A train that joins another may run in from either end, whichever marks the platform has.
 - For `-t`, a train that loses its name has the vehicles that it had just before that join, and not
   those split off earlier. If they leave, and come back to join a portion that's still standing at that
@@ -53,6 +63,7 @@
 - There are no tracks between platforms, so trains can only clash at one. Without times, nothing checks
   that one train is in another's way.
 - Without times, a journey that's written out twice is a second lap. With them, it goes back in time.
+- A drawn train whose first stop is a join is put in place, and needs only its own columns.
 - A drawn train can't have a `leave` before its first stop.
 - If only some stops have times, the mistake is at one that has none, and also names one that has.
 - `stop Bern, 1 at night` has no time if there's a platform with all of that as its name.
