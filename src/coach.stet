@@ -25,8 +25,9 @@ table opposite(side: Side) -> Side {
 pub data Door { offset: Int, side: Side }
 pub data Lettering { offset: Int, text: Text }
 
-// Two trains may each have a coach 1, so a coach is followed by its id and not by its number.
-pub data CoachId { drawn_in: Text, number: Text }
+// Two trains may each have a coach 1, and one train two Locos, so a coach is followed by its id and
+// not by its number. `drawn_at` is its position in the drawing, counted from the left.
+pub data CoachId { drawn_in: Text, drawn_at: Size, number: Text }
 
 // A length includes the square bracket at each end.
 pub type Length = Size where it >= 2
@@ -38,6 +39,11 @@ pub data Coach {
   offers: List<Offer> = [],
   destination: Text? = none,  // A vehicle that offers nothing needs none.
   lettering: List<Lettering> = [],
+}
+
+// Passengers find their coach by its number, so only vehicles with no offer may share one.
+pub fn Coach.could_be_taken_for(self, other: Coach) -> Bool {
+  @id.number == other.id.number and not (@offers.is_empty() and other.offers.is_empty())
 }
 
 // Each door of one is at the other end, and on the other side, of the other. Nothing else that

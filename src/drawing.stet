@@ -5,13 +5,13 @@
 import unicode
 import ./coach { Coach, CoachId, Door, Lettering, Offer, Side }
 import ./source { Line, Section }
-import ./train { Heading, Train, have_distinct_numbers }
+import ./train { Heading, Train, are_distinct }
 
 data Bracket { station: Text, start: Int, end: Int }
 
 // No coach can be mistaken for another, in this drawing or in one with another name.
 pub spec fn have_own_ids(coaches: [Coach], name: Str) -> Bool {
-  have_distinct_numbers(coaches) and every coach in coaches { coach.id.drawn_in == name }
+  are_distinct(coaches) and every coach in coaches { coach.id.drawn_in == name }
 }
 
 // `abbreviations` has the station that each one stands for.
@@ -68,8 +68,8 @@ fn read_row(name: Str, line: Line) -> Train {
     else fail not_end_to_end(line)
   var coaches = List<Coach>()
   for inside in boxes.split_text("][") {
-    coach = read_coach(name, inside, line)
-    if coaches.any(other => other.id == coach.id) {
+    coach = read_coach(name, coaches.size, inside, line)
+    if coaches.any(other => other.could_be_taken_for(coach)) {
       fail line.mistake("there are two coaches {coach.id.number}")
     }
 
@@ -88,7 +88,7 @@ const door_symbols = ascii_set_where(byte => Side.all.any(side => side.symbol ==
 fn offer_marked(word: Str) -> Offer? { Offer.all.first_where(offer => offer.mark == word) }
 
 // Reads what's between a coach's square brackets.
-fn read_coach(drawn_in: Str, inside: Str, line: Line) -> Coach {
+fn read_coach(drawn_in: Str, drawn_at: Size, inside: Str, line: Line) -> Coach {
   if inside.has('[') or inside.has(']') { fail not_end_to_end(line) }
 
   var doors = List<Door>(), lettering = List<Lettering>(), offset = 1
@@ -110,7 +110,8 @@ fn read_coach(drawn_in: Str, inside: Str, line: Line) -> Coach {
     fail line.mistake("coach {number} needs a door, which is drawn as ':'")
   }
 
-  Coach { id: CoachId { drawn_in, number }, length: inside.size + 2, doors, offers, lettering }
+  id = CoachId { drawn_in, drawn_at, number }
+  Coach { id, length: inside.size + 2, doors, offers, lettering }
 }
 
 fn read_lettering(text: Str, line: Line) -> (Text, List<Offer>) {

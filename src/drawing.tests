@@ -9,7 +9,7 @@ test "a coach has its number, marks and doors" {
   expect train.heading == :right
   expect train.coaches == [
     Coach {
-      id: CoachId { drawn_in: "RE 1", number: "11" },
+      id: CoachId { drawn_in: "RE 1", drawn_at: 0, number: "11" },
       length: 21,
       doors: [
         Door { offset: 1, side: :upper },
@@ -49,6 +49,13 @@ test "a no-break space in a coach is refused, and its column is named" {
 expect drawn("<[Loco]").coaches.size == 1
 expect drawn("<[:1 1st]", `\_ IO _/`).coaches[0].destination == "Interlaken Ost"
 
+test "vehicles with no offer may share a name, and are still told apart" {
+  coaches = drawn("<[Loco][1][ Loco ][:1:][Loco]").coaches
+  expect coaches.map(coach => "{coach.id.number} {coach.length}")
+    == ["Loco 6", "1 3", "Loco 8", "1 5", "Loco 6"]
+  expect Set.of(coaches.map(coach => coach.id)).size == 5
+}
+
 test "a faulty row of coaches is refused" {
   no_arrow = "f:2: a train needs one arrow at its front, as in '<[…]' or '[…]>'"
   apart = "f:2: coaches are drawn end to end, as in '<[: 1 1st :][: 2 2nd :]'"
@@ -62,7 +69,9 @@ test "a faulty row of coaches is refused" {
     ("<[1][2", apart),
     ("<[: :]", "{no_number} ''"),
     ("<[: 2nd :]", "{no_number} '2nd'"),
-    ("<[1][1]", "f:2: there are two coaches 1"),
+    ("<[: 1 1st][: 1 2nd]", "f:2: there are two coaches 1"),
+    ("<[1][1][: 1 bike]", "f:2: there are two coaches 1"),
+    ("<[: Van bike][Loco][Loco][Van]", "f:2: there are two coaches Van"),
     ("<[: 1 bkie :]", "f:2: coach 1 is marked 'bkie', which isn't 1st, 2nd or bike"),
     ("<[1 2nd]", "f:2: coach 1 needs a door, which is drawn as ':'"),
     ("<[: 1 2nd]", "f:2: coach 1 has no destination bracket below it"),

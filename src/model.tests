@@ -153,7 +153,7 @@ data World {
   journeys: Text = "",
   moving: Text = "",           // the train that the last journey would move next
   drawings: Text = "",         // the platforms and the trains
-  bad_joins: List<Text> = [],  // other journeys, which end by putting one number in a train twice
+  bad_joins: List<Text> = [],  // other journeys, which end by repeating a passenger coach's number
 }
 
 fn World.new_car(edit self, number: Int, heads_left: Bool) -> List<Cell> {
@@ -241,10 +241,17 @@ fn World.split(edit self, edit unit: Unit) {
 
 fn World.join(edit self, edit unit: Unit) {
   var standing = @units.remove(@rng.below(@units.size))
-  if unit.coaches().any(a => standing.coaches().any(b => @cars[a].number == @cars[b].number)) {
-    @bad_joins.push(
-      "{@journeys}journey {unit.name}\n stop {standing.track.name()} <\n join {standing.name}\n"
-    )
+  shared = (unit.coaches() + standing.coaches()).filter(a => {
+    (unit.coaches() + standing.coaches()).any(b => a != b and @cars[a].number == @cars[b].number)
+  })
+
+  if not shared.is_empty() {
+    if shared.any(coach => @cars[coach].takes_passengers()) {
+      @bad_joins.push(
+        "{@journeys}journey {unit.name}\n stop {standing.track.name()} <\n join {standing.name}\n"
+      )
+    }
+
     @units.push(standing)
     return
   }
@@ -502,7 +509,7 @@ test "the notices agree with the model" (seed: u64) {
   expect printed.sorted() == expected.sorted()
 }
 
-test "a join of two trains that share a number is refused at its line" (seed: u64) {
+test "a join that repeats a passenger coach's number is refused at its line" (seed: u64) {
   world = World(seed)
   for journeys in world.bad_joins {
     expect mistake_of(() => world.read(journeys))

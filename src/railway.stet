@@ -10,7 +10,7 @@ import ./source { Line }
 import ./steps { Join, Leave, Step, Stop }
 import ./track { Movement, Stay, Way, berth_of }
 import ./trail { Move, moves_of, name_after, trail_of }
-import ./train { CouplingError, Heading, Train, have_distinct_numbers }
+import ./train { CouplingError, Heading, Train, are_distinct }
 
 // Stops are numbered as they're made. The portions of a split share their stop's number.
 data NumberedCall { stop_number: Int, call: Call }
@@ -64,9 +64,9 @@ pub type Railway {
     }
   }
 
-  claim every _, train in @in_depot { have_distinct_numbers(train.coaches) }
-  claim every _, here in @standing { have_distinct_numbers(here.call.train.coaches) }
-  claim every gone in @departed { have_distinct_numbers(gone.call.train.coaches) }
+  claim every _, train in @in_depot { are_distinct(train.coaches) }
+  claim every _, here in @standing { are_distinct(here.call.train.coaches) }
+  claim every gone in @departed { are_distinct(gone.call.train.coaches) }
 
   // Each coach is in the train that the lines so far have put it in, and has made just their stops.
   claim every id: CoachId {
@@ -209,7 +209,7 @@ pub fn Railway.into_calls(take self) -> List<Call> {
     is_drawn(old @drawn, id) or every call in result { not call.train.has(id) }
   }
 
-  claim every call in result { have_distinct_numbers(call.train.coaches) }
+  claim every call in result { are_distinct(call.train.coaches) }
 
   var all = @departed + @standing.values(), calls = List<Call>()
   all.sort_by_int(numbered => numbered.stop_number)
@@ -367,9 +367,7 @@ fn Railway.wait(edit self, name: Str, leave: Leave) {
 }
 
 fn Railway.depart(edit self, name: Str) -> Train {
-  claim have_distinct_numbers(result.coaches)
-    and not @in_depot.has(name)
-    and not @standing.has(name)
+  claim are_distinct(result.coaches) and not @in_depot.has(name) and not @standing.has(name)
   claim every id: CoachId {
     result.has(id) == (old self).is_in(id, name) and every other: Text {
       @is_in(id, other) == (other != name and (old self).is_in(id, other))

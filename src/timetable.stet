@@ -8,7 +8,7 @@ import ./routes { Routes, gets_there }
 import ./source { Section }
 import ./steps
 import ./trail { Move, trail_of }
-import ./train { Train, have_distinct_numbers }
+import ./train { Train, are_distinct }
 
 pub type Timetable {
   pub readonly routes: Routes,
@@ -31,7 +31,7 @@ pub type Timetable {
     }
   }
 
-  claim every call in @routes.calls { have_distinct_numbers(call.train.coaches) }
+  claim every call in @routes.calls { are_distinct(call.train.coaches) }
 
 type Kind = platform | train | journey | language | abbreviation
 

@@ -75,7 +75,10 @@ test "a journey that can't be made is refused" {
     ("; stop X, 1; reverse; join Q", "f:4: a join has to come straight after its stop"),
     ("; stop X, 1; join Q; join R", "f:4: a train can join only one other at a stop"),
     ("; stop X, 1; split 1 as Q; stop Z, 1; join Q", "f:5: by now Q is at X, 1, and not at Z, 1"),
-    ("; stop X, 1\ntrain Q; <[3]\njourney Q; stop X, 1; join P", "f:7: both trains have a coach 3"),
+    (
+      "; stop X, 1\ntrain Q; <[:3 2nd]; \\_ Z _/\njourney Q; stop X, 1; join P",
+      "f:8: both trains have a coach 3",
+    ),
     ("\njourney Q", "f:2: there's no train Q at this point"),
   ] {
     expect mistake_of(() => with_network("journey P{steps}")) == message

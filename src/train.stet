@@ -40,9 +40,18 @@ pub spec fn Train.has(self, id: CoachId) -> Bool {
   any coach in @coaches { coach.id == id }
 }
 
-pub spec fn have_distinct_numbers(coaches: [Coach]) -> Bool {
+// One of the two takes passengers, and the other has its number.
+spec fn share_a_coach_number(a: Coach, b: Coach) -> Bool {
+  a.id.number == b.id.number and (a.offers.size > 0 or b.offers.size > 0)
+}
+
+// No vehicle is there twice, and each passenger coach has its number to itself.
+pub spec fn are_distinct(coaches: [Coach]) -> Bool {
   every a in 0..coaches.size {
-    every b in 0..coaches.size { a == b or coaches[a].id.number != coaches[b].id.number }
+    every b in 0..coaches.size {
+      a == b
+        or (coaches[a].id != coaches[b].id and not share_a_coach_number(coaches[a], coaches[b]))
+    }
   }
 }
 
@@ -72,7 +81,7 @@ pub fn Train.stopped_at(self, mark: Int, heading: Heading) -> Train {
   }
 
   claim every id: CoachId { result.has(id) == @has(id) }
-  claim if have_distinct_numbers(@coaches) { have_distinct_numbers(result.coaches) }
+  claim if are_distinct(@coaches) { are_distinct(result.coaches) }
 
   var train = Train { coaches: @coaches_facing(heading), heading }
   train.left = mark - train.nose()
@@ -141,8 +150,8 @@ pub fn Train.split(self, numbers: [Text]) -> Halves {
     }
   }
 
-  claim if succeeds and have_distinct_numbers(@coaches) {
-    have_distinct_numbers(result.rest.coaches) and have_distinct_numbers(result.portion.coaches)
+  claim if succeeds and are_distinct(@coaches) {
+    are_distinct(result.rest.coaches) and are_distinct(result.portion.coaches)
   }
 
   // A split that can be made isn't refused.
@@ -172,7 +181,7 @@ pub fn Train.split(self, numbers: [Text]) -> Halves {
 
 // Another train runs in with this heading, and couples on to the end that it meets.
 pub fn Train.joined_by(self, other: Train, heading: Heading) -> Train {
-  claim fails == other.coaches.any(a => @coaches.any(b => a.id.number == b.id.number))
+  claim fails == other.coaches.any(a => @coaches.any(b => share_a_coach_number(a, b)))
   claim if succeeds {
     result.heading == @heading
       and make_up(self, other.stopped_at(@end_met_by(heading), heading), result)
@@ -187,12 +196,14 @@ pub fn Train.joined_by(self, other: Train, heading: Heading) -> Train {
     every id: CoachId { result.has(id) == (@has(id) or other.has(id)) }
   }
 
-  claim if succeeds and have_distinct_numbers(@coaches) and have_distinct_numbers(other.coaches) {
-    have_distinct_numbers(result.coaches)
+  claim if succeeds and are_distinct(@coaches) and are_distinct(other.coaches) {
+    are_distinct(result.coaches)
   }
 
   for coach in other.coaches {
-    if @has_number(coach.id.number) { fail CouplingError.same_number(coach.id.number) }
+    if @coaches.any(own => own.could_be_taken_for(coach)) {
+      fail CouplingError.same_number(coach.id.number)
+    }
   }
 
   arrived = other.stopped_at(@end_met_by(heading), heading)

@@ -1,11 +1,14 @@
 import ./coach { CoachId, Door }
 
-// Each coach is ten columns long, with one door near its left end, on the upper side.
+// Each coach is ten columns long, with one door near its left end, on the upper side. Those
+// whose number begins with a digit take passengers.
 fn train_of(numbers: Str, heading: Heading) -> Train {
-  coaches = numbers.words().map(number => Coach {
-    id: CoachId { drawn_in: "IC 1", number },
+  words = numbers.words().list()
+  coaches = List.filled_by(words.size, at => Coach {
+    id: CoachId { drawn_in: numbers, drawn_at: at, number: words[at] },
     length: 10,
     doors: [Door { offset: 1, side: :upper }],
+    offers: if words[at][0].is_digit() { [:second] } else { [] },
   })
 
   Train { coaches, heading }
@@ -61,4 +64,15 @@ test "a train joins at the end that it meets" {
 
 test "a join can't give a train two coaches with one number" {
   expect train_of("1 2", :left).joined_by(train_of("2 3", :left), :left) fails :same_number("2")
+}
+
+test "a join may bring together vehicles with one name, unless either has an offer" {
+  standing = train_of("Loco 1", :left)
+  var other = train_of("Loco 2 Loco", :left)
+  expect standing.joined_by(other, :left).numbers() == "Loco 1 Loco 2 Loco"
+
+  other = train_of("2 Loco", :left)
+  other.coaches[1].offers = [each(:first, :second, :bike)]
+  expect standing.joined_by(other, :left) fails :same_number("Loco")
+  expect other.joined_by(standing, :left) fails :same_number("Loco")
 }
