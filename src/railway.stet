@@ -467,7 +467,11 @@ fn Railway.check_name_is_free(self, name: Str, line: Line) {
 fn explain(error: CouplingError) -> Text {
   match error {
     :no_such_coach(number) => "the train has no coach {number} here"
-    :not_at_an_end => "the coaches to split off have to be together at one end of the train"
+    :not_at_an_end(shared_name) => {
+      hint = shared_name.map(name => ", and each {name} in this line stands for one vehicle")
+      "the coaches to split off have to be together at one end of the train{hint else ""}"
+    }
+    :at_both_ends => "these vehicles are at both ends of the train"
     :nothing_left => "a split has to leave some of the train behind"
     :same_number(number) => "both trains have a coach {number}"
   }

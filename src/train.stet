@@ -104,7 +104,12 @@ pub proof fn reversing_flips_the_train(train: Train, mark: Int, heading: Heading
   )
 }
 
-pub type CouplingError = no_such_coach(Text) | not_at_an_end | nothing_left | same_number(Text)
+pub type CouplingError =
+  | no_such_coach(Text)
+  | not_at_an_end(shared_name: Text?)
+  | at_both_ends
+  | nothing_left
+  | same_number(Text)
 
 pub data Halves { rest: Train, portion: Train }
 
@@ -124,17 +129,38 @@ pub spec fn make_up(a: Train, b: Train, whole: Train) -> Bool {
       or (lies_in(b, whole, 0) and lies_in(a, whole, b.coaches.size)))
 }
 
+// Each of the numbers stands for one vehicle of the portion. One that's repeated after the train
+// has run out of such vehicles is ignored.
 spec fn are_named(numbers: [Text], portion: [Coach], rest: [Coach]) -> Bool {
   (every number in numbers {
     any coach in portion { coach.id.number == number }
   })
-    and (every coach in portion { numbers.has(coach.id.number) })
-    and (every coach in rest { not numbers.has(coach.id.number) })
+    and (every coach in portion { surplus(numbers, portion, coach.id.number) >= 0 })
+    and (every coach in rest { surplus(numbers, portion, coach.id.number) == 0 })
 }
 
-fn Train.has_number(self, number: Str) -> Bool { @coaches.any(coach => coach.id.number == number) }
+// How many more times the number is listed than the portion has it.
+spec fn surplus(numbers: [Text], portion: [Coach], number: Text) -> Int {
+  numbers.count(each => each == number) - portion.count(coach => coach.id.number == number)
+}
 
-// Uncouples the coaches with these numbers, which have to be together at one end.
+fn count_of(number: Str, coaches: [Coach]) -> Int {
+  coaches.count(coach => coach.id.number == number)
+}
+
+// How many vehicles the numbers name, if those are all at the start of this row.
+fn named_at_start(numbers: [Text], row: [Coach]) -> Size? {
+  var unused = copy numbers, size = 0
+  for coach in row {
+    at = unused.find(coach.id.number) else break
+    _ = unused.remove(at)
+    size += 1
+  }
+
+  if row[size..].any(coach => unused.has(coach.id.number)) { none } else { size }
+}
+
+// Uncouples the vehicles with these numbers, which have to be together at one end.
 pub fn Train.split(self, numbers: [Text]) -> Halves {
   claim if succeeds {
     make_up(result.rest, result.portion, self)
@@ -163,20 +189,30 @@ pub fn Train.split(self, numbers: [Text]) -> Halves {
   }
 
   for number in numbers {
-    if not @has_number(number) { fail CouplingError.no_such_coach(number) }
+    if count_of(number, @coaches) == 0 { fail CouplingError.no_such_coach(number) }
   }
 
-  is_listed = @coaches.map(coach => numbers.has(coach.id.number))
-  cut = is_listed.find_where(listed => listed != is_listed[0]) else fail CouplingError.nothing_left
-  if is_listed[cut..].has(is_listed[0]) { fail CouplingError.not_at_an_end }
+  on_left = named_at_start(numbers, @coaches)
+  on_right = named_at_start(numbers, @coaches.reversed())
+  if on_left is some(size) and not (0 < size < @coaches.size) { fail CouplingError.nothing_left }
 
-  on_left = Train { coaches: @coaches[..cut], heading: @heading, left: @left }
-  on_right = Train { coaches: @coaches[cut..], heading: @heading, left: @left_of(cut) }
-  if is_listed[0] {
-    Halves { rest: on_right, portion: on_left }
-  } else {
-    Halves { rest: on_left, portion: on_right }
+  match (on_left, on_right) {
+    (some(size), none) => Halves { rest: @part(size, @coaches.size), portion: @part(0, size) }
+    (none, some(size)) => {
+      cut = @coaches.size - size
+      Halves { rest: @part(0, cut), portion: @part(cut, @coaches.size) }
+    }
+    (some(_), some(_)) => fail CouplingError.at_both_ends
+    (none, none) => fail CouplingError.not_at_an_end(
+      numbers.first_where(number => count_of(number, @coaches) > 1)
+    )
   }
+}
+
+fn Train.part(self, from: Size, to: Size) -> Train {
+  require from <= to <= @coaches.size
+
+  Train { coaches: @coaches[from..to], heading: @heading, left: @left_of(from) }
 }
 
 // Another train runs in with this heading, and couples on to the end that it meets.

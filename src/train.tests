@@ -47,9 +47,37 @@ test "a split leaves both halves where they stood" {
 test "only some coaches at one end can be split off" {
   train = train_of("1 2 3", :left)
   expect train.split(["4"]) fails :no_such_coach("4")
-  expect train.split(["2"]) fails :not_at_an_end
-  expect train.split(["1", "3"]) fails :not_at_an_end
+  expect train.split(["2"]) fails :not_at_an_end(none)
+  expect train.split(["1", "3"]) fails :not_at_an_end(none)
   expect train.split(["1", "2", "3"]) fails :nothing_left
+}
+
+fn halves_of(train: Str, numbers: Str) -> (Text, Text) {
+  halves = train_of(train, :left).split(numbers.words().map(number => Text(number)))
+  (halves.portion.numbers(), halves.rest.numbers())
+}
+
+test "a split takes the Loco that's next to its coaches" {
+  expect halves_of("Loco 1 2 Loco", each("2 Loco", "Loco 2")) == ("2 Loco", "Loco 1")
+  expect halves_of("Loco 1 2 Loco", each("1 Loco", "Loco 1")) == ("Loco 1", "2 Loco")
+  expect halves_of("Loco 1 Loco 2", "Loco 2") == ("Loco 2", "Loco 1")
+}
+
+test "each name in a split stands for one vehicle" {
+  expect halves_of("Loco Loco 1", "Loco") == ("Loco", "Loco 1")
+  expect halves_of("Loco Loco 1 Loco", "Loco Loco") == ("Loco Loco", "1 Loco")
+  expect halves_of("Loco Loco 1 2", "Loco 1") fails :not_at_an_end("Loco")
+  expect halves_of("Loco 1 Loco", "Loco Loco") fails :not_at_an_end("Loco")
+  expect halves_of("Loco 1 Loco", "Loco Loco 1") fails :nothing_left
+}
+
+test "a name that's listed too often takes all that there are" {
+  expect halves_of("Loco 1 2", "Loco 1 1 Loco") == ("Loco 1", "2")
+  expect halves_of("Loco Loco 1", "Loco Loco Loco") == ("Loco Loco", "1")
+}
+
+test "a split that fits both ends is refused" {
+  expect halves_of("Loco 1 Loco", each("Loco", "Loco 1", "1 Loco")) fails :at_both_ends
 }
 
 test "a train joins at the end that it meets" {
