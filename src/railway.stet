@@ -7,7 +7,7 @@ import ./coach { CoachId }
 import ./drawing { have_own_ids }
 import ./platform { Platform, PlatformName }
 import ./source { Line }
-import ./steps { Join, Leave, Step, Stop }
+import ./steps { Join, Leave, Split, Step, Stop }
 import ./track { Movement, Stay, Way, berth_of }
 import ./trail { Move, moves_of, name_after, trail_of }
 import ./train { CouplingError, Heading, Train, are_distinct }
@@ -265,7 +265,7 @@ pub fn Railway.run(edit self, first_name: Str, head: Line, steps: [Step]) {
         name = @stop(name, stop, step.line)
       }
       :reversal => @reverse(name, step.line)
-      :split(numbers, portion_name) => @split(name, numbers, portion_name, step.line)
+      :split(split) => @split(name, split, step.line)
     }
   }
 }
@@ -442,22 +442,22 @@ fn Railway.reverse(edit self, name: Str, line: Line) {
   @moves = proof_only(@moves + [Move { train: name, action: :reversal }])
 }
 
-fn Railway.split(edit self, name: Str, numbers: [Text], portion_name: Str, line: Line) {
+fn Railway.split(edit self, name: Str, split: Split, line: Line) {
   claim if succeeds {
     every id: CoachId { @has_coach(id) == (old self).has_coach(id) }
   }
 
-  @check_name_is_free(portion_name, line)
+  @check_name_is_free(split.name, line)
   edit here = @standing.get(name) else fail line.mistake("{name} has to stop before it can split")
-  halves = here.call.train.split(numbers) catch e { fail line.mistake(explain(e)) }
+  halves = here.call.train.split(split.numbers, split.end) catch e { fail line.mistake(explain(e)) }
   here.call.train = halves.rest
   portion = NumberedCall {
     ..here,
-    call: Call { ..here.call, name: portion_name, train: halves.portion },
+    call: Call { ..here.call, name: split.name, train: halves.portion },
   }
 
-  @standing[portion_name] = portion
-  @moves = proof_only(@moves + [Move { train: name, action: :split(numbers, portion_name) }])
+  @standing[split.name] = portion
+  @moves = proof_only(@moves + [Move { train: name, action: :split(split) }])
 }
 
 fn Railway.check_name_is_free(self, name: Str, line: Line) {
@@ -471,7 +471,8 @@ fn explain(error: CouplingError) -> Text {
       hint = shared_name.map(name => ", and each {name} in this line stands for one vehicle")
       "the coaches to split off have to be together at one end of the train{hint else ""}"
     }
-    :at_both_ends => "these vehicles are at both ends of the train"
+    :at_both_ends => "these vehicles are at both ends of the train, so put '<' or '>' before 'as'"
+    :at_the_other_end(end) => "these vehicles are at the {end.name} end of the train here"
     :nothing_left => "a split has to leave some of the train behind"
     :same_number(number) => "both trains have a coach {number}"
   }

@@ -18,7 +18,10 @@ pub data Stop {
   join: Join? = none,
 }
 
-pub type Action = stop(Stop) | reversal | split(numbers: List<Text>, name: Text)
+// `end` is the left or the right end of the train as it stands, if the line says which.
+pub data Split { numbers: List<Text>, end: Heading?, name: Text }
+
+pub type Action = stop(Stop) | reversal | split(Split)
 
 pub data Step { action: Action, line: Line }
 
@@ -65,15 +68,21 @@ fn read_time(text: Str, line: Line) -> Time {
 }
 
 fn read_place(text: Str, line: Line) -> Stop {
-  heading: Heading? = Heading.all.first_where(way => text.bytes.last() == way.arrow)
-  name = if heading is none { text } else { text[..text.size - 1] }
+  (name, heading) = cut_arrow(text)
   Stop { platform: platform.read_name(name, line), heading }
 }
 
+fn cut_arrow(text: Str) -> (Str, Heading?) {
+  heading: Heading? = Heading.all.first_where(way => text.bytes.last() == way.arrow)
+  (if heading is none { text } else { text[..text.size - 1] }, heading)
+}
+
 fn read_split(text: Str, line: Line) -> Action {
-  (numbers, some(name)) = text.cut_text(" as ")
+  (coaches, rest) = text.cut_text(" as ")
+  (numbers, end) = cut_arrow(coaches.trim_end())
+  name = (if numbers.is_blank() { none } else { rest })
     else fail line.mistake("expected coaches and a name for them, as in 'split 21 22 as R 11'")
-  :split(numbers.words().map(number => Text(number)), tidy_name(name))
+  :split(Split { numbers: numbers.words().map(number => Text(number)), end, name: tidy_name(name) })
 }
 
 fn read_join(text: Str, line: Line) -> Join {

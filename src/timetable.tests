@@ -63,6 +63,9 @@ test "a journey that can't be made is refused" {
     ("; reverse", "f:2: P has to stop before it can reverse"),
     ("; split 1 as Q", "f:2: P has to stop before it can split"),
     ("; split 1", "f:2: expected coaches and a name for them, as in 'split 21 22 as R 11'"),
+    ("; split < as Q", "f:2: expected coaches and a name for them, as in 'split 21 22 as R 11'"),
+    ("; stop X, 1; split 1 > as Q", "f:3: these vehicles are at the left end of the train here"),
+    ("; stop X, 1; split 3 < as Q", "f:3: these vehicles are at the right end of the train here"),
     ("; stop X, 1; split 1 as P", "f:3: there's already a train P"),
     ("; stop X, 1; split 4 as Q", "f:3: the train has no coach 4 here"),
     (
@@ -89,10 +92,18 @@ const top_and_tail = "journey P; stop X, 1\ntrain Q; <[L][7][L]\njourney Q; stop
 
 test "a split that's unclear about a shared name is refused, with the way to mend it" {
   expect mistake_of(() => with_network("{top_and_tail}; split L as R"))
-    == "f:7: these vehicles are at both ends of the train"
+    == "f:7: these vehicles are at both ends of the train, so put '<' or '>' before 'as'"
   expect mistake_of(() => with_network("{top_and_tail}; split L L as R"))
     == "f:7: the coaches to split off have to be together at one end of the train, "
       + "and each L in this line stands for one vehicle"
+}
+
+test "an arrow in a split chooses the left or the right end, whichever way the train heads" {
+  expect calls_of("{top_and_tail}; split {each("L <", "L<", "L  < ")} as R")[1..]
+    == ["Q Y 5:7L< ends", "R Y 2:L< ends"]
+  expect calls_of("{top_and_tail}; split L 7 > as R")[1..] == ["Q Y 2:L< ends", "R Y 5:7L< ends"]
+  expect calls_of("{top_and_tail}; reverse; split L > as R")[1..]
+    == ["Q Y 2:L7> ends", "R Y 8:L> ends"]
 }
 
 test "a split or a join can't take the name of a train that's standing, or yet to start" {

@@ -33,8 +33,8 @@ spec fn Trail.after(self, move: Move, number: Text) -> Trail {
   is_moved = @train == move.train
   match move.action {
     :reversal => self
-    :split(numbers, portion) => if is_moved and numbers.has(number) {
-      Trail { ..self, train: portion }
+    :split(split) => if is_moved and split.numbers.has(number) {
+      Trail { ..self, train: split.name }
     } else {
       self
     }

@@ -108,6 +108,7 @@ pub type CouplingError =
   | no_such_coach(Text)
   | not_at_an_end(shared_name: Text?)
   | at_both_ends
+  | at_the_other_end(Heading)
   | nothing_left
   | same_number(Text)
 
@@ -160,8 +161,9 @@ fn named_at_start(numbers: [Text], row: [Coach]) -> Size? {
   if row[size..].any(coach => unused.has(coach.id.number)) { none } else { size }
 }
 
-// Uncouples the vehicles with these numbers, which have to be together at one end.
-pub fn Train.split(self, numbers: [Text]) -> Halves {
+// Uncouples the vehicles with these numbers, which have to be together at one end. If both ends
+// have such vehicles, `end` has to say which are meant.
+pub fn Train.split(self, numbers: [Text], end: Heading? = none) -> Halves {
   claim if succeeds {
     make_up(result.rest, result.portion, self)
       and result.rest.heading == @heading
@@ -196,14 +198,18 @@ pub fn Train.split(self, numbers: [Text]) -> Halves {
   on_right = named_at_start(numbers, @coaches.reversed())
   if on_left is some(size) and not (0 < size < @coaches.size) { fail CouplingError.nothing_left }
 
-  match (on_left, on_right) {
-    (some(size), none) => Halves { rest: @part(size, @coaches.size), portion: @part(0, size) }
-    (none, some(size)) => {
+  match (on_left, on_right, end) {
+    (some(size), _, some(:left)) | (some(size), none, none) => {
+      Halves { rest: @part(size, @coaches.size), portion: @part(0, size) }
+    }
+    (_, some(size), some(:right)) | (none, some(size), none) => {
       cut = @coaches.size - size
       Halves { rest: @part(0, cut), portion: @part(cut, @coaches.size) }
     }
-    (some(_), some(_)) => fail CouplingError.at_both_ends
-    (none, none) => fail CouplingError.not_at_an_end(
+    (some(_), some(_), none) => fail CouplingError.at_both_ends
+    (some(_), none, some(:right)) => fail CouplingError.at_the_other_end(:left)
+    (none, some(_), some(:left)) => fail CouplingError.at_the_other_end(:right)
+    (none, none, _) => fail CouplingError.not_at_an_end(
       numbers.first_where(number => count_of(number, @coaches) > 1)
     )
   }
