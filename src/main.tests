@@ -436,6 +436,28 @@ test "a standing train that's renamed is found in the portion with its vehicles"
   })
 }
 
+test "a train isn't found by another Loco from the same drawing" with scenarios {
+  day = """
+    train L 1
+      <[Loco][Loco]
+    journey L 1
+      stop Bern, 1 <
+      split Loco > as L 2
+      stop Spiez, 3 <
+    journey L 2
+      stop Spiez, 3 <
+      join L 1 as L 3
+      split Loco > as L 4
+    """
+  with_tool(() => {
+    _ = on_day(day)
+    for (train, shown) in [("L 1", "L 3"), ("L 2", "L 4")] {
+      expect titles("phrases net.txt day.txt -l en -s Spiez -t '{train}'")
+        == ["{shown} at Spiez, platform 3"]
+    }
+  })
+}
+
 test "a train's vehicles are followed through more joins and splits at that stop" with scenarios {
   regrouped = joining.replace("  stop Bern, 8", "") + """
     train S 3

@@ -105,9 +105,13 @@ fn Unit.span(self, coaches: [Int]) -> (Int, Int) {
   (columns[0], columns[columns.size - 1])
 }
 
-data Car { number: Int, drawing: Text, destination: Int? = none }
+data Car { number: Text, drawing: Text, destination: Int? = none }
 
 fn Car.takes_passengers(self) -> Bool { marks.any(mark => @drawing.contains(mark)) }
+
+fn Car.rules_out(self, other: Car) -> Bool {
+  @number == other.number and (@takes_passengers() or other.takes_passengers())
+}
 
 fn Car.bracket(self) -> Text {
   to = @destination else return " ".repeat(@drawing.size)
@@ -115,10 +119,11 @@ fn Car.bracket(self) -> Text {
 }
 
 // Doors may come before, between and after the words. A vehicle with no offer needs none.
-fn random_drawing(edit rng: Rng, number: Str) -> Text {
+fn random_drawing(edit rng: Rng, number: Str, may_offer: Bool) -> Text {
   if rng.below(8) == 0 { return "[{number}]" }
 
-  offers = ["", "1st", "2nd", "bike", "1st 2nd", "2nd bike", "bike 2nd 1st"][rng.below(7)]
+  choices = ["", "1st", "2nd", "bike", "1st 2nd", "2nd bike", "bike 2nd 1st"]
+  offers = if may_offer { choices[rng.below(7)] } else { "" }
   var inside = ["", " ", ":", ":", "'", ".", " :"][rng.below(7)] + number
   for word in offers.words() {
     inside += [" ", " ", " ", ":", " . ", "'."][rng.below(6)] + word
@@ -151,14 +156,15 @@ data World {
   log: List<Unit> = [],      // each train as it left each station
   renamed: List<Unit> = [],  // each train that lost its name, as it was just before the join
   journeys: Text = "",
-  moving: Text = "",           // the train that the last journey would move next
-  drawings: Text = "",         // the platforms and the trains
+  moving: Text = "",  // the train that the last journey would move next
+  drawings: Text = "",  // the platforms and the trains
   bad_joins: List<Text> = [],  // other journeys, which end by repeating a passenger coach's number
+  unclear_splits: List<Text> = [],  // and others, which end with a split that fits both ends
 }
 
-fn World.new_car(edit self, number: Int, heads_left: Bool) -> List<Cell> {
+fn World.new_car(edit self, number: Str, heads_left: Bool) -> List<Cell> {
   coach = @cars.size
-  drawing = random_drawing(edit @rng, "{number}")
+  drawing = random_drawing(edit @rng, number, may_offer: number[0].is_digit())
   @cars.push(Car { number, drawing })
 
   from_front = if heads_left { copy drawing.bytes } else { drawing.bytes.reversed() }
@@ -234,24 +240,30 @@ fn World.split(edit self, edit unit: Unit) {
   front = Unit { ..unit, cells: unit.cells[..cut] }
   rear = Unit { ..unit, cells: unit.cells[cut..], nose: unit.column(cut - 1) }
   (portion, rest) = if @rng.below(2) == 0 { (front, rear) } else { (rear, front) }
-  @write(unit.name, "split {@listed(portion.coaches())} as {name}")
+  var listed = portion.coaches()
+  @rng.shuffle(edit listed)
+
+  // The arrow is needed if as many vehicles at the other end have the same names.
+  is_front = portion.nose == unit.nose
+  from_other_end = if is_front { unit.coaches().reversed() } else { unit.coaches() }
+  is_unclear = @names(from_other_end[..listed.size]) == @names(listed)
+  if is_unclear {
+    @unclear_splits.push("{@journeys}journey {unit.name}\n split {@listed(listed)} as {name}\n")
+  }
+
+  arrow = if is_front == (unit.step == 1) { " >" } else { " <" }
+  end = if is_unclear or @rng.below(4) == 0 { arrow } else { "" }
+  @write(unit.name, "split {@listed(listed)}{end} as {name}")
   @units.push(Unit { ..portion, name })
   unit = rest
 }
 
 fn World.join(edit self, edit unit: Unit) {
   var standing = @units.remove(@rng.below(@units.size))
-  shared = (unit.coaches() + standing.coaches()).filter(a => {
-    (unit.coaches() + standing.coaches()).any(b => a != b and @cars[a].number == @cars[b].number)
-  })
-
-  if not shared.is_empty() {
-    if shared.any(coach => @cars[coach].takes_passengers()) {
-      @bad_joins.push(
-        "{@journeys}journey {unit.name}\n stop {standing.track.name()} <\n join {standing.name}\n"
-      )
-    }
-
+  if unit.coaches().any(a => standing.coaches().any(b => @cars[a].rules_out(@cars[b]))) {
+    @bad_joins.push(
+      "{@journeys}journey {unit.name}\n stop {standing.track.name()} <\n join {standing.name}\n"
+    )
     @units.push(standing)
     return
   }
@@ -285,14 +297,21 @@ fn World.play(edit self) {
 
   // Some timetables are crowded, and some run past midnight. None has over 30 stops.
   @pace = [2, 4, 12, 40][@clock.below(4)]
-  start = @clock.below(48 * 60 - 61 * @pace)
+  latest = 48 * 60 - 61 * @pace
+  start = if @clock.below(4) == 0 { min(24 * 60 - 2 * @pace, latest) } else { @clock.below(latest) }
 
   var drawn = List<(Text, Bool, List<Int>)>()
   for name in ["P", "Q", "R"] {
     heads_left = @rng.below(2) == 0
     var unit = Unit { name, cells: [], time: start }
     first = 4 + @rng.below(10)  // The trains often share a number.
-    for number in first..=first + @rng.below(4) { unit.cells.append(@new_car(number, heads_left)) }
+    var numbers = List.filled_by(1 + @rng.below(4), at => "{first + at}")
+    for _ in 0..@rng.below(4) {
+      at = [0, numbers.size, @rng.below(numbers.size)][@rng.below(3)]
+      numbers.insert(at, ["Loco", "Loco", "Van"][@rng.below(3)])
+    }
+
+    for number in numbers { unit.cells.append(@new_car(number, heads_left)) }
     drawn.push(
       (name, heads_left, if heads_left { unit.coaches() } else { unit.coaches().reversed() })
     )
@@ -343,7 +362,11 @@ fn World.read(self, journeys: Str) -> Timetable {
 }
 
 fn World.listed(self, coaches: [Int]) -> Text {
-  coaches.map(coach => "{@cars[coach].number}").join(" ")
+  coaches.map(coach => @cars[coach].number).join(" ")
+}
+
+fn World.names(self, coaches: [Int]) -> List<Text> {
+  coaches.map(coach => @cars[coach].number).sorted()
 }
 
 // The trains that someone who stays in the coach is in, at each station until it's closed.
@@ -517,6 +540,14 @@ test "a join that repeats a passenger coach's number is refused at its line" (se
   }
 }
 
+test "a split that fits both ends is refused at its line" (seed: u64) {
+  world = World(seed)
+  for journeys in world.unclear_splits {
+    expect mistake_of(() => world.read(journeys))
+      .starts_with("f:{journeys.count("\n")}: these vehicles are at both ends ")
+  }
+}
+
 fn World.is_chosen(self, here: Unit, name: Str) -> Bool {
   here.name == name or @renamed.any(former => {
     former.name == name
@@ -536,10 +567,9 @@ test "choosing a train gives its own notices, and those where it loses its name"
       (call.name, "{call.platform.name}", call.train.coaches.map(coach => coach.id.number).sorted())
     })
 
-    expected = world.log.filter(unit => world.is_chosen(unit, name)).map(unit => {
-      numbers = unit.coaches().map(coach => "{world.cars[coach].number}")
-      (unit.name, unit.track.name(), numbers.sorted())
-    })
+    expected = world.log
+      .filter(unit => world.is_chosen(unit, name))
+      .map(unit => { (unit.name, unit.track.name(), world.names(unit.coaches())) })
 
     expect found.sorted() == expected.sorted()
   }
@@ -704,6 +734,20 @@ test "the random journeys include the awkward cases" {
   expect calls.any(
     call => call.departs and call.train.coaches.all(coach => coach.offers.is_empty())
   )
+}
+
+test "the random trains share names in each of the ways" {
+  worlds = List.filled_by(40, seed => World(u64(seed)))
+  expect worlds.any(world => not world.unclear_splits.is_empty())
+
+  calls = worlds.flat_map(world => world.read(world.journeys).routes.calls)
+  locos = calls
+    .map(call => call.train.coaches.filter(coach => coach.id.number == "Loco"))
+    .filter(row => row.size > 1)
+  expect locos.any(row => row[0].id.drawn_in == row[1].id.drawn_in)
+  expect locos.any(row => row[0].id.drawn_in != row[1].id.drawn_in)
+  expect locos.any(row => row[0].length != row[1].length)
+  expect locos.any(row => row.all(loco => not loco.doors.is_empty()))
 }
 
 test "the random times include the awkward cases" {
