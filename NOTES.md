@@ -70,6 +70,7 @@
 - A clash is reported at the line of the train that moves: its `stop`, or its `leave`. If it leaves
   without one, that's the `stop` that it leaves for. Both trains have the names that they have in that
   minute, and a split takes no time.
+- The track that a train needs to leave begins with the column of its arrow.
 - Messages give a time as the input does, so 24:10 stays 24:10.
 - A period doesn't wrap around midnight: `--until 0:30` leaves out 24:10, and a `--from` that's after
   the `--until` leaves no notice.

@@ -214,11 +214,10 @@ fn World.stop(edit self, edit unit: Unit, track: Track, joins: Unit? = none) {
   line = @journeys.count("\n")
   if not is_first {
     @log.push(leaving)
-    ahead = leaving.nose + leaving.step
     @passages.push(Passage {
       unit: leaving,
       time: leaving.time,
-      span: (ahead, ahead),
+      span: (leaving.nose, leaving.nose),
       onward: leaving.step,
       line: if writes_leave { line - 1 } else { line },
     })

@@ -11,6 +11,8 @@ const network = """
     |<---A----->|
   platform Short, 1
     |<---A---->|
+  platform Nose, 1
+    |<A->|
   platform Y, 1
     |<--A--|
   train P
@@ -57,6 +59,14 @@ test "a train leaves by the arrow on its notice" {
   expect clash_in([p_waits, "Q; stop X, 1 > at 9:05; stop Y, 1 at 10:00"]) == clear
   expect clash_in([p_waits, "Q; stop X, 1 > at 9:05; reverse; stop Y, 1 at 10:00"])
     == "f:8: Q can't leave X, 1 at 09:05, because P is in the way"
+}
+
+// Q covers the column of P's arrow and none further ahead, so it also stands on P.
+test "a train that leaves needs the column that its arrow is in" {
+  expect clash_in([
+    "Q; stop Nose, 1 < at 9:05; leave 9:20; stop Y, 1 at 10:00",
+    "P; stop Nose, 1 > at 9:00; leave 9:10; stop Y, 1 at 11:00",
+  ]) == "f:7: P can't leave Nose, 1 at 09:10, because Q is in the way"
 }
 
 test "a rear portion can leave only after the front one has gone" {
