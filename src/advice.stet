@@ -7,7 +7,7 @@ import ./routes { Routes, carries }
 pub data Choice { offer: Offer, positions: List<Size> }
 
 // Stations that get the same advice share it.
-pub data Advice { stations: List<Text>, choices: List<Choice> }
+pub data Advice { stations: List<Text>, choices: List<Choice> } where not stations.is_empty()
 
 // The coach has what the passenger wants, can be boarded here, and lets them off at their station.
 spec fn suits(calls: [Call], from: Int, at: Int, offer: Offer, station: Str) -> Bool {

@@ -68,6 +68,8 @@ fn read_row(name: Str, line: Line) -> Train {
     else fail not_end_to_end(line)
   var coaches = List<Coach>()
   for inside in boxes.split_text("][") {
+    invariant every at, coach in coaches { coach.id.drawn_at == at }
+
     coach = read_coach(name, coaches.size, inside, line)
     if coaches.any(other => other.could_be_taken_for(coach)) {
       fail line.mistake("there are two coaches {coach.id.number}")

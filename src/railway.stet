@@ -9,8 +9,8 @@ import ./platform { Platform, PlatformName }
 import ./source { Line }
 import ./steps { Join, Leave, Split, Step, Stop }
 import ./track { Movement, Stay, Way, berth_of }
-import ./trail { Move, moves_of, name_after, trail_of }
-import ./train { CouplingError, Heading, Train, are_distinct }
+import ./trail { Move, as_written, moves_of, name_after, trail_of }
+import ./train { CouplingError, Heading, Train, are_distinct, share_no_coach }
 
 // Stops are numbered as they're made. The portions of a split share their stop's number.
 data NumberedCall { stop_number: Int, call: Call }
@@ -121,10 +121,6 @@ spec fn Railway.has_left_in_time(self, train: Train, stop: Stop) -> Bool {
 spec fn Railway.leaves_in_time(self, name: Text, stop: Stop) -> Bool {
   @has_times() == (stop.arrives is not none)
     and if @standing.get(name) is some(here) { is_left_before(here.call, stop) }
-}
-
-spec fn share_no_coach(a: Train, b: Train) -> Bool {
-  every id: CoachId { not (a.has(id) and b.has(id)) }
 }
 
 spec fn calls_with(calls: [NumberedCall], id: CoachId) -> [NumberedCall] {
@@ -241,7 +237,10 @@ pub fn Railway.check_track(self) {
 
 // Moves the named train on from wherever it is.
 pub fn Railway.run(edit self, first_name: Str, head: Line, steps: [Step]) {
-  claim if succeeds { @moves == old @moves + moves_of(first_name, steps) }
+  claim if succeeds {
+    as_written(@moves) == as_written(old @moves) + moves_of(first_name, steps)
+  }
+
   claim identical(@drawn, old @drawn)
 
   // No coach is lost.
@@ -256,7 +255,7 @@ pub fn Railway.run(edit self, first_name: Str, head: Line, steps: [Step]) {
   var name: Text = first_name
   for done, step in steps {
     invariant name == name_after(first_name, steps[..done])
-    invariant @moves == old @moves + moves_of(first_name, steps[..done])
+    invariant as_written(@moves) == as_written(old @moves) + moves_of(first_name, steps[..done])
     invariant every id: CoachId { @has_coach(id) == (old self).has_coach(id) }
 
     match step.action {
@@ -450,6 +449,7 @@ fn Railway.split(edit self, name: Str, split: Split, line: Line) {
   @check_name_is_free(split.name, line)
   edit here = @standing.get(name) else fail line.mistake("{name} has to stop before it can split")
   halves = here.call.train.split(split.numbers, split.end) catch e { fail line.mistake(explain(e)) }
+  spec made = halves
   here.call.train = halves.rest
   portion = NumberedCall {
     ..here,
@@ -457,7 +457,7 @@ fn Railway.split(edit self, name: Str, split: Split, line: Line) {
   }
 
   @standing[split.name] = portion
-  @moves = proof_only(@moves + [Move { train: name, action: :split(split) }])
+  @moves = proof_only(@moves + [Move { train: name, action: :split(split), halves: made }])
 }
 
 fn Railway.check_name_is_free(self, name: Str, line: Line) {

@@ -1,4 +1,5 @@
 // Puts the sections of the editor's files together, and runs the journeys.
+import ./advice { advise }
 import ./coach { CoachId }
 import ./drawing { have_own_ids }
 import ./language { Language }
@@ -32,6 +33,22 @@ pub type Timetable {
   }
 
   claim every call in @routes.calls { are_distinct(call.train.coaches) }
+
+// A coach that I'm sent to is the only vehicle in its train with that number.
+pub proof fn advice_names_one_vehicle(plan: Timetable, from: Size) {
+  require from < plan.routes.calls.size
+
+  spec coaches = plan.routes.calls[from].train.coaches
+  claim every advice in advise(plan.routes, from) {
+    every choice in advice.choices {
+      every at in choice.positions {
+        at < coaches.size and every other, vehicle in coaches {
+          other == at or vehicle.id.number != coaches[at].id.number
+        }
+      }
+    }
+  }
+}
 
 type Kind = platform | train | journey | language | abbreviation
 

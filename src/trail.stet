@@ -3,9 +3,15 @@
 import ./coach { CoachId }
 import ./platform { PlatformName }
 import ./steps { Action, Step }
+import ./train { Halves }
 
-// A line of a journey, and the train that it moves.
-pub spec data Move { train: Text, action: Action }
+// A line of a journey, and the train that it moves. A split that has been run has its `halves`,
+// since the line alone doesn't say which of two Locos goes.
+pub spec data Move { train: Text, action: Action, halves: Halves? = none }
+
+pub spec fn as_written(moves: [Move]) -> [Move] {
+  moves.map(move => Move { train: move.train, action: move.action })
+}
 
 // The train that a coach is in, and the platforms that it has stopped at, in order.
 pub spec data Trail { train: Text, platforms: List<PlatformName> }
@@ -26,14 +32,20 @@ pub spec fn moves_of(first_name: Text, steps: [Step]) -> [Move] {
 
 pub spec fn trail_of(id: CoachId, moves: [Move]) -> Trail {
   last = moves.last() else return Trail { train: id.drawn_in, platforms: [] }
-  trail_of(id, moves[..moves.size - 1]).after(last, id.number)
+  trail_of(id, moves[..moves.size - 1]).after(last, id)
 }
 
-spec fn Trail.after(self, move: Move, number: Text) -> Trail {
+spec fn Move.takes_namesake_of(self, id: CoachId) -> Bool {
+  @halves is some(halves) and halves.takes_namesake_of(id)
+}
+
+spec fn Trail.after(self, move: Move, id: CoachId) -> Trail {
   is_moved = @train == move.train
   match move.action {
     :reversal => self
-    :split(split) => if is_moved and split.numbers.has(number) {
+    :split(split) => if is_moved
+        and split.numbers.has(id.number)
+        and not move.takes_namesake_of(id) {
       Trail { ..self, train: split.name }
     } else {
       self

@@ -1,4 +1,6 @@
 // A train standing on a track, and the ways in which it can move.
+part proofs/train
+
 import ./coach { Coach, CoachId, is_flip }
 
 pub table Heading | arrow: u8 {
@@ -38,6 +40,10 @@ pub fn Train.nose(self) -> Int {
 
 pub spec fn Train.has(self, id: CoachId) -> Bool {
   any coach in @coaches { coach.id == id }
+}
+
+pub spec fn share_no_coach(a: Train, b: Train) -> Bool {
+  every id: CoachId { not (a.has(id) and b.has(id)) }
 }
 
 // One of the two takes passengers, and the other has its number.
@@ -135,9 +141,24 @@ pub spec fn make_up(a: Train, b: Train, whole: Train) -> Bool {
 spec fn are_named(numbers: [Text], portion: [Coach], rest: [Coach]) -> Bool {
   (every number in numbers {
     any coach in portion { coach.id.number == number }
-  })
-    and (every coach in portion { surplus(numbers, portion, coach.id.number) >= 0 })
+  }) and are_used_up(numbers, portion, rest)
+}
+
+spec fn are_used_up(numbers: [Text], portion: [Coach], rest: [Coach]) -> Bool {
+  (every coach in portion { surplus(numbers, portion, coach.id.number) >= 0 })
     and (every coach in rest { surplus(numbers, portion, coach.id.number) == 0 })
+}
+
+// Two vehicles with no offer have one name.
+spec fn are_namesakes(a: Coach, b: Coach) -> Bool {
+  a.id != b.id and a.id.number == b.id.number and a.offers.size == 0 and b.offers.size == 0
+}
+
+// The vehicle stays behind, and another with its name goes.
+pub spec fn Halves.takes_namesake_of(self, id: CoachId) -> Bool {
+  any stays in @rest.coaches {
+    stays.id == id and any goes in @portion.coaches { are_namesakes(stays, goes) }
+  }
 }
 
 // How many more times the number is listed than the portion has it.
@@ -151,14 +172,36 @@ fn count_of(number: Str, coaches: [Coach]) -> Int {
 
 // How many vehicles the numbers name, if those are all at the start of this row.
 fn named_at_start(numbers: [Text], row: [Coach]) -> Size? {
+  claim if result is some(size) { size <= row.size }
+  claim every gap in 0..=row.size {
+    (result == gap) == are_used_up(numbers, row[..gap], row[gap..])
+  }
+
   var unused = copy numbers, size = 0
-  for coach in row {
+  for done, coach in row {
+    invariant size == done
+    invariant every number: Text {
+      unused.count(each => each == number) == surplus(numbers, row[..done], number)
+    }
+
     at = unused.find(coach.id.number) else break
     _ = unused.remove(at)
     size += 1
   }
 
   if row[size..].any(coach => unused.has(coach.id.number)) { none } else { size }
+}
+
+// Where the vehicles that the numbers name begin, if they're all at the end of this row.
+fn named_at_end(numbers: [Text], row: [Coach]) -> Size? {
+  claim if result is some(cut) { cut <= row.size }
+  claim every gap in 0..=row.size {
+    (result == gap) == are_used_up(numbers, row[gap..], row[..gap])
+  } by {
+    counting_from_the_end(numbers, row, gap)
+  }
+
+  row.size - try named_at_start(numbers, row.reversed())
 }
 
 // Uncouples the vehicles with these numbers, which have to be together at one end. If both ends
@@ -171,10 +214,11 @@ pub fn Train.split(self, numbers: [Text], end: Heading? = none) -> Halves {
       and are_named(numbers, result.portion.coaches, result.rest.coaches)
   }
 
-  claim if succeeds {
+  claim if succeeds and are_distinct(@coaches) {
     every id: CoachId {
-      result.portion.has(id) == (@has(id) and numbers.has(id.number))
-        and result.rest.has(id) == (@has(id) and not numbers.has(id.number))
+      result.portion.has(id)
+          == (@has(id) and numbers.has(id.number) and not result.takes_namesake_of(id))
+        and result.rest.has(id) == (@has(id) and not result.portion.has(id))
     }
   }
 
@@ -182,11 +226,21 @@ pub fn Train.split(self, numbers: [Text], end: Heading? = none) -> Halves {
     are_distinct(result.rest.coaches) and are_distinct(result.portion.coaches)
   }
 
-  // A split that can be made isn't refused.
+  // It's made just if the numbers fit one of the ends that may be meant, and it's made there.
+  spec fits_left = end != :right
+    and any gap in 1..@coaches.size { are_named(numbers, @coaches[..gap], @coaches[gap..]) }
+
+  spec fits_right = end != :left
+    and any gap in 1..@coaches.size { are_named(numbers, @coaches[gap..], @coaches[..gap]) }
+
+  claim succeeds == (fits_left != fits_right)
+  claim if succeeds {
+    lies_in(if fits_left { result.portion } else { result.rest }, self, 0)
+  }
+
   claim every gap in 1..@coaches.size {
-    if are_named(numbers, @coaches[..gap], @coaches[gap..])
-        or are_named(numbers, @coaches[gap..], @coaches[..gap]) {
-      succeeds
+    if succeeds and fits_left and are_named(numbers, @coaches[..gap], @coaches[gap..]) {
+      result.portion.coaches.size == gap
     }
   }
 
@@ -195,15 +249,40 @@ pub fn Train.split(self, numbers: [Text], end: Heading? = none) -> Halves {
   }
 
   on_left = named_at_start(numbers, @coaches)
-  on_right = named_at_start(numbers, @coaches.reversed())
+  on_right = named_at_end(numbers, @coaches)
+  prove every gap in 0..=@coaches.size {
+    (on_left == gap) == are_named(numbers, @coaches[..gap], @coaches[gap..])
+  } by {
+    none_is_missing(numbers, @coaches[..gap], @coaches[gap..])
+  }
+
+  prove every gap in 0..=@coaches.size {
+    (on_right == gap) == are_named(numbers, @coaches[gap..], @coaches[..gap])
+  } by {
+    none_is_missing(numbers, @coaches[gap..], @coaches[..gap])
+  }
+
+  prove (on_right == 0) == (on_left == @coaches.size) by {
+    prove identical(@coaches[0..], @coaches[..@coaches.size])
+    prove identical(@coaches[..0], @coaches[@coaches.size..])
+  }
+
+  prove (on_right == @coaches.size) == (on_left == 0) by {
+    prove identical(@coaches[0..], @coaches[..@coaches.size])
+    prove identical(@coaches[..0], @coaches[@coaches.size..])
+  }
+
   if on_left is some(size) and not (0 < size < @coaches.size) { fail CouplingError.nothing_left }
 
+  prove if on_left is some(size) { are_named(numbers, @coaches[..size], @coaches[size..]) }
+  prove if on_right is some(cut) { are_named(numbers, @coaches[cut..], @coaches[..cut]) }
+  prove fits_left == (end != :right and on_left is not none)
+  prove fits_right == (end != :left and on_right is not none)
   match (on_left, on_right, end) {
     (some(size), _, some(:left)) | (some(size), none, none) => {
       Halves { rest: @part(size, @coaches.size), portion: @part(0, size) }
     }
-    (_, some(size), some(:right)) | (none, some(size), none) => {
-      cut = @coaches.size - size
+    (_, some(cut), some(:right)) | (none, some(cut), none) => {
       Halves { rest: @part(0, cut), portion: @part(cut, @coaches.size) }
     }
     (some(_), some(_), none) => fail CouplingError.at_both_ends
@@ -213,6 +292,16 @@ pub fn Train.split(self, numbers: [Text], end: Heading? = none) -> Halves {
       numbers.first_where(number => count_of(number, @coaches) > 1)
     )
   }
+}
+
+// Whatever its vehicles are called, a train can be divided between any two of them.
+pub proof fn divides_anywhere(train: Train, gap: Int, numbers: [Text]) {
+  require 0 < gap < train.coaches.size
+  require numbers == train.coaches[..gap].map(coach => coach.id.number)
+  claim (train.split(numbers, :left).portion.coaches.size catch _ { 0 }) == gap
+
+  prove every number: Text { surplus(numbers, train.coaches[..gap], number) == 0 }
+  prove are_named(numbers, train.coaches[..gap], train.coaches[gap..])
 }
 
 fn Train.part(self, from: Size, to: Size) -> Train {
@@ -239,7 +328,7 @@ pub fn Train.joined_by(self, other: Train, heading: Heading) -> Train {
   }
 
   claim if succeeds and are_distinct(@coaches) and are_distinct(other.coaches) {
-    are_distinct(result.coaches)
+    are_distinct(result.coaches) or not share_no_coach(self, other)
   }
 
   for coach in other.coaches {

@@ -1,0 +1,32 @@
+// Why counting off vehicles from one end finds just the ones that a split names.
+part of train
+
+proof fn counting_from_the_end(numbers: [Text], row: [Coach], gap: Int) {
+  require 0 <= gap <= row.size
+
+  spec size = row.size - gap
+  claim are_used_up(numbers, row.reversed()[..size], row.reversed()[size..])
+    == are_used_up(numbers, row[gap..], row[..gap])
+
+  prove identical(row.reversed()[..size], row[gap..].reversed())
+  prove identical(row.reversed()[size..], row[..gap].reversed())
+  prove every number: Text {
+    surplus(numbers, row[gap..].reversed(), number) == surplus(numbers, row[gap..], number)
+  }
+}
+
+proof fn none_is_missing(numbers: [Text], portion: [Coach], rest: [Coach]) {
+  require every number in numbers {
+    (any coach in portion { coach.id.number == number })
+      or any coach in rest { coach.id.number == number }
+  }
+
+  claim are_named(numbers, portion, rest) == are_used_up(numbers, portion, rest)
+
+  prove every number in numbers {
+    surplus(numbers, portion, number) > 0 or any coach in portion { coach.id.number == number }
+  } by {
+    count_range(numbers, each => each == number)
+    count_range(portion, coach => coach.id.number == number)
+  }
+}
