@@ -300,7 +300,6 @@ pub proof fn divides_anywhere(train: Train, gap: Int, numbers: [Text]) {
   require numbers == train.coaches[..gap].map(coach => coach.id.number)
   claim (train.split(numbers, :left).portion.coaches.size catch _ { 0 }) == gap
 
-  prove every number: Text { surplus(numbers, train.coaches[..gap], number) == 0 }
   prove are_named(numbers, train.coaches[..gap], train.coaches[gap..])
 }
 

@@ -9,7 +9,6 @@ proof fn counting_from_the_end(numbers: [Text], row: [Coach], gap: Int) {
     == are_used_up(numbers, row[gap..], row[..gap])
 
   prove identical(row.reversed()[..size], row[gap..].reversed())
-  prove identical(row.reversed()[size..], row[..gap].reversed())
   prove every number: Text {
     surplus(numbers, row[gap..].reversed(), number) == surplus(numbers, row[gap..], number)
   }
@@ -22,11 +21,4 @@ proof fn none_is_missing(numbers: [Text], portion: [Coach], rest: [Coach]) {
   }
 
   claim are_named(numbers, portion, rest) == are_used_up(numbers, portion, rest)
-
-  prove every number in numbers {
-    surplus(numbers, portion, number) > 0 or any coach in portion { coach.id.number == number }
-  } by {
-    count_range(numbers, each => each == number)
-    count_range(portion, coach => coach.id.number == number)
-  }
 }
