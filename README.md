@@ -66,12 +66,14 @@ abbreviation IO = Interlaken Ost
 ```
 
 The arrow, at either end, is the front. Inside a coach come its number, and any of `1st`, `2nd` and
-`bike`. Nobody is sent to a vehicle with none of those, and it needs no bracket. An abbreviation
-stands for a station in a bracket that's too narrow for its name.
+`bike`. Nobody is sent to a vehicle with none of those, and it needs no bracket. Such vehicles may
+share a name, as in `<[Loco][: 11 2nd :][Loco]`, whether they're drawn that way or joined. A passenger
+coach has its number to itself.
 
-If none fits, the name is cut short with "…". But if what's left is also how the name of another
-station with a platform begins, in the notice's language, nothing is printed and you're asked for an
-abbreviation. Only the notices that you chose to print count.
+An abbreviation stands for a station in a bracket that's too narrow for its name. If none fits, the
+name is cut short with "…". But if what's left is also how the name of another station with a platform
+begins, in the notice's language, nothing is printed and you're asked for an abbreviation. Only the
+notices that you chose to print count.
 
 You see the train from above, with the platform along the top. `:` is a door on both sides, `'` one
 on the upper side only, and `.` one on the lower side only. In the output, `!` is a door beyond the
@@ -91,6 +93,11 @@ platform, and a coach has its bracket only if passengers can get off it at that 
 
 Journeys run in the order that they're written, and a train may have several. So for a join, bring
 the first train as far as the station, and then the second.
+
+Each name in a `split` stands for one vehicle, in any order. So `split 21 Loco as R 11` takes the Loco
+beside coach 21 and leaves any other, and two Locos are `Loco Loco`. If the names fit both ends of the
+train, add `<` for the left end or `>` for the right, as it stands under this platform's ruler:
+`split Loco < as L 1`. Without that, the split is refused.
 
 ### Times
 
@@ -135,16 +142,20 @@ Proved of each move, for every train and platform:
 - A stop puts the train's front at the mark, and a join puts it against the end of the standing
   train that it meets.
 - A reversal, a split or a join loses and doubles no coach, and moves none that was standing.
-  A train can be divided between any two of its coaches, and any two trains can be coupled unless
-  they share a coach number.
+  A train can be divided between any two of its vehicles, and any two trains can be coupled unless
+  one has a vehicle with the number of a passenger coach in the other.
+- A split takes one vehicle for each name that it lists, as far as the train has that many, and no
+  others. It's made exactly when they fit just one end, or the end that its arrow gives.
 
 Proved of whole journeys, in any timetable that's accepted:
 
 - No coach is lost, and none appears that wasn't drawn. No coach is ever in two trains at once, and
-  no train has two vehicles with one number.
+  a passenger coach is the only vehicle in its train with its number. So is any coach that's chosen
+  for a passenger.
 - Each coach's calls are exactly the stops that the lines that were run give it, through any splits
   and joins, and are in that order. Its train ends at the last of them, and at no other.
-  [src/trail.stet](src/trail.stet) says what each line means for a coach.
+  [src/trail.stet](src/trail.stet) says what each line means for a coach. Where a split lists a name
+  that several vehicles share, this takes the ones that go from the split, as proved above.
 - No coach goes back in time: through any splits and joins, it arrives at each of its calls after it
   has left all the earlier ones. That no call is left before it's reached is checked as it runs.
 
@@ -176,6 +187,7 @@ Only tested:
 - Reading the drawings, journeys and phrases.
 - That a sound timetable is accepted, that every journey is run, and that every train's brackets
   are checked.
+- That a timetable with no shared names prints what it did before they were allowed.
 - That a journey puts the moves together so that each train stands at the right mark and the right
   way round, and each coach keeps its doors, classes and destination.
 - That each call has the times that were written for it, and that its notice shows the right one.
