@@ -1,0 +1,98 @@
+# Reviews
+
+## 2027-01-08, after vehicles could share a name
+
+One bug, which is small and older than the last ticket. None was found in shared names.
+
+Tried, with the built program:
+- 40,000 random timetables, with times and without, against a model that was written for this review.
+  They had Locos and Vans of different lengths, one-sided doors, round trips, reversals, splits with
+  and without arrows, and joins that rename. The advice, warnings, brackets, columns and times all
+  agreed, and so did which timetables are refused (13,035 clashes, and 169 splits that fit both ends).
+- By hand: abbreviations with translations, cut names, CRLF, byte order marks, no-break spaces, odd
+  times and options, one file under two spellings, and the output piped back in.
+- Size: 36,000 notices take 3 s from trains of 20 stops, 16 s from trains of 360, and 54 s from trains
+  of 1,440. The owner has accepted that a train with very many stops is slow.
+
+### Bug: an abbreviation can be another station's translated name
+
+Run `coachstop examples/phrases.txt day.txt -l fr -s Olten`. The example phrases have
+`station Bern = Berne`, and day.txt is:
+
+```
+platform Olten, 1
+  |<-----A------|------B------|
+platform Bern, 1
+  |<-----A------|------B------|
+platform Berneck Dorf, 1
+  |<-----A------|------B------|
+abbreviation Berne = Berneck Dorf
+train R 1
+  <[: 11 2nd :]
+   \__ Berne _/
+journey R 1
+  stop Olten, 1
+  stop Berneck Dorf, 1
+```
+
+The right answer is a refusal, or a label that isn't `Berne`. On a French notice that's the name of
+Bern, where this coach never goes. NOTES.md says that an abbreviation can't be the name of another
+station that has a platform, and `abbreviation Bern = Berneck Dorf` is refused for that reason.
+
+The program exits with 0, and prints:
+
+```
+R 1 à Olten, voie 1
+
+  |<-----A------|------B------|
+   <[: 11 2nd :]
+    \_ Berne __/
+
+  Pour Berneck Dorf
+    2e classe: secteur A (voiture 11)
+```
+
+The same happens with `abbreviation Genf = Genève-Aéroport` and the German `station Genève = Genf`. A
+train with a coach for each of the two then shows `\__ Genf __/\__ Genf __/`.
+
+### For the owner to decide
+
+These follow the written rules, but could hurt a user. Each was tried. Worst first:
+
+1. **I can be sent to a coach that only lets me off on the way back.** Any later call at my station
+   counts, and not just the next. With the input below, the 8:00 notice at Bern says "To Mülenen and
+   Brig / 2nd class: sectors A and B (coaches 11 and 12)". At Mülenen at 8:30, both doors of coach 12
+   are beyond the platform, and its passengers first get off there at 18:00. Nothing at Bern tells the
+   two coaches apart. Should only a coach's next call at a station count?
+
+   ```
+   platform Bern, 1
+     |<-----A------|------B------|
+   platform Mülenen, 1
+     |<-----A------|
+   platform Brig, 1
+     |<-----A------|------B------|
+   train R 1
+     <[: 11 2nd :][  : 12 2nd bike :]
+      \____________ Bern ___________/
+   journey R 1
+     stop Bern, 1 at 8:00
+     stop Mülenen, 1 at 8:30
+     stop Brig, 1 at 9:30
+     reverse
+     leave 17:00
+     stop Mülenen, 1 at 18:00
+     stop Bern, 1 at 18:30
+   ```
+2. **`split Loco` leaves the second of two coupled Locos on the train,** without a word. If both were
+   meant, the later notices put the coaches a Loco's length too far back. This is open in NOTES.md.
+3. **Warnings for vehicles with one name don't say which is meant.** A Van at each end gives "Coach
+   Van: door 1 …" and "Coach Van: doors 1 and 2 …". Only the diagram's `!` tells them apart.
+4. **A cut name can be another station's whole name.** Interlaken West is cut to `Interlaken …` even
+   if Interlaken has a platform, because the space counts.
+
+Already settled by the owner, and still so:
+- Untimed journeys given as both `j.txt` and `./j.txt` run twice, so a notice at the terminus tells
+  passengers to board.
+- A portion with no journey is taken away after a minute, so the rest may leave across where it stood.
+- `--from 0:00 --until 0:30` doesn't find a notice that reads "Departs 00:10", if that's 24:10.
