@@ -145,19 +145,20 @@ Proved of each move, for every train and platform:
   A train can be divided between any two of its vehicles, and any two trains can be coupled unless
   one has a vehicle with the number of a passenger coach in the other.
 - A split takes one vehicle for each name that it lists, as far as the train has that many, and no
-  others. It's made exactly when they fit just one end, or the end that its arrow gives.
+  others. It's made exactly when they fit just one end, or the end that its arrow gives, and some of
+  the train is left.
 
 Proved of whole journeys, in any timetable that's accepted:
 
 - No coach is lost, and none appears that wasn't drawn. No coach is ever in two trains at once, and
-  a passenger coach is the only vehicle in its train with its number. So is any coach that's chosen
-  for a passenger.
-- Each coach's calls are exactly the stops that the lines that were run give it, through any splits
-  and joins, and are in that order. Its train ends at the last of them, and at no other.
-  [src/trail.stet](src/trail.stet) says what each line means for a coach. Where a split lists a name
-  that several vehicles share, this takes the ones that go from the split, as proved above.
-- No coach goes back in time: through any splits and joins, it arrives at each of its calls after it
-  has left all the earlier ones. That no call is left before it's reached is checked as it runs.
+  a passenger coach is the only vehicle in its train with its number. So the number that you're
+  sent to belongs to just one vehicle.
+- Each coach makes exactly the stops that the journeys give it, in that order, through any splits and
+  joins. Its train ends at the last of them, and at no other. Where vehicles share a name, which of
+  them a journey's `split` line takes is only tested. [src/trail.stet](src/trail.stet) says what each
+  line means for a coach.
+- No coach goes back in time: through any splits and joins, it arrives at each of its stops after it
+  has left all the earlier ones. That it never leaves before it arrives is checked on every run.
 
 Proved, given a list of where and when trains stand, arrive and leave:
 
@@ -167,7 +168,7 @@ Proved, given a list of where and when trains stand, arrive and leave:
 
 Proved, given where each train stands at each station:
 
-- The check of a train's brackets fails exactly when one of its coaches makes no call at its
+- The check of a train's brackets fails exactly when one of its coaches doesn't stop at its
   bracket's station after its first stop.
 - The coaches chosen for a passenger are exactly those that have the class or the bicycle space,
   have a door on to this platform, and later reach the passenger's station, still open and with a
@@ -178,19 +179,22 @@ Proved, given where each train stands at each station:
 - In a diagram, the column of the ruler where a door stops has a `!` below it exactly when that
   door is beyond the platform.
 - The brackets chosen for a diagram give a passenger coach its own destination and no other, and
-  do so exactly when it has a door on to the platform at a later call there.
+  do so exactly when it has a door on to the platform at a later stop there.
 - The label chosen for a bracket is its station's name or one of its abbreviations, and it fits if
-  any of those does.
+  any of those does. Nothing checks that an abbreviation isn't another station's translated name.
+
+For both advice and brackets, any later stop at the station counts, and not just the next. So on a
+round trip, you may be sent to a coach that only lets you off on the way back.
 
 Only tested:
 
-- Reading the drawings, journeys and phrases.
+- Reading the rulers, trains, journeys and phrases.
 - That a sound timetable is accepted, that every journey is run, and that every train's brackets
   are checked.
 - That a timetable with no shared names prints what it did before they were allowed.
 - That a journey puts the moves together so that each train stands at the right mark and the right
   way round, and each coach keeps its doors, classes and destination.
-- That each call has the times that were written for it, and that its notice shows the right one.
+- That each stop has the times that were written for it, and that its notice shows the right one.
 - That the track check is given every train's stays, arrivals and departures, in the right columns.
 - That times change nothing in a notice but the line below its title, so never a coach or a sector.
 - That the coaches, sectors and doors that were chosen all appear in the printed sentences.
