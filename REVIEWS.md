@@ -96,3 +96,70 @@ Already settled by the owner, and still so:
   passengers to board.
 - A portion with no journey is taken away after a minute, so the rest may leave across where it stood.
 - `--from 0:00 --until 0:30` doesn't find a notice that reads "Departs 00:10", if that's 24:10.
+
+## 2027-01-08, a second look at the same code
+
+One more bug, which needs unusual line endings. The one above, about abbreviations, is still there.
+
+Tried, with the built program, where the first review hadn't looked:
+- The 24 given cases, which all pass, and the two earlier tickets' rules, read against the code.
+- 60,000 timetables with slips in them, such as lost or doubled lines, stray marks, and wide or
+  invisible characters. None caused a panic, or printed anything before a refusal. The 8,084 that the
+  build from before shared names accepts print just the same today, and so do the 5,558 that the build
+  from before times accepts.
+- Files: the two example timetables cut short at every byte, a link, a folder, pipes, UTF-16, Latin-1,
+  other line endings, and a writer and a reader that each stall for 75 s. Options that are repeated or
+  empty.
+- Size: 12,000 drawn trains with times, joins, splits and abbreviations, at 1,800 stations. One
+  station's notices take 1 s, and all 480,000 in four languages take 24 s, both in 475 MB. For one
+  station, time and memory grow in step with the number of trains.
+
+### Bug: a comment hides the lines below it, unless it ends with a line feed
+
+Give a file a comment at the top, as the examples have, and old Mac line endings, which are CR alone:
+
+```
+printf '# Extra trains\rtrain R 5\r  <[: 11 2nd :]\r   \\__ Brig __/\r' > extra.txt
+printf 'journey R 5\r  stop Spiez, 3\r  stop Brig, 7\r' >> extra.txt
+coachstop examples/phrases.txt examples/loetschberg.txt extra.txt -l en
+```
+
+The right answer is nine notices, two of them for R 5, as with line feeds. Or else it's a refusal, which
+the same file gets without its comment ("a line can't hold a tab or a control character"). An editor
+that knows these endings shows seven lines, and only the first begins with `#`.
+
+The program prints the seven notices of loetschberg.txt and exits with 0. All of extra.txt is dropped
+without a word.
+
+One such ending, a CR or the line separator U+2028, is enough for wrong advice:
+
+```
+sed 's/^  reverse/  # The driver changes ends.\r  reverse/' examples/loetschberg.txt > day.txt
+coachstop examples/phrases.txt day.txt -l en -s Spiez
+```
+
+The `reverse` is lost, and it exits with 0. A bicycle for Zweisimmen is sent to "sector D (coach 22)",
+but coach 22 stops in sector A.
+
+### For the owner to decide
+
+These follow the written rules, but could hurt a user. Each was tried. Worst first:
+
+1. **Two stations can have one name in a language.** With `station Fribourg = Freiburg` in German, and
+   a platform at Freiburg too, a train that divides for the two has both portions bracketed
+   "Freiburg", and both notices say "Nach Freiburg". Should that be refused, as an unclear cut name is?
+2. **`-t` leaves out door warnings where its train divides.** RE 1 arrives at Spiez with door 2 of coach
+   21 beyond the platform, and then has `split 21 as R 11`. `-t 'RE 1'` never reports that door, though
+   RE 1's passengers get off by it. It's only on R 11's notice. Should `-t` choose that notice too?
+3. **A second `-s` or `-t` silently replaces the first.** `-s Bern -s Spiez` prints only Spiez's
+   notices, and exits with 0, while a second `-l` adds a language. Should it add, or be refused?
+4. **Nothing warns of a coach whose doors are all on the far side.** At a stop where it's shown as
+   `[. 12 2nd .]`, it keeps its bracket and is rightly left out of the advice. But no line says that
+   nobody can get on or off there, as one does for doors beyond the platform.
+5. **A `#` after a new name becomes part of it.** `join RE 2 as IC 9  # from 2027` is accepted, and the
+   title reads "IC 9 # from 2027 at Bern, platform 8".
+
+Already settled by the owner, and still so:
+- A coach that nobody can get off at any later stop has no bracket, but no "Do not board" either.
+- Without times, a train may join a portion through another one. Both notices then put a coach in the
+  same columns.
