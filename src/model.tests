@@ -378,10 +378,15 @@ fn World.ride(self, coach: Int, from: Int) -> List<Unit> {
   ride
 }
 
-// The coach's destination, if someone who stays in it can get off there.
+// Whether a door of the coach opens on to the platform at each of the ride's calls at the station.
+fn exits(ride: [Unit], coach: Int, station: Int) -> List<Bool> {
+  ride.filter(unit => unit.track.station == station).map(unit => not unit.ways_in(coach).is_empty())
+}
+
+// The coach's destination, if someone who stays in it can get off when it next calls there.
 fn World.bracket_below(self, coach: Int, from: Int) -> Int? {
-  exits = @log[from + 1..].filter(unit => not unit.ways_in(coach).is_empty())
-  exits.map(unit => unit.track.station).first_where(to => to == @cars[coach].destination)
+  to = try @cars[coach].destination
+  if exits(@ride(coach, from), coach, to).first() == true { to } else { none }
 }
 
 fn World.expected_facts(self, from: Int) -> List<Text> {
@@ -400,11 +405,7 @@ fn World.expected_facts(self, from: Int) -> List<Text> {
         coaches.filter(coach => @cars[coach].drawing.contains(mark) and not rides[coach].is_empty())
       good = marked
         .filter(coach => not here.ways_in(coach).is_empty())
-        .filter(
-          coach => rides[coach].any(
-            unit => unit.track.station == to and not unit.ways_in(coach).is_empty()
-          )
-        )
+        .filter(coach => exits(rides[coach], coach, to).first() == true)
       sectors = Set.of(good.flat_map(coach => here.ways_in(coach))).keys().sorted()
       if not good.is_empty() {
         facts.push("{name} board {mark} {sectors.join(" ")} / {@listed(good)}")
@@ -733,6 +734,17 @@ test "the random journeys include the awkward cases" {
   expect calls.any(
     call => call.departs and call.train.coaches.all(coach => coach.offers.is_empty())
   )
+}
+
+test "the random coaches come back to stations where their doors do otherwise" {
+  var seen = Set<List<Bool>>()
+  for world in List.filled_by(20, seed => World(u64(seed))) {
+    for coach in 0..world.cars.size {
+      for to in 0..stations.size { seen.add(exits(world.ride(coach, 0), coach, to)) }
+    }
+  }
+
+  expect seen.has([false, true]) and seen.has([true, false])
 }
 
 test "the random trains share names in each of the ways" {

@@ -20,13 +20,23 @@ pub spec fn arrives_open(calls: [Call], coach: Coach, call: Int) -> Bool {
   }
 }
 
-// Someone who's in this coach as it leaves the call `from` can stay in it, and get off at the
-// station.
+// The coach makes no call at the station between these two.
+spec fn stays_away(calls: [Call], id: CoachId, from: Int, until: Int, station: Str) -> Bool {
+  every between in from + 1..until {
+    every at: Int {
+      if is_at(calls, between, at, id) { calls[between].platform.name.station != station }
+    }
+  }
+}
+
+// Someone who's in this coach as it leaves the call `from` can stay in it, and get off at its next
+// call at the station.
 pub spec fn carries(calls: [Call], coach: Coach, from: Int, station: Str) -> Bool {
   any later in from + 1..calls.size {
     any at: Int {
       is_at(calls, later, at, coach.id)
         and calls[later].platform.name.station == station
+        and stays_away(calls, coach.id, from, later, station)
         and calls[later].opens(at)
         and arrives_open(calls, coach, later)
     }

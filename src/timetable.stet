@@ -1,5 +1,6 @@
 // Puts the sections of the editor's files together, and runs the journeys.
 import ./advice { advise }
+import ./call { Call }
 import ./coach { CoachId }
 import ./drawing { have_own_ids }
 import ./language { Language }
@@ -48,6 +49,29 @@ pub proof fn advice_names_one_vehicle(plan: Timetable, from: Size) {
       }
     }
   }
+}
+
+// I can get off a coach that I'm sent to the first time that it reaches my station.
+pub proof fn advice_carries_nobody_past(plan: Timetable, from: Size) {
+  require from < plan.routes.calls.size
+
+  spec calls = plan.routes.calls
+  claim every advice in advise(plan.routes, from) {
+    every station in advice.stations {
+      every choice in advice.choices {
+        every at in choice.positions {
+          calls[from].train.coaches.get(at) is some(coach)
+            and opens_at_first(calls[from + 1..], coach.id, station)
+        }
+      }
+    }
+  }
+}
+
+spec fn opens_at_first(calls: [Call], id: CoachId, station: Str) -> Bool {
+  first = calls.first_where(call => call.train.has(id) and call.platform.name.station == station)
+    else return false
+  any at, coach in first.train.coaches { coach.id == id and first.opens(at) }
 }
 
 type Kind = platform | train | journey | language | abbreviation
