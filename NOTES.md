@@ -12,28 +12,30 @@
 
 ## Rules that must always hold
 1. Reversing a train flips its order and its doors, and no coach gets a new number.
-2. I'm only sent to a coach that goes to my station, and that I can get off there.
+2. I'm only sent to a coach that goes to my station, and I can get off it the first time that it
+   reaches that station.
 3. A door that stops beyond the platform is always reported, and I'm never sent to it.
-4. If a coach of my class, or with room for my bicycle, can take me there, I'm told of it.
+4. If a coach of my class, or with room for my bicycle, lets me off at its next call at my station,
+   and I can board it, I'm told of it.
 5. No coach is lost, doubled or moved along the platform when a train reverses, divides or joins.
 6. A train stops with its nose at the mark, or against the train that it joins.
 7. A coach makes just the stops that its journeys give it, and its notices come in that order.
 8. I'm told of every sector where I can board one of the coaches that I'm sent to.
 9. A diagram's doors and brackets agree with the advice and the warnings below it.
 10. A bracket is refused unless each of its coaches calls at that station after its first stop.
-11. If a passenger coach has a bracket below it, I can get off that coach at that station. Every coach
-    that I can get off at its destination has its bracket.
+11. If a passenger coach has a bracket below it, I can get off that coach at its next call at that
+    station. Every coach that I can get off at its next call at its destination has its bracket.
 12. A name that's cut short can't be taken for another station's.
 13. `-t` never says that a train doesn't stop at a station where its journey has a stop.
 14. In a timetable with times that's accepted, no train runs into or through another.
 15. No coach goes back in time, through any splits and joins.
 16. Times never change which coach or sector I'm sent to.
 17. A coach that I'm sent to is the only vehicle in its train with that number.
-18. A timetable that was accepted before vehicles could share a name prints just what it did then.
+18. A timetable that was accepted before vehicles could share a name prints just what it did then,
+    except where the rules on next calls, comments, stations' names, `-s` and `-t` say otherwise.
 
 ## Other rules that a user would notice
 - Reversing flips both the places of a coach's doors and their sides.
-- A coach doesn't reach a station where none of its doors opens on to the platform.
 - A coach may travel on, closed, past its bracket's station. Nobody is sent to it from there on.
 - A door under a platform's outer bar is beyond it. One under an inner bar is in the sector to the right.
 - A notice shows the train as it leaves, or as it ends. Each portion of a split has its own notice.

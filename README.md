@@ -79,6 +79,10 @@ You see the train from above, with the platform along the top. `:` is a door on 
 on the upper side only, and `.` one on the lower side only. In the output, `!` is a door beyond the
 platform, and a coach has its bracket only if passengers can get off it at that station.
 
+For advice and brackets alike, only a coach's next call at a station counts, whichever platform that's
+at. If none of its doors opens on to the platform then, it can't take you there from here. Notices
+after that call go by the following one.
+
 ### Journeys
 
 `journey RE 1` moves that train on, by these lines:
@@ -171,27 +175,25 @@ Proved, given where each train stands at each station:
 - The check of a train's brackets fails exactly when one of its coaches doesn't stop at its
   bracket's station after its first stop.
 - The coaches chosen for a passenger are exactly those that have the class or the bicycle space,
-  have a door on to this platform, and later reach the passenger's station, still open and with a
-  door on to the platform there. Any trip to another station that has such a coach gets advice.
+  have a door on to this platform, and at their next call at the passenger's station are still open
+  and have a door on to the platform. So you can get off the first time that the coach gets there.
+  Any trip to another station that has such a coach gets advice.
 - The sectors chosen are exactly those that a door of one of those coaches opens on to, each once
   and in alphabetical order. No two sectors of a platform overlap or share a letter.
 - The doors chosen for a warning are exactly those that are in none of the platform's sectors.
 - In a diagram, the column of the ruler where a door stops has a `!` below it exactly when that
   door is beyond the platform.
 - The brackets chosen for a diagram give a passenger coach its own destination and no other, and
-  do so exactly when it has a door on to the platform at a later stop there.
+  do so exactly when it has a door on to the platform at its next call there.
 - The label chosen for a bracket is its station's name or one of its abbreviations, and it fits if
   any of those does. Nothing checks that an abbreviation isn't another station's translated name.
-
-For both advice and brackets, any later stop at the station counts, and not just the next. So on a
-round trip, you may be sent to a coach that only lets you off on the way back.
 
 Only tested:
 
 - Reading the rulers, trains, journeys and phrases.
 - That a sound timetable is accepted, that every journey is run, and that every train's brackets
   are checked.
-- That a timetable with no shared names prints what it did before they were allowed.
+- That letting vehicles share a name changes nothing in a timetable where none do.
 - That a journey puts the moves together so that each train stands at the right mark and the right
   way round, and each coach keeps its doors, classes and destination.
 - That each stop has the times that were written for it, and that its notice shows the right one.

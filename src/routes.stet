@@ -51,6 +51,14 @@ pub type Routes { pub readonly calls: List<Call>, visits: Map<CoachId, List<Visi
     }
   }
 
+  claim every _, list in @visits { are_in_order(list) }
+
+spec fn are_in_order(visits: [Visit]) -> Bool {
+  every later in 0..visits.size {
+    every earlier in 0..later { visits[earlier].call <= visits[later].call }
+  }
+}
+
 spec fn is_listed(visits: Map<CoachId, List<Visit>>, id: CoachId, visit: Visit) -> Bool {
   visits.get(id) is some(list) and list.has(visit)
 }
@@ -69,6 +77,10 @@ pub fn Routes.new(take calls: List<Call>) -> Routes {
         }
       }
 
+      invariant every _, list in visits {
+        are_in_order(list) and every visit in list { visit.call <= index }
+      }
+
       visits.get_or_insert(coach.id, []).push(Visit { call: index, at })
     }
   }
@@ -85,6 +97,7 @@ spec fn is_onward(calls: [Call], coach: Coach, from: Int, visit: Visit) -> Bool 
 // The coach's visits after the call `from`, as far as its destination.
 fn Routes.onward(self, coach: Coach, from: Size) -> List<Visit> {
   claim every visit: Visit { result.has(visit) == is_onward(@calls, coach, from, visit) }
+  claim are_in_order(result)
 
   visits = @visits.get(coach.id) else return []
   last = visits
@@ -129,18 +142,51 @@ pub fn Routes.leaves_open(self, coach: Coach, from: Size) -> Bool {
 pub fn Routes.stations_served(self, coach: Coach, from: Size) -> Set<Text> {
   claim every station: Text { result.has(station) == carries(@calls, coach, from, station) }
 
-  exits = @onward(coach, from).filter(visit => @calls[visit.call].has_usable_door(visit.at))
-  Set.of(exits.map(visit => @calls[visit.call].platform.name.station))
+  // Few stations are missed, so it's quicker to remember those than all that were passed.
+  var served = Set<Text>(), missed_at = Map<Str, Size>()
+  onward = @onward(coach, from)
+  for done, visit in onward {
+    invariant every station in served { carries(@calls, coach, from, station) }
+    invariant every station, missed in missed_at {
+      not stays_away(@calls, coach.id, from, missed + 1, station)
+    }
+
+    invariant every earlier in onward[..done] {
+      served.has(@calls[earlier.call].station())
+        or (missed_at.get(@calls[earlier.call].station()) is some(missed)
+          and missed <= earlier.call
+          and (missed < earlier.call or not @calls[earlier.call].opens(earlier.at)))
+    }
+
+    call = @calls[visit.call]
+    if missed_at.get(call.station()) is some(missed) and missed < visit.call { continue }
+    if call.has_usable_door(visit.at) {
+      prove every between in from + 1..visit.call {
+        every at: Size {
+          if is_at(@calls, between, at, coach.id) {
+            onward[..done].has(Visit { call: between, at })
+          }
+        }
+      }
+
+      prove served.has(call.station())
+        or stays_away(@calls, coach.id, from, visit.call, call.station())
+      served.add(call.station())
+    } else {
+      missed_at[call.station()] = visit.call
+    }
+  }
+
+  served
 }
 
 // This is quicker than `stations_served`, since it looks at the doors at just one station.
 pub fn Routes.serves(self, coach: Coach, from: Size, station: Str) -> Bool {
   claim result == carries(@calls, coach, from, station)
 
-  @onward(coach, from).any(visit => {
-    call = @calls[visit.call]
-    call.station() == station and call.has_usable_door(visit.at)
-  })
+  there = @onward(coach, from).filter(visit => @calls[visit.call].station() == station)
+  next = there.min_by(visit => visit.call) else return false
+  there.any(visit => visit.call == next.call and @calls[visit.call].has_usable_door(visit.at))
 }
 
 // The coach makes a call, and a later one at the station in its bracket. So starting there doesn't
