@@ -1310,3 +1310,30 @@ test "a bracket goes by the next call at its station, whichever platform that's 
     ])
   })
 }
+
+test "a comment that would hide a reversal is refused" with scenarios {
+  day = """
+    train R 3
+      <[: 11 1st :][: 12 2nd :]
+       \\________ Spiez _______/
+    journey R 3
+      stop Olten, 1
+      stop Bern, 1
+      # The driver changes ends.\r  reverse
+      stop Spiez, 1
+    """
+  with_tool(() => {
+    expect on_day(three_sectors(["Olten", "Bern", "Spiez"]) + day, "-s Spiez", "") == refusal(
+      1,
+      "day.txt:13: more text follows U+000D in this comment, so end it with a line feed",
+    )
+  })
+}
+
+test "so is a file with only CR endings that begins with a comment" with scenarios {
+  with_tool(() => {
+    write_file("extra", "# Extra trains\rtrain L 5\r  <[Loco]\rjourney L 5\r  stop Brig, 7\r")
+    expect run_command("phrases trains extra")
+      == refusal(1, "extra:1: more text follows U+000D in this comment, so end it with a line feed")
+  })
+}
