@@ -78,4 +78,6 @@
   the `--until` leaves no notice.
 - Every train that's drawn needs a journey. Only the first mistake is reported, and then nothing is printed.
 - Tabs are refused outside comments, because they would shift a drawing's columns.
+- A comment begins at its `#`, so a form feed before that is allowed. Blanks of any kind don't count as
+  more text after a line ending in it.
 - A row of coaches has to be plain ASCII, so a no-break space in it is refused.

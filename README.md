@@ -44,6 +44,9 @@ A section is a heading at the margin, with indented lines below it. A line that 
 a comment. Trains and platforms are drawn to one scale, so a column is the same length in all of
 them. [examples/](examples) has a train that reverses and divides, and two that join.
 
+Lines end with LF or CRLF. A comment is refused if more text follows a CR, a vertical tab, a form
+feed, U+0085, U+2028 or U+2029 in it, since that text would look like a line and never be read.
+
 ### Platforms
 
 ```
@@ -190,7 +193,7 @@ Proved, given where each train stands at each station:
 
 Only tested:
 
-- Reading the rulers, trains, journeys and phrases.
+- Reading the rulers, trains, journeys and phrases, and that no comment hides a line.
 - That a sound timetable is accepted, that every journey is run, and that every train's brackets
   are checked.
 - That letting vehicles share a name changes nothing in a timetable where none do.

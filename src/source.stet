@@ -26,7 +26,12 @@ pub fn sections(file: Str, contents: [u8]) -> List<Section> {
   for index, bytes in (contents.strip_prefix("\u{feff}") else contents).split('\n').list() {
     // "ü" can be typed as one character or as two, and has to be the same name either way.
     line = Line { file, number: index + 1, text: unicode.nfc(bytes.utf8_lossy().trim_end()) }
-    if line.text.is_empty() or line.text.trim_start().starts_with("#") { continue }
+    if line.text.is_empty() { continue }
+    if line.text.trim_start().starts_with("#") {
+      check_comment(line)
+      continue
+    }
+
     if bytes.utf8() is none { fail line.mistake("this line isn't UTF-8") }
     if line.text.chars.any(char => char == '\t' or char.is_unsafe_to_print()) {
       fail line.mistake("columns matter, so a line can't hold a tab or a control character")
@@ -44,4 +49,18 @@ pub fn sections(file: Str, contents: [u8]) -> List<Section> {
   }
 
   found
+}
+
+// Only a line feed ends a line here, but an editor may show a new one after any of these.
+const other_line_endings: List<Char> = ['\r', '\u{b}', '\u{c}', '\u{85}', '\u{2028}', '\u{2029}']
+
+// Fails if the comment would hide what looks like the next line.
+fn check_comment(line: Line) {
+  for ending in other_line_endings {
+    (_, after) = line.text.trim_start().cut_text("{ending}")
+    if after is some(rest) and not rest.is_blank() {
+      code = Int(ending).hex(4).upper_ascii()
+      fail line.mistake("more text follows U+{code} in this comment, so end it with a line feed")
+    }
+  }
 }
