@@ -1337,3 +1337,79 @@ test "so is a file with only CR endings that begins with a comment" with scenari
       == refusal(1, "extra:1: more text follows U+000D in this comment, so end it with a line feed")
   })
 }
+
+test "an abbreviation can't be another station's translated name" with scenarios {
+  day = """
+    abbreviation Berne = Berneck Dorf
+    train R 4
+      <[: 11 2nd :]
+       \\__ Berne _/
+    journey R 4
+      stop Olten, 1
+      stop Berneck Dorf, 1
+    """
+  with_tool(() => {
+    expect on_day(day, each("", "-l fr -s Olten"), three_sectors(["Olten", "Bern", "Berneck Dorf"]))
+      == refusal(
+        1,
+        "phrases:18: in language fr, Berne is the name of Bern, so it can't stand for Berneck Dorf",
+      )
+  })
+}
+
+const two_towns = """
+  train R 5
+    <[: 11 2nd :][: 21 2nd    bike :]
+     \\_Fribourg_/\\____ Freiburg ____/
+  journey R 5
+    stop Olten, 1
+    stop Bern, 1
+    split 21 as R 6
+    stop Fribourg, 1
+  journey R 6
+    stop Freiburg, 1
+  """
+
+// The sample phrases, with these lines in German.
+fn with_german(lines: [Str]) -> Text {
+  phrases.replace("language de\n", "language de\n  {lines.join("\n  ")}\n")
+}
+
+test "two stations can't share a name, even in a language that isn't chosen" with scenarios {
+  with_tool(() => {
+    write_file("phrases", with_german(["station Fribourg = Freiburg"]))
+    expect on_day(two_towns, "-s Olten", three_sectors(["Olten", "Bern", "Fribourg", "Freiburg"]))
+      == refusal(1, "phrases:3: in language de, Fribourg and Freiburg are both called Freiburg")
+  })
+}
+
+test "names that only seem to clash are accepted" with scenarios {
+  german = with_german([
+    "station Fribourg = Freiburg",
+    "station Freiburg = Freiburg (Brsg)",
+    "station Genève = Genf",
+    "station Berne = Bern",  // Berne has no platform.
+  ])
+  day = "# Two towns,\tand two names.\nabbreviation Genf = Genève\n"
+    + three_sectors(["Genève", "Olten", "Bern", "Fribourg", "Freiburg"])
+    + two_towns
+  with_tool(() => {
+    expect run_command("-l de -s Olten", input: german + day.replace("\n", "\r\n")) == printed([
+      `R 5 in Olten, Gleis 1`,
+      "",
+      `  |<-----A------|------B------|----C----|`,
+      `   <[: 11 2nd :][: 21 2nd    bike :]`,
+      `    \ Freiburg /\ Freiburg (Brsg) _/`,
+      "",
+      `  Nach Bern`,
+      `    2. Klasse: Sektoren A, B und C (Wagen 11 und 21)`,
+      `    Velos: Sektoren B und C (Wagen 21)`,
+      `  Nach Freiburg`,
+      `    2. Klasse: Sektor A (Wagen 11)`,
+      `    Velos: kein passender Wagen`,
+      `  Nach Freiburg (Brsg)`,
+      `    2. Klasse: Sektoren B und C (Wagen 21)`,
+      `    Velos: Sektoren B und C (Wagen 21)`,
+    ])
+  })
+}
