@@ -45,6 +45,21 @@ pub fn Language.station_name(self, station: Str) -> Text {
   @station_names.get(station) else station
 }
 
+// No station's name or abbreviation is another station's name.
+pub spec fn Language.tells_apart(
+  self,
+  stations: Set<Text>,
+  abbreviations: Map<Text, Text>,
+) -> Bool {
+  every one in stations {
+    every other in stations {
+      one == other
+        or (@station_name(one) != @station_name(other)
+          and abbreviations.get(@station_name(other)) != one)
+    }
+  }
+}
+
 // Each blank is filled with a list, as in "A, B and C".
 pub fn Language.say(self, phrase: Phrase, values: [(Blank, List<Text>)] = []) -> Text {
   pieces = @phrases.get(phrase) else panic("a language that lacks a phrase is refused")

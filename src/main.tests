@@ -363,6 +363,12 @@ fn expected_label(to: Terminus, termini: [Terminus], language: Str) -> Text? {
   "{label}…"
 }
 
+fn share_a_name(termini: [Terminus]) -> Bool {
+  [termini.map(to => to.name), termini.map(to => to.in_french)].any(
+    names => Set.of(names.map(name => name.replace("\u{a0}", " "))).size < names.size
+  )
+}
+
 test "notices are printed just if each cut label fits one station" (seed: u64) with scenarios {
   var rng = random.new(seed)
   termini = random_termini(edit rng)
@@ -377,7 +383,10 @@ test "notices are printed just if each cut label fits one station" (seed: u64) w
   labels = languages.flat_map(language => shown.map(to => expected_label(to, termini, language)))
   with_tool(() => {
     run = run_command("-l {languages.join(" -l ")} {option}", input: timetable_of(termini))
-    if labels.find(none) is some(first) {
+    if share_a_name(termini) {
+      expect (run.exit_code, run.stdout) == (1, "")
+      expect run.stderr.contains(" are both called ")
+    } else if labels.find(none) is some(first) {
       expect (run.exit_code, run.stdout) == (1, "")
       expect run.stderr.contains("the bracket for {shown[first % shown.size].name} ")
     } else {
@@ -1411,5 +1420,55 @@ test "names that only seem to clash are accepted" with scenarios {
       `    2. Klasse: Sektoren B und C (Wagen 21)`,
       `    Velos: Sektoren B und C (Wagen 21)`,
     ])
+  })
+}
+
+// Each of these names has several spellings, which read alike on a notice.
+fn spelling(edit rng: Rng, name: Int) -> Text {
+  "N{[" ", " ", "  ", "\u{a0}"][rng.below(4)]}{name}"
+}
+
+test "names are refused just if one could mean two stations in some language" (seed: u64)
+    with scenarios {
+  // Stations 0 to 2 have a platform, and 3 has none. Station 1 is "N 1" unless it's translated.
+  var rng = random.new(seed), text: Text = phrases, abbreviations = List<(Int, Int)>()
+  for name in 3..6 {
+    if rng.below(3) > 0 { continue }
+    station = rng.below(4)
+    abbreviations.push((name, station))
+    text += "abbreviation {spelling(edit rng, name)} = N {station}\n"
+  }
+
+  var clashes = List<List<Text>>()
+  for language in ["de", "fr", "it"] {
+    var names = [0, 1, 2, 3]
+    for station in 0..4 {
+      if rng.below(3) > 0 { continue }
+      names[station] = rng.below(8)
+      heading = "language {language}\n"
+      text = text.replace(
+        heading,
+        "{heading} station N {station} = {spelling(edit rng, names[station])}\n",
+      )
+    }
+
+    for (name, station) in abbreviations + List.filled_by(4, at => (names[at], at)) {
+      for other in 0..3 {
+        if station < 3 and other != station and names[other] == name {
+          clashes.push(["in language {language}, ", "N {station}", "N {other}"])
+        }
+      }
+    }
+  }
+
+  text += three_sectors(["N 0", "N 1", "N 2"]) + "train P\n <[1]\njourney P\n stop N 0, 1"
+  with_tool(() => {
+    run = run_command(["", "-l en", "-l fr -s 'N 0'"][rng.below(3)], input: text)
+    if clashes.is_empty() {
+      expect run.exit_code == 0
+    } else {
+      expect (run.exit_code, run.stdout) == (1, "")
+      expect clashes.any(mentions => mentions.all(mention => run.stderr.contains(mention)))
+    }
   })
 }

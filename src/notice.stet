@@ -38,7 +38,7 @@ pub fn write(plan: Timetable, index: Size, language: Language) -> Text {
 
 // A bracket shows a station's abbreviation only if there's no room for its name.
 fn label(station: Str, room: Int, plan: Timetable, language: Language) -> Text {
-  // It never names another station.
+  // It's the station's name, or one of its abbreviations.
   claim result == language.station_name(station) or plan.abbreviations.get(result) == station
 
   // It's too long for its bracket only if the name and all of its abbreviations are.
@@ -57,6 +57,16 @@ fn label(station: Str, room: Int, plan: Timetable, language: Language) -> Text {
   }
 
   name
+}
+
+// In no language is a bracket's label the name of another station.
+pub proof fn label_names_no_other_station(plan: Timetable, station: Text, room: Int) {
+  require plan.stations.has(station)
+  claim every _, language in plan.languages {
+    every other in plan.stations {
+      other == station or label(station, room, plan, language) != language.station_name(other)
+    }
+  }
 }
 
 pub data UnclearLabel { message: Text }

@@ -34,6 +34,7 @@ pub type Timetable {
   }
 
   claim every call in @routes.calls { are_distinct(call.train.coaches) }
+  claim every _, language in @languages { language.tells_apart(@stations, @abbreviations) }
 
 // A coach that I'm sent to is the only vehicle in its train with that number.
 pub proof fn advice_names_one_vehicle(plan: Timetable, from: Size) {
