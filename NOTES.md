@@ -25,7 +25,8 @@
 10. A bracket is refused unless each of its coaches calls at that station after its first stop.
 11. If a passenger coach has a bracket below it, I can get off that coach at its next call at that
     station. Every coach that I can get off at its next call at its destination has its bracket.
-12. A name that's cut short can't be taken for another station's.
+12. No whole name or abbreviation on a notice is another station's name in that language, and a name
+    that's cut short can't be taken for another station's.
 13. `-t` never says that a train doesn't stop at a station where its journey has a stop.
 14. In a timetable with times that's accepted, no train runs into or through another.
 15. No coach goes back in time, through any splits and joins.
@@ -49,7 +50,12 @@
   fits. If none does, the name is cut short with "…".
 - What's left of a cut name is compared with the other stations' names letter by letter. A space
   before the "…" counts, so "Biel …" isn't taken for Biel, and a no-break space counts as a space.
-- An abbreviation can't be the name of another station that has a platform.
+- An abbreviation can't be the editor's own name for another station that has a platform, even if every
+  language translates that name, because a drawn bracket could mean either.
+- Whole names clash if they read alike: several spaces or a no-break space count as one space, and a
+  ligature as its letters. Capitals and accents still tell names apart. The mistake is reported at the
+  heading of the first language that has it.
+- An abbreviation for a station with no platform is never printed, so it may be another's translation.
 - A class, or bicycles, get no line of advice on a train where no open coach has them.
 - No advice is given for the station that the train is at, even on a round trip.
 - Vehicles in one train may share a name if none of them has an offer. Any other drawing or join that

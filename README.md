@@ -140,6 +140,10 @@ have times. A phrase has to keep all of its `{blanks}`.
 `{sectors:Sektor|Sektoren}` chooses a singular or a plural, and `station Thun = Thoune` translates
 a name.
 
+In no language may two stations share a name, or an abbreviation be another station's name. Either is
+a mistake, whichever notices and languages you choose. Only stations with a platform count, and an
+abbreviation may be its own station's translation.
+
 ## What's proved, and what's tested
 
 Proved of each move, for every train and platform:
@@ -167,6 +171,11 @@ Proved of whole journeys, in any timetable that's accepted:
 - No coach goes back in time: through any splits and joins, it arrives at each of its stops after it
   has left all the earlier ones. That it never leaves before it arrives is checked on every run.
 
+Proved of names, in any timetable that's accepted:
+
+- In no language do two stations with a platform have the very same name, and the label that's chosen
+  for one's bracket is never the name of another.
+
 Proved, given a list of where and when trains stand, arrive and leave:
 
 - The check of the track fails exactly when another train stands on a column that one needs to
@@ -189,7 +198,7 @@ Proved, given where each train stands at each station:
 - The brackets chosen for a diagram give a passenger coach its own destination and no other, and
   do so exactly when it has a door on to the platform at its next call there.
 - The label chosen for a bracket is its station's name or one of its abbreviations, and it fits if
-  any of those does. Nothing checks that an abbreviation isn't another station's translated name.
+  any of those does.
 
 Only tested:
 
@@ -203,6 +212,8 @@ Only tested:
 - That the track check is given every train's stays, arrivals and departures, in the right columns.
 - That times change nothing in a notice but the line below its title, so never a coach or a sector.
 - That the coaches, sectors and doors that were chosen all appear in the printed sentences.
+- That names which differ only in their spacing are refused too, and that names which don't clash are
+  accepted.
 - That a name is cut short only where it can't be taken for another station's.
 - Which notices the options choose, their order, and that a file that's named twice is refused.
 - The rest of a diagram, including its brackets' columns, and the translation of names.

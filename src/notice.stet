@@ -5,7 +5,7 @@ import ./call { Call }
 import ./clock
 import ./coach { Offer }
 import ./diagram
-import ./language { Language, Phrase }
+import ./language { Language, Phrase, as_seen }
 import ./routes { Routes }
 import ./timetable { Timetable }
 
@@ -96,9 +96,6 @@ pub fn check_labels(plan: Timetable, calls: [Size], languages: [Language]) {
     }
   }
 }
-
-// A passenger can't tell a no-break space, for one, from a space.
-fn as_seen(name: Str) -> Text { unicode.nfkc(name) }
 
 // An abbreviation is given for the editor's own name, and not for its translation.
 fn both_names(station: Str, language: Language) -> Text {

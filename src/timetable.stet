@@ -125,7 +125,7 @@ pub fn read(sections: [Section]) -> Timetable {
   Timetable {
     routes,
     former_trains,
-    languages: read_languages(of_kind(sections, :language), has_times),
+    languages: read_languages(of_kind(sections, :language), has_times, stations, abbreviations),
     stations,
     abbreviations,
     drawn: proof_only(trains),
@@ -204,7 +204,16 @@ fn read_trains(sections: [Section], abbreviations: Map<Text, Text>) -> Map<Text,
   trains
 }
 
-fn read_languages(sections: [Section], has_times: Bool) -> Map<Text, Language> {
+fn read_languages(
+  sections: [Section],
+  has_times: Bool,
+  stations: Set<Text>,
+  abbreviations: Map<Text, Text>,
+) -> Map<Text, Language> {
+  claim if succeeds {
+    every _, language in result { language.tells_apart(stations, abbreviations) }
+  }
+
   var languages = Map<Text, Language>()
   for section in sections {
     name = name_of(section)
@@ -212,7 +221,9 @@ fn read_languages(sections: [Section], has_times: Bool) -> Map<Text, Language> {
       fail section.head.mistake("there's already a language {name}")
     }
 
-    languages[name] = language.read(name, section, has_times)
+    phrases = language.read(name, section, has_times)
+    phrases.check_names(stations, abbreviations, section.head)
+    languages[name] = phrases
   }
 
   languages
