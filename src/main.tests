@@ -1472,3 +1472,67 @@ test "names are refused just if one could mean two stations in some language" (s
     }
   })
 }
+
+const short_at_spiez = """
+  platform Spiez, 1
+    |<-----A------|---B--|
+  train RE 1
+    <[: 11 2nd :][: 21 2nd :]
+     \\__ Brig __/\\Zweisimmen/
+  journey RE 1
+    stop Bern, 1
+    stop Spiez, 1
+    split 21 as R 11
+    stop Brig, 1
+  journey R 11
+    stop Zweisimmen, 1
+  """
+
+test "a train's notices include those of the portions that are split from it" with scenarios {
+  platforms = three_sectors(["Bern", "Brig", "Zweisimmen"])
+  with_tool(() => {
+    expect on_day(short_at_spiez, "-t 'RE 1'", platforms) == printed([
+      `RE 1 at Bern, platform 1`,
+      "",
+      `  |<-----A------|------B------|----C----|`,
+      `   <[: 11 2nd :][: 21 2nd :]`,
+      `    \__ Brig __/\Zweisimmen/`,
+      "",
+      `  To Spiez`,
+      `    2nd class: sectors A and B (coaches 11 and 21)`,
+      `  To Brig`,
+      `    2nd class: sector A (coach 11)`,
+      `  To Zweisimmen`,
+      `    2nd class: sector B (coach 21)`,
+      "",
+      `RE 1 at Spiez, platform 1`,
+      "",
+      `  |<-----A------|---B--|`,
+      `   <[: 11 2nd :]`,
+      `    \__ Brig __/`,
+      "",
+      `  To Brig`,
+      `    2nd class: sector A (coach 11)`,
+      "",
+      `R 11 at Spiez, platform 1`,
+      "",
+      `  |<-----A------|---B--|`,
+      `               <[: 21 2nd !]`,
+      `                \Zweisimmen/`,
+      "",
+      `  To Zweisimmen`,
+      `    2nd class: sector B (coach 21)`,
+      "",
+      `  ! Coach 21: door 2 (from the front) stops beyond the platform.`,
+      "",
+      `RE 1 at Brig, platform 1`,
+      "",
+      `  |<-----A------|------B------|----C----|`,
+      `   <[: 11 2nd :]`,
+      "",
+      `  This train ends here. Do not board.`,
+    ])
+    expect on_day(short_at_spiez, "-t 'RE 1' -s Zweisimmen", platforms)
+      == refusal(2, "no train RE 1 stops at Zweisimmen")
+  })
+}
