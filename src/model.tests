@@ -142,6 +142,9 @@ fn Passage.needs(self, column: Int) -> Bool {
   @span.0 <= column <= @span.1 or (column - @span.0) * @onward > 0
 }
 
+// A door that stops beyond the platform, and the name of the train that it arrives in.
+data Hazard { train: Text, track: Track, coach: Int, column: Int }
+
 fn written(time: Int) -> Text { "{(time / 60).zero_pad(2)}:{(time % 60).zero_pad(2)}" }
 
 data World {
@@ -155,6 +158,8 @@ data World {
   units: List<Unit> = [],
   log: List<Unit> = [],      // each train as it left each station
   renamed: List<Unit> = [],  // each train that lost its name, as it was just before the join
+  divided: List<Unit> = [],  // each portion, under the name of the train that it was split from
+  hazards: List<Hazard> = [],
   journeys: Text = "",
   moving: Text = "",  // the train that the last journey would move next
   drawings: Text = "",  // the platforms and the trains
@@ -230,6 +235,22 @@ fn World.stop(edit self, edit unit: Unit, track: Track, joins: Unit? = none) {
 fn World.stop_anywhere(edit self, edit unit: Unit) {
   at = @rng.below(@tracks.size)
   @stop(edit unit, @tracks[at])
+  @note_hazards(unit, unit)
+}
+
+// The train that arrived has come to rest as all or part of `standing`.
+fn World.note_hazards(edit self, arrived: Unit, standing: Unit) {
+  for at, cell in standing.cells {
+    if standing.door_symbol(at) == "!" and arrived.coaches().has(cell.coach) {
+      column = standing.column(at)
+      @hazards.push(Hazard {
+        train: arrived.name,
+        track: standing.track,
+        coach: cell.coach,
+        column,
+      })
+    }
+  }
 }
 
 fn World.split(edit self, edit unit: Unit) {
@@ -253,6 +274,7 @@ fn World.split(edit self, edit unit: Unit) {
   arrow = if is_front == (unit.step == 1) { " >" } else { " <" }
   end = if is_unclear or @rng.below(4) == 0 { arrow } else { "" }
   @write(unit.name, "split {@listed(listed)}{end} as {name}")
+  @divided.push(portion)
   @units.push(Unit { ..portion, name })
   unit = rest
 }
@@ -286,6 +308,7 @@ fn World.join(edit self, edit unit: Unit) {
   // It has come to rest against the standing train, and not at a mark.
   edit arrival = @passages[@passages.size - 1]
   arrival.span = unit.span(arrival.unit.coaches())
+  @note_hazards(copy arrival.unit, unit)
 }
 
 // Makes random moves, and writes them down as an editor would.
@@ -549,14 +572,16 @@ test "a split that fits both ends is refused at its line" (seed: u64) {
 }
 
 fn World.is_chosen(self, here: Unit, name: Str) -> Bool {
-  here.name == name or @renamed.any(former => {
+  here.name == name or (@renamed + @divided).any(former => {
     former.name == name
       and former.stop == here.stop
       and former.coaches().any(coach => here.coaches().has(coach))
   })
 }
 
-test "choosing a train gives its own notices, and those where it loses its name" (seed: u64) {
+test "choosing a train gives its own notices, and those where it divides or loses its name" (
+  seed: u64,
+) {
   world = World(seed)
   plan = world.read(world.journeys)
   for name in Set.of((world.log + world.renamed).map(unit => unit.name)) {
@@ -572,6 +597,24 @@ test "choosing a train gives its own notices, and those where it loses its name"
       .map(unit => { (unit.name, unit.track.name(), world.names(unit.coaches())) })
 
     expect found.sorted() == expected.sorted()
+  }
+}
+
+test "choosing a train reports every door that's beyond a platform as it arrives" (seed: u64) {
+  world = World(seed)
+  plan = world.read(world.journeys)
+  for name in Set.of(world.hazards.map(hazard => hazard.train)) {
+    chosen = selection.select(plan, [], none, name)
+    printed =
+      chosen.calls.map(index => printed_facts(notice.write(plan, index, chosen.languages[0])))
+    for hazard in world.hazards.filter(hazard => hazard.train == name) {
+      place = " {stations[hazard.track.station]} {hazard.track.number}"
+      expect printed.any(facts => {
+        facts.any(fact => fact.starts_with("title ") and fact.ends_with(place))
+          and facts.has("! at {hazard.column}")
+          and facts.any(fact => fact.starts_with("beyond {world.cars[hazard.coach].number} "))
+      })
+    }
   }
 }
 
