@@ -34,6 +34,7 @@
 17. A coach that I'm sent to is the only vehicle in its train with that number.
 18. A timetable that was accepted before vehicles could share a name prints just what it did then,
     except where the rules on next calls, comments, stations' names, `-s` and `-t` say otherwise.
+19. Without `-s` or a period, `-t` reports every door that stops beyond a platform as that train arrives.
 
 ## Other rules that a user would notice
 - Reversing flips both the places of a coach's doors and their sides.
@@ -63,9 +64,9 @@
 - Vehicles that share a name each get their own warning about doors, under that name, from left to right.
 - A `split` that lists a name more often than the train has it takes all that there are.
 - A train that joins another may run in from either end, whichever marks the platform has.
-- For `-t`, a train that loses its name has the vehicles that it had just before that join, and not
-  those split off earlier. If they leave, and come back to join a portion that's still standing at that
-  stop, its notice is chosen too.
+- For `-t`, a train that loses its name has the vehicles that it had just before that join, and those
+  split from it at that stop. If any of these, or any split from a train that keeps its name, leave and
+  come back to join a portion that's still standing at that stop, its notice is chosen too.
 - `-t` doesn't find a stop that's written in a train's journey after a join has taken its name. It exits
   with 2, and says that no such train stops there "under that name, which it loses in a join at Spiez".
 - There are no tracks between platforms, so trains can only clash at one. Without times, nothing checks

@@ -36,7 +36,9 @@ in that period, ends included. The advice still covers later stops. It exits wit
 no times, or if the period leaves no notice.
 
 Where a join takes a train's name away, `-t` with that name also chooses each notice of that stop
-that shows any of its vehicles. Later stops are found only under the new name.
+that shows any of its vehicles. Where a train is divided, `-t` with the name that it has then also
+chooses each notice of that stop that shows a vehicle split from it. Either way, later stops are found
+only under the new name.
 
 ## What you write
 
@@ -216,6 +218,7 @@ Only tested:
   accepted.
 - That a name is cut short only where it can't be taken for another station's.
 - Which notices the options choose, their order, and that a file that's named twice is refused.
+- That without `-s` or a period, `-t` reports every door that's beyond a platform as that train arrives.
 - The rest of a diagram, including its brackets' columns, and the translation of names.
 
 Besides examples, the printed diagrams, advice and warnings are compared with a separate model's, on

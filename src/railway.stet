@@ -25,8 +25,10 @@ fn NumberedCall.stay(self) -> Stay? {
   }
 }
 
-// A train whose name was taken away by a join, with the vehicles that it had just before.
-pub data FormerTrain { name: Text, station: Text, stop_id: Int, vehicles: List<CoachId> }
+pub type Cause = join | split
+
+// Vehicles that lost this name at a stop: a whole train in a join, or a portion in a split.
+pub data Renaming { name: Text, cause: Cause, station: Text, stop_id: Int, vehicles: List<CoachId> }
 
 // The first stop in the input decides whether they all have times.
 data FirstStop { line: Line, has_time: Bool }
@@ -40,7 +42,7 @@ pub type Railway {
   first_stop: FirstStop? = none,
   movements: List<Movement> = [],       // each arrival and departure, if there are times
   stays_before_joins: List<Stay> = [],  // These trains have no call of their own.
-  pub readonly former_trains: List<FormerTrain> = [],
+  pub readonly renamings: List<Renaming> = [],
   pub readonly drawn: ProofOnly<Map<Text, Train>>,
   pub readonly moves: ProofOnly<List<Move>> = proof_only([]),  // every line that has been run
 }
@@ -416,19 +418,19 @@ fn Railway.couple(
   @check_name_is_free(join.name, join.line)
   train = standing.train.joined_by(moving, heading) catch e { fail join.line.mistake(explain(e)) }
   if moving_name != join.name {
-    @former_trains.push(former_train(moving_name, moving, standing))
+    @renamings.push(renaming(moving_name, :join, moving, standing))
   }
 
   if standing.name != join.name {
-    @former_trains.push(former_train(standing.name, standing.train, standing))
+    @renamings.push(renaming(standing.name, :join, standing.train, standing))
   }
 
   Call { ..standing, name: join.name, train }
 }
 
-fn former_train(name: Str, train: Train, at: Call) -> FormerTrain {
+fn renaming(name: Str, cause: Cause, train: Train, at: Call) -> Renaming {
   vehicles = train.coaches.map(coach => coach.id)
-  FormerTrain { name, station: at.station(), stop_id: at.stop_id, vehicles }
+  Renaming { name, cause, station: at.station(), stop_id: at.stop_id, vehicles }
 }
 
 fn Railway.reverse(edit self, name: Str, line: Line) {
@@ -456,6 +458,7 @@ fn Railway.split(edit self, name: Str, split: Split, line: Line) {
     call: Call { ..here.call, name: split.name, train: halves.portion },
   }
 
+  @renamings.push(renaming(name, :split, portion.call.train, portion.call))
   @standing[split.name] = portion
   @moves = proof_only(@moves + [Move { train: name, action: :split(split), halves: made }])
 }

@@ -3,7 +3,7 @@ import unicode
 import ./call { Call }
 import ./clock { Time, for_editor }
 import ./language { Language }
-import ./railway { FormerTrain }
+import ./railway { Renaming }
 import ./source
 import ./timetable { Timetable }
 
@@ -55,10 +55,11 @@ fn find_language(plan: Timetable, name: Str) -> Language {
 }
 
 fn find_calls(plan: Timetable, station: Text?, train: Text?) -> List<Size> {
-  joined = plan.former_trains.filter(former => train == former.name)
+  renamings = plan.renamings.filter(renaming => train == renaming.name)
   var found = List<Size>()
   for index, call in plan.routes.calls {
-    is_of_train = train is none or train == call.name or joined.any(former => shows(call, former))
+    is_of_train =
+      train is none or train == call.name or renamings.any(renaming => shows(call, renaming))
     if is_of_train and (station is none or station == call.station()) { found.push(index) }
   }
 
@@ -67,8 +68,9 @@ fn find_calls(plan: Timetable, station: Text?, train: Text?) -> List<Size> {
     place = station.map(name => "at {name}") else "anywhere"
 
     // Its journey may well stop there, after the join.
-    caveat =
-      joined.first().map(former => " under that name, which it loses in a join at {former.station}")
+    caveat = renamings
+      .first_where(renaming => renaming.cause == :join)
+      .map(join => " under that name, which it loses in a join at {join.station}")
     fail NoMatch { message: "no {subject} stops {place}{caveat else ""}" }
   }
 
@@ -97,7 +99,8 @@ fn in_period(plan: Timetable, calls: [Size], period: Period) -> List<Size> {
   kept
 }
 
-// The call is at the stop where the train lost its name, and has one of its vehicles.
-fn shows(call: Call, former: FormerTrain) -> Bool {
-  call.stop_id == former.stop_id and call.train.coaches.any(coach => former.vehicles.has(coach.id))
+// The call is at the stop where these vehicles lost their name, and has one of them.
+fn shows(call: Call, renaming: Renaming) -> Bool {
+  call.stop_id == renaming.stop_id
+    and call.train.coaches.any(coach => renaming.vehicles.has(coach.id))
 }

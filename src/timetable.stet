@@ -5,7 +5,7 @@ import ./coach { CoachId }
 import ./drawing { have_own_ids }
 import ./language { Language }
 import ./platform { Platform, PlatformName }
-import ./railway { FormerTrain, Railway, ends_at_last_call, is_drawn, runs_forward, stops_of }
+import ./railway { Railway, Renaming, ends_at_last_call, is_drawn, runs_forward, stops_of }
 import ./routes { Routes, gets_there }
 import ./source { Section }
 import ./steps
@@ -14,7 +14,7 @@ import ./train { Train, are_distinct }
 
 pub type Timetable {
   pub readonly routes: Routes,
-  pub readonly former_trains: List<FormerTrain>,
+  pub readonly renamings: List<Renaming>,
   pub readonly languages: Map<Text, Language>,
   pub readonly stations: Set<Text>,  // all that have a platform
   pub readonly abbreviations: Map<Text, Text>,
@@ -114,7 +114,7 @@ pub fn read(sections: [Section]) -> Timetable {
   railway.check_track()
 
   moves = railway.moves
-  former_trains = copy railway.former_trains  // or into_calls would copy the whole railway
+  renamings = copy railway.renamings  // or into_calls would copy the whole railway
   routes = Routes(railway.into_calls())
   for section in drawings {
     train = trains.get(name_of(section)) else panic("every drawing was read")
@@ -124,7 +124,7 @@ pub fn read(sections: [Section]) -> Timetable {
   has_times = routes.calls.any(call => call.times is not none)
   Timetable {
     routes,
-    former_trains,
+    renamings,
     languages: read_languages(of_kind(sections, :language), has_times, stations, abbreviations),
     stations,
     abbreviations,
