@@ -1536,3 +1536,62 @@ test "a train's notices include those of the portions that are split from it" wi
       == refusal(2, "no train RE 1 stops at Zweisimmen")
   })
 }
+
+test "-s and -t can be repeated" with scenarios {
+  options = "-s Zweisimmen -s Spiez -t 'R 11' -t 'RE 1'"
+  with_tool(() => {
+    expect on_day(short_at_spiez, options, three_sectors(["Bern", "Brig", "Zweisimmen"]))
+      == printed([
+        `RE 1 at Spiez, platform 1`,
+        "",
+        `  |<-----A------|---B--|`,
+        `   <[: 11 2nd :]`,
+        `    \__ Brig __/`,
+        "",
+        `  To Brig`,
+        `    2nd class: sector A (coach 11)`,
+        "",
+        `R 11 at Spiez, platform 1`,
+        "",
+        `  |<-----A------|---B--|`,
+        `               <[: 21 2nd !]`,
+        `                \Zweisimmen/`,
+        "",
+        `  To Zweisimmen`,
+        `    2nd class: sector B (coach 21)`,
+        "",
+        `  ! Coach 21: door 2 (from the front) stops beyond the platform.`,
+        "",
+        `R 11 at Zweisimmen, platform 1`,
+        "",
+        `  |<-----A------|------B------|----C----|`,
+        `   <[: 21 2nd :]`,
+        "",
+        `  This train ends here. Do not board.`,
+      ])
+    expect titles("phrases trains -l en -s Bern -s Spiez")
+      == ["RE 1 at Bern, platform 6", "RE 1 at Spiez, platform 3", "R 11 at Spiez, platform 3"]
+  })
+}
+
+test "any one of the names that has no notice is refused" with scenarios {
+  with_tool(() => {
+    for (options, message) in [
+      ("-s Chur -s Bern", "no train stops at Chur"),
+      ("-t S1 -t 'RE 1' -t S2", "no train S1 or S2 stops anywhere"),
+      ("-t 'R 11' -t 'RE 1' -s Bern -s Brig", "no train R 11 stops at Bern or Brig"),
+      ("-s Chur -s Spiez -t 'RE 1' -t 'R 11'", "no train RE 1 or R 11 stops at Chur"),
+    ] {
+      expect run_command("phrases trains {options}") == refusal(2, message)
+    }
+
+    expect in_english(joining, "-t 'R 12' -t 'RE 2' -s Bern") == refusal(
+      2,
+      "no train R 12 stops at Bern under that name, which it loses in a join at Spiez",
+    )
+    expect in_english(joining, "-t S1 -t 'R 12' -s Bern") == refusal(
+      2,
+      "no train S1 or R 12 stops at Bern under that name, which R 12 loses in a join at Spiez",
+    )
+  })
+}
