@@ -1595,3 +1595,52 @@ test "any one of the names that has no notice is refused" with scenarios {
     )
   })
 }
+
+// These trains divide, join and run past midnight, and aren't written in the order of their times.
+// Each one's name begins with R, and so does each notice.
+fn notices_on_busy_day(options: Str) -> List<Text> {
+  output = on_day([late_night, coupling, dividing].join("\n"), options).stdout
+  if output.is_empty() { return [] }
+  output.split_text("\nR").map(notice => Text(notice.trim_prefix("R")))
+}
+
+// Leaving an option out is like giving it once, with a name that every notice has.
+fn random_options(edit rng: Rng, option: Str, names: [Str]) -> List<Text> {
+  given = List.filled_by(rng.below(4), _ => "{option} '{names[rng.below(names.size)]}'")
+  if given.is_empty() { [""] } else { given }
+}
+
+test "several names choose what any pair of them does, if each has a notice" (seed: u64)
+    with scenarios {
+  var rng = random.new(seed)
+  stations = random_options(edit rng, "-s", ["Bern", "Spiez", "Thun", "Brig", "Chur"])
+  trains = random_options(edit rng, "-t", ["RE 1", "R 11", "RE 2", "R 12", "R 3", "R 7", "S 9"])
+  period = ["", "", "--from 10:36", "--until 14:10"][rng.below(4)]
+  var given = stations + trains
+  rng.shuffle(edit given)
+
+  with_tool(() => {
+    var chosen = Set<Text>(), lacking = copy given
+    for station in stations {
+      for train in trains {
+        found = notices_on_busy_day("{station} {train}")
+        chosen.extend(found)
+        if not found.is_empty() {
+          lacking.retain(option => option != station and option != train)
+        }
+      }
+    }
+
+    options = "{given.join(" ")} {period}"
+    if lacking.is_empty() {
+      expect notices_on_busy_day(options)
+        == notices_on_busy_day(period).filter(notice => chosen.has(notice))
+    } else {
+      run = run_command("phrases net.txt day.txt {options}")
+      expect (run.exit_code, run.stdout) == (2, "")
+      for option in lacking {
+        expect run.stderr.contains(option.split('\'').get(1) else "no train")
+      }
+    }
+  })
+}
