@@ -69,6 +69,9 @@
   come back to join a portion that's still standing at that stop, its notice is chosen too.
 - `-t` doesn't find a stop that's written in a train's journey after a join has taken its name. It exits
   with 2, and says that no such train stops there "under that name, which it loses in a join at Spiez".
+- `-s Bern -t 'RE 1' -t 'R 11'` is refused if R 11 has no notice at Bern, though it has one elsewhere. The
+  message has every name that lacks a notice. A name that's given twice counts once.
+- A second `--from` or `--until` replaces the first, and a language that's given twice is printed twice.
 - There are no tracks between platforms, so trains can only clash at one. Without times, nothing checks
   that one train is in another's way.
 - Without times, a journey that's written out twice is a second lap. With them, it goes back in time.

@@ -23,11 +23,15 @@ RE 1 at Mülenen, platform 1
 ```
 
 It reads the files that you name, or standard input. Everything is printed unless you choose by
-`-l`/`--language` (repeatable), `-s`/`--station`, `-t`/`--train`, or `--from` and `--until`. It exits
+`-l`/`--language`, `-s`/`--station`, `-t`/`--train`, or `--from` and `--until`. It exits
 with 1 for a mistake in the input, naming the file and line, or the station that needs an
 abbreviation. It exits with 2 for a wrong option, an unreadable file or a file that's named twice,
 and 3 if output was lost. Only the same name is caught: with two spellings of one path, or a copy,
 the journeys are run twice.
+
+`-l`, `-s` and `-t` can be repeated. Each notice that matches any `-s` and any `-t` is printed once, in
+the usual order. If one of those names has no such notice, before any period is applied, nothing is
+printed, and it exits with 2 and gives that name.
 
 If the stops have [times](#times), each notice has one below its title, as in `Departs 10:02`, or
 `Arrives 11:40` for a train that ends. Within each language the notices come in that order, and ties

@@ -11,8 +11,8 @@ import ./timetable { Timetable }
 data Options {
   files: List<cli.File>,  // phrases, platforms, trains and journeys (default: standard input)
   languages: List<Text>,  // print only this language
-  station: Text?,         // print only the notices for this station
-  train: Text?,           // print only the notices for this train
+  stations: List<Text>,   // print only the notices for this station
+  trains: List<Text>,     // print only the notices for this train
   from: Text?,            // print only the notices for this time or later
   until: Text?,           // print only the notices for this time or earlier
 }
@@ -20,8 +20,8 @@ data Options {
 Options is cli.Cli {
   files as "FILE",
   languages as "-l --language NAME",
-  station as "-s --station NAME",
-  train as "-t --train NAME",
+  stations as "-s --station NAME",
+  trains as "-t --train NAME",
   from as "--from TIME",
   until as "--until TIME"
 }
@@ -81,7 +81,7 @@ fn main() -> u8 {
   if plan.languages.is_empty() { return report(1, "the input has no 'language' section") }
 
   selected = selection.select(
-    plan, options.languages, options.station, options.train, period,
+    plan, options.languages, options.stations, options.trains, period,
   ) catch e {
     return report(2, e.message)
   }

@@ -585,7 +585,7 @@ test "choosing a train gives its own notices, and those where it divides or lose
   world = World(seed)
   plan = world.read(world.journeys)
   for name in Set.of((world.log + world.renamed).map(unit => unit.name)) {
-    chosen = selection.select(plan, [], none, name).calls
+    chosen = selection.select(plan, [], [], [name]).calls
     expect chosen.is_sorted()
 
     found = chosen.map(index => plan.routes.calls[index]).map(call => {
@@ -604,7 +604,7 @@ test "choosing a train reports every door that's beyond a platform as it arrives
   world = World(seed)
   plan = world.read(world.journeys)
   for name in Set.of(world.hazards.map(hazard => hazard.train)) {
-    chosen = selection.select(plan, [], none, name)
+    chosen = selection.select(plan, [], [], [name])
     printed =
       chosen.calls.map(index => printed_facts(notice.write(plan, index, chosen.languages[0])))
     for hazard in world.hazards.filter(hazard => hazard.train == name) {
@@ -629,7 +629,7 @@ test "no stop that's written in a train's journey is denied" (seed: u64) {
       if keyword == "join" { has_joined = true }
       if keyword != "stop" { continue }
 
-      _ = selection.select(plan, [], Text(rest.cut(',').0), Text(train)) catch refusal {
+      _ = selection.select(plan, [], [Text(rest.cut(',').0)], [Text(train)]) catch refusal {
         expect has_joined and refusal.message.contains(" under that name")
       }
     }
@@ -684,7 +684,7 @@ fn sound_seed(seed: u64) -> u64 {
 }
 
 fn notices(plan: Timetable, period: Period = Period {}) -> List<Text> {
-  chosen = selection.select(plan, [], none, none, period) catch _ { return [] }
+  chosen = selection.select(plan, [], [], [], period) catch _ { return [] }
   chosen.calls.map(index => notice.write(plan, index, chosen.languages[0]))
 }
 

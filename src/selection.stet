@@ -31,8 +31,8 @@ fn Period.has(self, time: Time) -> Bool { (@from else time) <= time <= (@until e
 pub fn select(
   plan: Timetable,
   languages: [Text],
-  station: Text?,
-  train: Text?,
+  stations: [Text],
+  trains: [Text],
   period: Period = Period {},
 ) -> Selection {
   names = if languages.is_empty() { plan.languages.keys() } else { languages.map(as_in_files) }
@@ -40,7 +40,7 @@ pub fn select(
     languages: names.map(name => find_language(plan, name)),
     calls: in_period(
       plan,
-      find_calls(plan, station.map(as_in_files), train.map(as_in_files)),
+      find_calls(plan, Set.of(stations.map(as_in_files)), Set.of(trains.map(as_in_files))),
       period,
     ),
   }
@@ -54,29 +54,59 @@ fn find_language(plan: Timetable, name: Str) -> Language {
   }
 }
 
-fn find_calls(plan: Timetable, station: Text?, train: Text?) -> List<Size> {
-  renamings = plan.renamings.filter(renaming => train == renaming.name)
-  var found = List<Size>()
+// The calls that match any of the stations and any of the trains. Each name has to have one.
+fn find_calls(plan: Timetable, stations: Set<Text>, trains: Set<Text>) -> List<Size> {
+  renamings = plan.renamings.filter(renaming => trains.has(renaming.name))
+  by_stop = renamings.group_by(renaming => renaming.stop_id)
+  var found = List<Size>(), stations_found = Set<Text>(), trains_found = Set<Text>()
   for index, call in plan.routes.calls {
-    is_of_train =
-      train is none or train == call.name or renamings.any(renaming => shows(call, renaming))
-    if is_of_train and (station is none or station == call.station()) { found.push(index) }
+    if not stations.is_empty() and not stations.has(call.station()) { continue }
+
+    if not trains.is_empty() {
+      names = names_of(call, by_stop).filter(name => trains.has(name))
+      if names.is_empty() { continue }
+      trains_found.extend(names)
+    }
+
+    stations_found.add(call.station())
+    found.push(index)
   }
 
-  if found.is_empty() {
-    subject = train.map(name => "train {name}") else "train"
-    place = station.map(name => "at {name}") else "anywhere"
+  // Either message has all of the names that lack a notice.
+  if not trains_found.has_all(trains) {
+    fail no_stop(trains.difference(trains_found), stations, renamings)
+  }
 
-    // Its journey may well stop there, after the join.
-    caveat = renamings
-      .first_where(renaming => renaming.cause == :join)
-      .map(join => " under that name, which it loses in a join at {join.station}")
-    fail NoMatch { message: "no {subject} stops {place}{caveat else ""}" }
+  if not stations_found.has_all(stations) {
+    fail no_stop(trains, stations.difference(stations_found), renamings)
   }
 
   // Only the notices are sorted. The advice goes by the order of the calls, which times don't
   // change.
   found.sorted_by(index => plan.routes.calls[index].time() else 0)
+}
+
+// The call's own name, and those that any of its vehicles lost at this stop.
+fn names_of(call: Call, by_stop: Map<Int, List<Renaming>>) -> List<Text> {
+  here = by_stop.get(call.stop_id) else return [call.name]
+  shown = here.filter(renaming => call.train.coaches.any(coach => renaming.vehicles.has(coach.id)))
+  [call.name] + shown.map(renaming => renaming.name)
+}
+
+// Says that none of these trains stops at any of these stations.
+fn no_stop(trains: Set<Text>, stations: Set<Text>, renamings: [Renaming]) -> NoMatch {
+  subject = if trains.is_empty() { "train" } else { "train {trains.keys().join(" or ")}" }
+  place = if stations.is_empty() { "anywhere" } else { "at {stations.keys().join(" or ")}" }
+
+  // Its journey may well stop there, after the join.
+  caveat = renamings
+    .first_where(renaming => renaming.cause == :join and trains.has(renaming.name))
+    .map(join => {
+      train = if trains.size == 1 { "it" } else { join.name }
+      " under that name, which {train} loses in a join at {join.station}"
+    })
+
+  NoMatch { message: "no {subject} stops {place}{caveat else ""}" }
 }
 
 // This comes after the other choices, so that a period never makes `-t` deny a stop.
@@ -97,10 +127,4 @@ fn in_period(plan: Timetable, calls: [Size], period: Period) -> List<Size> {
   }
 
   kept
-}
-
-// The call is at the stop where these vehicles lost their name, and has one of them.
-fn shows(call: Call, renaming: Renaming) -> Bool {
-  call.stop_id == renaming.stop_id
-    and call.train.coaches.any(coach => renaming.vehicles.has(coach.id))
 }
