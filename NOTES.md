@@ -1,14 +1,7 @@
 # Notes
 
 ## Open questions
-- Which vehicles does a `split` take, if several have a name that it lists? The ticket only says that
-  such a train divides like any other. Taking them all would make `split 21 Loco` impossible with a
-  Loco at each end. So each name stands for one vehicle: `split Loco` takes one of two that are coupled
-  together, and `split Loco Loco` takes both.
-- And if the names fit both ends, as `split Loco` does with a Loco at each? A wrong guess would send
-  passengers to the wrong sectors further on, so it's refused until the editor adds `<` or `>` for the
-  left or the right end, as in `split Loco < as L 1`. The ticket doesn't ask for that arrow, but without
-  it `[Loco][: 11 2nd :][Loco]` couldn't be divided at all.
+None.
 
 ## Rules that must always hold
 1. Reversing a train flips its order and its doors, and no coach gets a new number.
