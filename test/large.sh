@@ -39,3 +39,12 @@ test "$(grep -c 'Coach 21: door 2 ' out)" = "$trains"
 test "$(grep -c '^  Departs ' timed.out)" = $((trains * 20))
 test "$(grep -c '^  Arrives ' timed.out)" = $((trains * 2))
 test "$(grep -v -e '^  Departs ' -e '^  Arrives ' timed.out | sort | cksum)" = "$(sort out | cksum)"
+
+# Naming every station and every drawn train leaves out only the portions' last stops.
+names=$(awk -v trains="$trains" 'BEGIN {
+  for (s = 0; s < 200; s++) print "-s S" s
+  for (t = 0; t < trains; t++) print "-t T" t
+}')
+"$PROGRAM" -l en "$(dirname "$0")/../examples/phrases.txt" large.txt $names > chosen.out
+test "$(grep -c ', platform ' chosen.out)" = $((trains * 21))
+test "$(grep -c '^U.*, platform ' chosen.out)" = "$trains"
