@@ -161,6 +161,7 @@ pub fn Routes.stations_served(self, coach: Coach, from: Size) -> Set<Text> {
     call = @calls[visit.call]
     if missed_at.get(call.station()) is some(missed) and missed < visit.call { continue }
     if call.has_usable_door(visit.at) {
+      // The visits are in order, so an earlier call here has been seen, and it wasn't missed.
       prove every between in from + 1..visit.call {
         every at: Size {
           if is_at(@calls, between, at, coach.id) {

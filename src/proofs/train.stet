@@ -9,6 +9,8 @@ proof fn counting_from_the_end(numbers: [Text], row: [Coach], gap: Int) {
     == are_used_up(numbers, row[gap..], row[..gap])
 
   prove identical(row.reversed()[..size], row[gap..].reversed())
+
+  // Reversing the vehicles doesn't change how many have each name.
   prove every number: Text {
     surplus(numbers, row[gap..].reversed(), number) == surplus(numbers, row[gap..], number)
   }
