@@ -8,8 +8,8 @@ None.
 2. I'm only sent to a coach that goes to my station, and I can get off it the first time that it
    reaches that station.
 3. A door that stops beyond the platform is always reported, and I'm never sent to it.
-4. If a coach of my class, or with room for my bicycle, lets me off at its next call at my station,
-   and I can board it, I'm told of it.
+4. If a coach of my class, or with room for my bicycle, can take me to my station and let me off at its
+   next call there, I'm told of it.
 5. No coach is lost, doubled or moved along the platform when a train reverses, divides or joins.
 6. A train stops with its nose at the mark, or against the train that it joins.
 7. A coach makes just the stops that its journeys give it, and its notices come in that order.
