@@ -1,6 +1,4 @@
-import ./helpers { routes_of }
-import ./source
-import ./timetable
+import ./helpers { read_timetable, routes_of }
 
 // The row is one coach, and is written below the ruler just where it will stop.
 fn stopped(ruler: Str, row: Str, note: Str = "") -> Call {
@@ -15,7 +13,7 @@ fn stopped(ruler: Str, row: Str, note: Str = "") -> Call {
       stop X, 1
       {note}
     """
-  timetable.read(source.sections("f", text)).routes.calls[1]
+  read_timetable(text).routes.calls[1]
 }
 
 test "a coach is boarded in the sectors of its doors" {

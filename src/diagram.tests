@@ -1,6 +1,4 @@
-import ./helpers { routes_of }
-import ./source
-import ./timetable
+import ./helpers { read_timetable, routes_of }
 
 fn picture(routes: Routes, index: Size) -> List<Text> {
   draw(routes, index, (station, _) => Text(station))
@@ -24,7 +22,7 @@ const shuttle = """
   """
 
 test "a train is drawn to scale at each platform" {
-  routes = timetable.read(source.sections("f", shuttle)).routes
+  routes = read_timetable(shuttle).routes
   expect picture(routes, 0) == [
     `|<---A----|----B----|----C----|----D----|----E----|`,
     ` <[Re][' 1 1st  ][WR][2 2nd :  bike][:3 2nd.]`,

@@ -1,6 +1,6 @@
 import ./routes { Routes }
 import ./source { Mistake, Section }
-import ./timetable
+import ./timetable { Timetable }
 
 pub const phrases: Str = embed "../examples/phrases.txt"
 
@@ -12,10 +12,17 @@ pub fn mistake_of<T>(attempt: fn() -> T fails Mistake) -> Text {
 // The first section of a file named f.
 pub fn section_of(text: Str) -> Section { source.sections("f", text)[0] }
 
+// Reads the text as a file named f. The network comes before it, in a file of its own.
+pub fn read_timetable(text: Str, network: Str = "") -> Timetable {
+  timetable.read(source.sections("network", network) + source.sections("f", text))
+}
+
+// In the tests' shorthand, ";" starts an indented line, and " / " starts a section.
+pub fn longhand(shorthand: Str) -> Text { shorthand.replace(";", "\n ").replace(" / ", "\n") }
+
 // Train P, and a platform for each station. Short has room for a coach and a half.
 //
-// `journeys` begins with P's steps. In it, ";" starts an indented line, " / " starts a section,
-// and a stop names only its station.
+// `journeys` is shorthand that begins with P's steps. These stations' platforms need no number.
 pub fn small_world(journeys: Str) -> Text {
   var text = """
     train P
@@ -33,9 +40,7 @@ pub fn small_world(journeys: Str) -> Text {
     text = text.replace("stop {station}", "stop {station}, 1")
   }
 
-  text.replace(";", "\n ").replace(" / ", "\n")
+  longhand(text)
 }
 
-pub fn routes_of(journeys: Str) -> Routes {
-  timetable.read(source.sections("f", small_world(journeys))).routes
-}
+pub fn routes_of(journeys: Str) -> Routes { read_timetable(small_world(journeys)).routes }

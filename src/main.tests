@@ -3,7 +3,7 @@ import random { Rng }
 import unicode
 import server/scenarios { CommandResult, run_command, start_command, write_file }
 import ./clock
-import ./helpers { phrases }
+import ./helpers { phrases, read_timetable }
 
 const loetschberg: Str = embed "../examples/loetschberg.txt"
 const joining: Str = embed "../examples/joining.txt"
@@ -95,7 +95,7 @@ fn try_slip(input: Str, position: u16, key: u8, removed: u8) {
   characters.insert(at, slips.char_list()[key % slips.char_count()])
 
   text = characters.map(character => "{character}").join("")
-  plan = timetable.read(source.sections("f", text)) catch mistake {
+  plan = read_timetable(text) catch mistake {
     expect mistake.message.starts_with("f:")
     return
   }

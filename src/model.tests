@@ -2,7 +2,7 @@
 // the program, and sees a train another way: as a list of columns from the driver backward, with
 // doors on the driver's left and right.
 import random { Rng }
-import ./helpers { mistake_of }
+import ./helpers { mistake_of, read_timetable }
 import ./notice
 import ./selection { Period }
 import ./source
@@ -380,7 +380,7 @@ fn World.new(seed: u64, has_times: Bool = false) -> World {
 }
 
 fn World.read(self, journeys: Str) -> Timetable {
-  timetable.read(source.sections("f", journeys + terse_phrases + @drawings))
+  read_timetable(journeys + terse_phrases + @drawings)
 }
 
 fn World.listed(self, coaches: [Int]) -> Text {

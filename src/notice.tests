@@ -1,14 +1,19 @@
-import ./helpers { phrases, small_world }
-import ./source
+import ./helpers { phrases, read_timetable, small_world }
 
-fn in_english(index: Size, journeys: Str) -> List<Text> {
-  plan = timetable.read(source.sections("f", phrases + small_world(journeys)))
-  english = plan.languages.get("en") else panic("the sample phrases have English")
-  write(plan, index, english).lines().map(line => Text(line))
+// The lines of one notice in the small world.
+fn notice_at(
+  index: Size,
+  journeys: Str,
+  in_language: Str = "en",
+  wording: Str = phrases,
+) -> List<Text> {
+  plan = read_timetable(wording + small_world(journeys))
+  chosen = plan.languages.get(in_language) else panic("the sample phrases have that language")
+  write(plan, index, chosen).lines().map(line => Text(line))
 }
 
 test "a notice has a diagram, advice, and a warning for each door beyond the platform" {
-  expect in_english(0, "stop Short; stop Z; stop W") == [
+  expect notice_at(0, "stop Short; stop Z; stop W") == [
     `P at Short, platform 1`,
     "",
     `  |<----A------|--B--|`,
@@ -32,13 +37,13 @@ test "a notice has a diagram, advice, and a warning for each door beyond the pla
 test "doors are reported on closed coaches, and at the end of the line" {
   journeys = "stop X; stop Z; stop Short; stop W; stop Short"
   warning = "  ! Coach 2: door 2 (from the front) stops beyond the platform."
-  expect in_english(2, journeys).has("  Do not board coaches 1 and 2.")
-  expect in_english(4, journeys).has("  This train ends here. Do not board.")
-  expect in_english(each(2, 4), journeys).has(warning)
+  expect notice_at(2, journeys).has("  Do not board coaches 1 and 2.")
+  expect notice_at(4, journeys).has("  This train ends here. Do not board.")
+  expect notice_at(each(2, 4), journeys).has(warning)
 }
 
 test "an abbreviation is printed only where the name doesn't fit" {
-  lines = in_english(
+  lines = notice_at(
     3,
     [
       `stop Short; stop Z; stop W / abbreviation IO = Interlaken Ost`,
@@ -57,9 +62,7 @@ fn with_z_as(name: Str, abbreviated: Str = "X") -> List<Text> {
     `train Q; <[: 1 1st]; \_ Z _/ / journey Q; stop X; stop Z`,
   ]
   translated = phrases.replace("station Thun = Thoune", "station Z = {name}")
-  plan = timetable.read(source.sections("f", translated + small_world(journeys.join(" / "))))
-  french = plan.languages.get("fr") else panic("the sample phrases have French")
-  write(plan, 3, french).lines().map(line => Text(line.trim()))
+  notice_at(3, journeys.join(" / "), "fr", translated).map(line => Text(line.trim()))
 }
 
 test "a bracket has the same translation as the advice, and is as long as its coach" {
@@ -80,7 +83,7 @@ test "a name that just fits its bracket isn't abbreviated" {
 }
 
 test "of a station's abbreviations, a bracket shows the first that fits" {
-  lines = in_english(
+  lines = notice_at(
     3,
     [
       `stop X; stop Z; stop W / platform Interlaken Ost, 1; |<--------A---------|`,

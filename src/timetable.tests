@@ -1,7 +1,7 @@
 import unicode
 import ./call { Call }
 import ./clock
-import ./helpers { mistake_of }
+import ./helpers { longhand, mistake_of, read_timetable }
 
 const network = """
   platform X, 1
@@ -14,10 +14,7 @@ const network = """
     <[1][2][3]
   """
 
-// A semicolon in the text stands for a new indented line.
-fn with_network(text: Str) -> Timetable {
-  read(source.sections("network", network) + source.sections("f", text.replace(";", "\n ")))
-}
+fn with_network(shorthand: Str) -> Timetable { read_timetable(longhand(shorthand), network) }
 
 fn calls_of(text: Str) -> List<Text> {
   with_network(text).routes.calls.map(call => {
@@ -148,8 +145,8 @@ const pictures = """
   """
 
 fn calls_with_pictures(text: Str) -> List<Call> {
-  journey = "\njourney P\n stop Y, 1\n stop X, 1 >\n stop Y, 1"
-  read(source.sections("f", text + journey)).routes.calls
+  journey = longhand(" / journey P; stop Y, 1; stop X, 1 >; stop Y, 1")
+  read_timetable(text + journey).routes.calls
 }
 
 // Every blank that isn't ASCII, and some other characters of no, one and two columns.

@@ -1,6 +1,4 @@
-import ./helpers { mistake_of }
-import ./source
-import ./timetable
+import ./helpers { longhand, mistake_of, read_timetable }
 
 // At X, P stops on columns 2 to 7 or 10 to 15, and Q and R on 2 to 4 or 13 to 15. At Tight, the two
 // ends have no column between P and Q, and at Short they have one too few.
@@ -23,14 +21,11 @@ const network = """
     <[9]
   """
 
-// Each journey is a train's name and its steps, with ";" between the lines. R keeps away unless it
-// has a journey.
+// Each journey is a train's name and its steps, in shorthand. R keeps away unless it has a journey.
 fn clash_in(journeys: [Str]) -> Text {
-  text = journeys.map(journey => "journey {journey.replace(";", "\n")}\n").join("")
-  idle = if text.contains("journey R") { "" } else { "journey R\n stop Y, 1 at 0:00" }
-  mistake_of(
-    () => timetable.read(source.sections("network", network) + source.sections("f", text + idle))
-  )
+  text = journeys.map(journey => "journey {journey} / ").join("")
+  idle = if text.contains("journey R") { "" } else { "journey R; stop Y, 1 at 0:00" }
+  mistake_of(() => read_timetable(longhand(text + idle), network))
 }
 
 const clear = "no mistake"
