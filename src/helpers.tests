@@ -44,3 +44,23 @@ pub fn small_world(journeys: Str) -> Text {
 }
 
 pub fn routes_of(journeys: Str) -> Routes { read_timetable(small_world(journeys)).routes }
+
+// A platform for each name. Its sectors run from A, and have these widths between their bars. The
+// first column has a "<", and a two-way platform has one more column at the far end, for its ">".
+pub fn draw_platforms(names: [Str], widths: [Int] = [13, 13, 9], is_two_way: Bool = false) -> Text {
+  var ruler: List<u8> = ['|']
+  for at, width in widths {
+    var sector = List.filled(width, u8('-'))
+    sector[width / 2] = u8('A' + at)
+    ruler.extend(sector + ['|'])
+  }
+
+  ruler[1] = '<'
+  if is_two_way { ruler.insert(ruler.size - 1, '>') }
+  names.map(name => "platform {name}\n  {ruler.utf8_lossy()}\n").join("")
+}
+
+expect draw_platforms(["Bern, 1"])
+  == "platform Bern, 1\n  |<-----A------|------B------|----C----|\n"
+
+expect draw_platforms(["X, 2"], [4, 5], is_two_way: true) == "platform X, 2\n  |<-A-|--B-->|\n"

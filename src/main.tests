@@ -3,7 +3,7 @@ import random { Rng }
 import unicode
 import server/scenarios { CommandResult, run_command, start_command, write_file }
 import ./clock
-import ./helpers { phrases, read_timetable }
+import ./helpers { draw_platforms, phrases, read_timetable }
 
 const loetschberg: Str = embed "../examples/loetschberg.txt"
 const joining: Str = embed "../examples/joining.txt"
@@ -17,10 +17,21 @@ fn with_tool(scene: fn()) {
   )
 }
 
-fn titles(arguments: Str) -> List<Text> {
-  output = run_command(arguments).stdout
-  output.lines().filter(line => not line.is_empty() and line[0] != ' ').map(line => Text(line))
+const bern_to_brig: Text = draw_platforms(["Bern, 1", "Spiez, 3"], [13; 4], is_two_way: true)
+  + draw_platforms(["Brig, 7", "Thun, 2"], [13; 3])
+
+// Prints a day's notices in English.
+fn on_day(day: Str, options: Str = "", network: Str = bern_to_brig) -> CommandResult {
+  write_file("net.txt", network)
+  write_file("day.txt", day)
+  run_command("phrases net.txt day.txt -l en {options}")
 }
+
+fn titles(run: CommandResult) -> List<Text> {
+  run.stdout.lines().filter(line => not line.is_empty() and line[0] != ' ').map(line => Text(line))
+}
+
+fn printed(lines: [Str]) -> CommandResult { CommandResult { stdout: "{lines.join("\n")}\n" } }
 
 fn refusal(exit_code: u8, message: Str) -> CommandResult {
   CommandResult { exit_code, stderr: "coachstop: {message}\n" }
@@ -28,9 +39,9 @@ fn refusal(exit_code: u8, message: Str) -> CommandResult {
 
 test "every call is printed in every language" with scenarios {
   with_tool(() => {
-    printed = titles("phrases trains")
-    expect printed.size == 4 * 7
-    expect printed[6..9]
+    all = titles(run_command("phrases trains"))
+    expect all.size == 4 * 7
+    expect all[6..9]
       == ["R 11 in Zweisimmen, Gleis 4", "RE 1 à Olten, voie 11", "RE 1 à Berne, voie 6"]
     expect run_command("", input: loetschberg + phrases) == run_command("phrases trains")
   })
@@ -38,11 +49,12 @@ test "every call is printed in every language" with scenarios {
 
 test "options choose the languages, the station and the train" with scenarios {
   with_tool(() => {
-    expect titles("phrases trains -l en -s Spiez")
+    expect titles(run_command("phrases trains -l en -s Spiez"))
       == ["RE 1 at Spiez, platform 3", "R 11 at Spiez, platform 3"]
-    expect titles("phrases trains -l it -l de -s Spiez -t 'R 11'")
+    expect titles(run_command("phrases trains -l it -l de -s Spiez -t 'R 11'"))
       == ["R 11 a Spiez, binario 3", "R 11 in Spiez, Gleis 3"]
-    expect titles("phrases trains -l en -s Mu\u{308}lenen") == ["RE 1 at Mülenen, platform 1"]
+    expect titles(run_command("phrases trains -l en -s Mu\u{308}lenen"))
+      == ["RE 1 at Mülenen, platform 1"]
   })
 }
 
@@ -105,24 +117,11 @@ fn try_slip(input: Str, position: u16, key: u8, removed: u8) {
   }
 }
 
-fn in_english(timetable: Str, options: Str = "") -> CommandResult {
-  run_command("-l en {options}", input: phrases + timetable)
-}
-
-fn printed(lines: [Str]) -> CommandResult { CommandResult { stdout: "{lines.join("\n")}\n" } }
-
-const long_platforms = """
-  platform Bern, 1
-    |<-----A-----|------B------|------C------|------D------|------E------|
-  platform Brig, 1
-    |<-----A-----|------B------|------C------|------D------|------E------|
-  """
+// With sector A a column short, some doors below stop just under an inner bar.
+const narrow_a: List<Int> = [12, 13, 13, 13, 13]
 
 test "a coach whose doors all miss the platform at its destination has no bracket" with scenarios {
   r5 = """
-    {long_platforms}
-    platform Thun, 1
-      |<-----A-----|------B------|------C------|------D------|------E------|
     platform Faulensee, 1
       |<-----A-----|----B---|
     train R 5
@@ -133,8 +132,9 @@ test "a coach whose doors all miss the platform at its destination has no bracke
       stop Thun, 1
       stop Faulensee, 1
     """
+  network = draw_platforms(["Bern, 1", "Brig, 1", "Thun, 1"], narrow_a)
   with_tool(() => {
-    expect in_english(r5, "-s Bern") == printed([
+    expect on_day(r5, "-s Bern", network) == printed([
       `R 5 at Bern, platform 1`,
       "",
       `  |<-----A-----|------B------|------C------|------D------|------E------|`,
@@ -155,7 +155,6 @@ test "a coach whose doors all miss the platform at its destination has no bracke
 
 test "a bracket doesn't run on under a coach whose doors are on the far side" with scenarios {
   ic6 = """
-    {long_platforms}
     train IC 6
       <[: 1 1st :][WR][: 2 1st :][Van][. 3 2nd .][: 4 2nd :]
        \\______________________ Brig _______________________/
@@ -163,8 +162,9 @@ test "a bracket doesn't run on under a coach whose doors are on the far side" wi
       stop Bern, 1
       stop Brig, 1
     """
+  network = draw_platforms(["Bern, 1", "Brig, 1"], narrow_a)
   with_tool(() => {
-    expect in_english(ic6, "-s Bern") == printed([
+    expect on_day(ic6, "-s Bern", network) == printed([
       `IC 6 at Bern, platform 1`,
       "",
       `  |<-----A-----|------B------|------C------|------D------|------E------|`,
@@ -181,7 +181,6 @@ test "a bracket doesn't run on under a coach whose doors are on the far side" wi
 test "a coach that can't be boarded keeps its bracket, and an empty row is left out"
     with scenarios {
   r7 = """
-    {long_platforms}
     platform Thun, 1
       |------A------|--B-->|
     platform Visp, 1
@@ -194,8 +193,9 @@ test "a coach that can't be boarded keeps its bracket, and an empty row is left 
       stop Brig, 1
       stop Visp, 1
     """
+  network = draw_platforms(["Bern, 1", "Brig, 1"], narrow_a)
   with_tool(() => {
-    expect in_english(r7) == printed([
+    expect on_day(r7, "", network) == printed([
       `R 7 at Thun, platform 1`,
       "",
       `               |------A------|--B-->|`,
@@ -233,20 +233,11 @@ test "a coach that can't be boarded keeps its bracket, and an empty row is left 
   })
 }
 
-const oberland = """
-  platform Bern, 1
-    |<-----A-----|------B------|
-  platform Spiez, 1
-    |<-----A-----|------B------|
-  platform Interlaken Ost, 1
-    |<-----A-----|------B------|
-  platform Interlaken West, 1
-    |<-----A-----|------B------|
-  """
+const oberland: Text =
+  draw_platforms(["Bern, 1", "Spiez, 1", "Interlaken Ost, 1", "Interlaken West, 1"], [12, 13])
 
 test "a label that could stand for two stations is refused, if it would be printed" with scenarios {
   ic6 = """
-    {oberland}
     train IC 6
             <[: 11 2nd :][: 21 2nd :]
       \\_ Interlaken Ost_/\\_ Interlaken West _/
@@ -259,18 +250,17 @@ test "a label that could stand for two stations is refused, if it would be print
       stop Interlaken West, 1
     """
   with_tool(() => {
-    expect in_english(ic6, "-s Spiez -t 'IC 6'") == refusal(
+    expect on_day(ic6, "-s Spiez -t 'IC 6'", oberland) == refusal(
       1,
       "in language en, the bracket for Interlaken Ost is cut to 'Interlake…', which could be taken"
         + " for Interlaken West, so give it an abbreviation of at most 10 columns",
     )
-    expect in_english(ic6, "-s 'Interlaken Ost'").exit_code == 0
+    expect on_day(ic6, "-s 'Interlaken Ost'", oberland).exit_code == 0
   })
 }
 
 test "an abbreviation that fits avoids the refusal, and other names are still cut" with scenarios {
   ic6 = """
-    {oberland}
     platform Zweisimmen, 1
       |<-----A-----|------B------|
     abbreviation IO = Interlaken Ost
@@ -286,7 +276,7 @@ test "an abbreviation that fits avoids the refusal, and other names are still cu
       stop Zweisimmen, 1
     """
   with_tool(() => {
-    expect in_english(ic6, "-s Bern") == printed([
+    expect on_day(ic6, "-s Bern", oberland) == printed([
       `IC 6 at Bern, platform 1`,
       "",
       `  |<-----A-----|------B------|`,
@@ -400,7 +390,7 @@ test "notices are printed just if each cut label fits one station" (seed: u64) w
 
 test "a train is found at the stop where it joins another" with scenarios {
   with_tool(() => {
-    expect in_english(joining, "-t 'R 12' -s Spiez") == printed([
+    expect on_day(joining, "-t 'R 12' -s Spiez", network: "") == printed([
       `RE 2 at Spiez, platform 2`,
       "",
       `  |-<---A------|------B------|------C------|------D---->-|`,
@@ -419,7 +409,7 @@ test "a standing train that's renamed is found in the portion with its vehicles"
   regrouped = joining.replace("join RE 2", "join RE 2 as IC 9\n  split 21 as S 1")
     + "journey S 1\n  stop Bern, 8"
   with_tool(() => {
-    expect in_english(regrouped, "-t 'RE 2'") == printed([
+    expect on_day(regrouped, "-t 'RE 2'", network: "") == printed([
       `RE 2 at Brig, platform 7`,
       "",
       `  |-<---A------|------B------|------C------|`,
@@ -459,10 +449,8 @@ test "a train isn't found by another Loco from the same drawing" with scenarios 
       split Loco > as L 4
     """
   with_tool(() => {
-    _ = on_day(day)
     for (train, shown) in [("L 1", "L 3"), ("L 2", "L 4")] {
-      expect titles("phrases net.txt day.txt -l en -s Spiez -t '{train}'")
-        == ["{shown} at Spiez, platform 3"]
+      expect titles(on_day(day, "-s Spiez -t '{train}'")) == ["{shown} at Spiez, platform 3"]
     }
   })
 }
@@ -482,9 +470,8 @@ test "a train's vehicles are followed through more joins and splits at that stop
       stop Bern, 8
     """
   with_tool(() => {
-    write_file("trains", regrouped)
     for (train, shown) in [("R 12", "S 1"), ("S 3", "S 1"), ("RE 2", "IC 9, S 1, L")] {
-      names = titles("phrases trains -l en -s Spiez -t '{train}'")
+      names = titles(on_day(regrouped, "-s Spiez -t '{train}'", network: ""))
         .map(title => title.replace(" at Spiez, platform 2", ""))
       expect names.join(", ") == shown
     }
@@ -493,8 +480,8 @@ test "a train's vehicles are followed through more joins and splits at that stop
 
 test "a stop after a join is found only under the new name, but isn't denied" with scenarios {
   with_tool(() => {
-    expect in_english(joining, "-t 'RE 2' -s Bern").stdout.starts_with("RE 2 at Bern")
-    expect in_english(joining, "-t 'R 12' -s Bern") == refusal(
+    expect on_day(joining, "-t 'RE 2' -s Bern", network: "").stdout.starts_with("RE 2 at Bern")
+    expect on_day(joining, "-t 'R 12' -s Bern", network: "") == refusal(
       2,
       "no train R 12 stops at Bern under that name, which it loses in a join at Spiez",
     )
@@ -503,13 +490,12 @@ test "a stop after a join is found only under the new name, but isn't denied" wi
 
 test "a file of journeys that's named twice is refused" with scenarios {
   r5 = """
-    {long_platforms}
     train R 5
       <[: 11 1st :][: 12 2nd :][: 13 2nd bike :]
        \\________________ Brig _________________/
     """
   with_tool(() => {
-    write_file("trains", r5)
+    write_file("trains", draw_platforms(["Bern, 1", "Brig, 1"]) + r5)
     write_file("journeys.txt", "journey R 5\n  stop Bern, 1\n  stop Brig, 1\n")
     expect run_command("phrases trains journeys.txt journeys.txt")
       == refusal(2, "the file journeys.txt is named twice")
@@ -542,24 +528,6 @@ test "files are read just if none is named twice, in any order" (seed: u64) with
       expect repeated.any(name => run == refusal(2, "the file {name} is named twice"))
     }
   })
-}
-
-const bern_to_brig = """
-  platform Bern, 1
-    |<-----A------|------B------|------C------|------D------>|
-  platform Spiez, 3
-    |<-----A------|------B------|------C------|------D------>|
-  platform Brig, 7
-    |<-----A------|------B------|------C------|
-  platform Thun, 2
-    |<-----A------|------B------|------C------|
-  """
-
-// Runs a day's trains on those platforms.
-fn on_day(day: Str, options: Str = "", platforms: Str = bern_to_brig) -> CommandResult {
-  write_file("net.txt", platforms)
-  write_file("day.txt", day)
-  run_command("phrases net.txt day.txt -l en {options}")
 }
 
 const dividing = """
@@ -903,16 +871,9 @@ test "a train can't run through another to the far end of the platform" with sce
   })
 }
 
-const five_sectors = """
-  platform Bern, 1
-    |<-----A------|------B------|------C------|------D------|------E------>|
-  platform Spiez, 3
-    |<-----A------|------B------|------C------|------D------|------E------>|
-  platform Brig, 7
-    |<-----A------|------B------|------C------|------D------|------E------|
-  platform Thun, 2
-    |<-----A------|------B------|------C------|------D------|------E------|
-  """
+// Locos make a train too long for the usual platforms.
+const lengthened: Text = draw_platforms(["Bern, 1", "Spiez, 3"], [13; 5], is_two_way: true)
+  + draw_platforms(["Brig, 7", "Thun, 2"], [13; 5])
 
 test "a train with a Loco at each end reverses, and each keeps its length" with scenarios {
   day = """
@@ -926,7 +887,7 @@ test "a train with a Loco at each end reverses, and each keeps its length" with 
       stop Brig, 7
     """
   with_tool(() => {
-    expect on_day(day, "", five_sectors) == printed([
+    expect on_day(day, "", lengthened) == printed([
       `IC 1 at Bern, platform 1`,
       "",
       `  |<-----A------|------B------|------C------|------D------|------E------>|`,
@@ -978,7 +939,7 @@ test "two trains that each have a Loco can join" with scenarios {
       stop Bern, 1 > at 10:05
     """
   with_tool(() => {
-    expect on_day(day, "--from 9:30", five_sectors) == printed([
+    expect on_day(day, "--from 9:30", lengthened) == printed([
       `RE 2 at Spiez, platform 3`,
       `  Departs 09:38`,
       "",
@@ -1012,7 +973,7 @@ test "a train may have any number of Locos" with scenarios {
       stop Brig, 7
     """
   with_tool(() => {
-    expect on_day(day, "-s Bern", five_sectors) == printed([
+    expect on_day(day, "-s Bern", lengthened) == printed([
       `RE 1 at Bern, platform 1`,
       "",
       `  |<-----A------|------B------|------C------|------D------|------E------>|`,
@@ -1041,7 +1002,7 @@ test "a train with two Locos divides" with scenarios {
       stop Thun, 2
     """
   with_tool(() => {
-    expect on_day(day, "-s Spiez", five_sectors) == printed([
+    expect on_day(day, "-s Spiez", lengthened) == printed([
       `RE 1 at Spiez, platform 3`,
       "",
       `  |<-----A------|------B------|------C------|------D------|------E------>|`,
@@ -1074,7 +1035,7 @@ test "any vehicles with no offer may share a name" with scenarios {
       stop Brig, 7
     """
   with_tool(() => {
-    expect on_day(day, "-s Bern", five_sectors) == printed([
+    expect on_day(day, "-s Bern", lengthened) == printed([
       `IC 8 at Bern, platform 1`,
       "",
       `  |<-----A------|------B------|------C------|------D------|------E------>|`,
@@ -1098,7 +1059,7 @@ test "a drawing can't give a passenger coach's number to a vehicle with no offer
       stop Brig, 7
     """
   with_tool(() => {
-    expect on_day(day, "", five_sectors) == refusal(1, "day.txt:2: there are two coaches 11")
+    expect on_day(day, "", lengthened) == refusal(1, "day.txt:2: there are two coaches 11")
   })
 }
 
@@ -1120,7 +1081,7 @@ test "nor can a join" with scenarios {
       stop Bern, 1 <
     """
   with_tool(() => {
-    expect on_day(day, "", five_sectors) == refusal(1, "day.txt:13: both trains have a coach 11")
+    expect on_day(day, "", lengthened) == refusal(1, "day.txt:13: both trains have a coach 11")
   })
 }
 
@@ -1148,7 +1109,7 @@ test "a drawn train whose first stop is a join needs only its own columns" with 
       stop Thun, 2 at 6:30
     """
   with_tool(() => {
-    expect on_day(day, "-s Bern", five_sectors) == printed([
+    expect on_day(day, "-s Bern", lengthened) == printed([
       `S 1 at Bern, platform 1`,
       `  Departs 06:10`,
       "",
@@ -1172,12 +1133,6 @@ test "a drawn train whose first stop is a join needs only its own columns" with 
   })
 }
 
-fn three_sectors(stations: [Str]) -> Text {
-  stations
-    .map(station => "platform {station}, 1\n  |<-----A------|------B------|----C----|\n")
-    .join("")
-}
-
 test "on a round trip, I'm sent only to a coach that lets me off on the way out" with scenarios {
   day = """
     platform Mülenen, 1
@@ -1195,7 +1150,7 @@ test "on a round trip, I'm sent only to a coach that lets me off on the way out"
       stop Bern, 1 at 18:30
     """
   with_tool(() => {
-    expect on_day(day, "", three_sectors(["Bern", "Brig"])) == printed([
+    expect on_day(day, "", draw_platforms(["Bern, 1", "Brig, 1"])) == printed([
       `R 1 at Bern, platform 1`,
       `  Departs 08:00`,
       "",
@@ -1278,7 +1233,7 @@ test "a bracket goes by the next call at its station, whichever platform that's 
       stop Thun, 2
     """
   with_tool(() => {
-    expect on_day(day, "", three_sectors(["Bern", "Spiez"])) == printed([
+    expect on_day(day, "", draw_platforms(["Bern, 1", "Spiez, 1"])) == printed([
       `R 2 at Bern, platform 1`,
       "",
       `  |<-----A------|------B------|----C----|`,
@@ -1332,10 +1287,11 @@ test "a comment that would hide a reversal is refused" with scenarios {
       stop Spiez, 1
     """
   with_tool(() => {
-    expect on_day(three_sectors(["Olten", "Bern", "Spiez"]) + day, "-s Spiez", "") == refusal(
-      1,
-      "day.txt:13: more text follows U+000D in this comment, so end it with a line feed",
-    )
+    expect on_day(draw_platforms(["Olten, 1", "Bern, 1", "Spiez, 1"]) + day, "-s Spiez", "")
+      == refusal(
+        1,
+        "day.txt:13: more text follows U+000D in this comment, so end it with a line feed",
+      )
   })
 }
 
@@ -1358,7 +1314,11 @@ test "an abbreviation can't be another station's translated name" with scenarios
       stop Berneck Dorf, 1
     """
   with_tool(() => {
-    expect on_day(day, each("", "-l fr -s Olten"), three_sectors(["Olten", "Bern", "Berneck Dorf"]))
+    expect on_day(
+      day,
+      each("", "-l fr -s Olten"),
+      draw_platforms(["Olten, 1", "Bern, 1", "Berneck Dorf, 1"]),
+    )
       == refusal(
         1,
         "phrases:18: in language fr, Berne is the name of Bern, so it can't stand for Berneck Dorf",
@@ -1387,8 +1347,9 @@ fn with_german(lines: [Str]) -> Text {
 test "two stations can't share a name, even in a language that isn't chosen" with scenarios {
   with_tool(() => {
     write_file("phrases", with_german(["station Fribourg = Freiburg"]))
-    expect on_day(two_towns, "-s Olten", three_sectors(["Olten", "Bern", "Fribourg", "Freiburg"]))
-      == refusal(1, "phrases:3: in language de, Fribourg and Freiburg are both called Freiburg")
+    expect on_day(two_towns, "-s Olten", draw_platforms([
+      "Olten, 1", "Bern, 1", "Fribourg, 1", "Freiburg, 1",
+    ])) == refusal(1, "phrases:3: in language de, Fribourg and Freiburg are both called Freiburg")
   })
 }
 
@@ -1400,7 +1361,7 @@ test "names that only seem to clash are accepted" with scenarios {
     "station Berne = Bern",  // Berne has no platform.
   ])
   day = "# Two towns,\tand two names.\nabbreviation Genf = Genève\n"
-    + three_sectors(["Genève", "Olten", "Bern", "Fribourg", "Freiburg"])
+    + draw_platforms(["Genève, 1", "Olten, 1", "Bern, 1", "Fribourg, 1", "Freiburg, 1"])
     + two_towns
   with_tool(() => {
     expect run_command("-l de -s Olten", input: german + day.replace("\n", "\r\n")) == printed([
@@ -1461,7 +1422,7 @@ test "names are refused just if one could mean two stations in some language" (s
     }
   }
 
-  text += three_sectors(["N 0", "N 1", "N 2"]) + "train P\n <[1]\njourney P\n stop N 0, 1"
+  text += draw_platforms(["N 0, 1", "N 1, 1", "N 2, 1"]) + "train P\n <[1]\njourney P\n stop N 0, 1"
   with_tool(() => {
     run = run_command(["", "-l en", "-l fr -s 'N 0'"][rng.below(3)], input: text)
     if clashes.is_empty() {
@@ -1489,7 +1450,7 @@ const short_at_spiez = """
   """
 
 test "a train's notices include those of the portions that are split from it" with scenarios {
-  platforms = three_sectors(["Bern", "Brig", "Zweisimmen"])
+  platforms = draw_platforms(["Bern, 1", "Brig, 1", "Zweisimmen, 1"])
   with_tool(() => {
     expect on_day(short_at_spiez, "-t 'RE 1'", platforms) == printed([
       `RE 1 at Bern, platform 1`,
@@ -1540,7 +1501,7 @@ test "a train's notices include those of the portions that are split from it" wi
 test "-s and -t can be repeated" with scenarios {
   options = "-s Zweisimmen -s Spiez -t 'R 11' -t 'RE 1'"
   with_tool(() => {
-    expect on_day(short_at_spiez, options, three_sectors(["Bern", "Brig", "Zweisimmen"]))
+    expect on_day(short_at_spiez, options, draw_platforms(["Bern, 1", "Brig, 1", "Zweisimmen, 1"]))
       == printed([
         `RE 1 at Spiez, platform 1`,
         "",
@@ -1569,7 +1530,7 @@ test "-s and -t can be repeated" with scenarios {
         "",
         `  This train ends here. Do not board.`,
       ])
-    expect titles("phrases trains -l en -s Bern -s Spiez")
+    expect titles(run_command("phrases trains -l en -s Bern -s Spiez"))
       == ["RE 1 at Bern, platform 6", "RE 1 at Spiez, platform 3", "R 11 at Spiez, platform 3"]
   })
 }
@@ -1585,11 +1546,11 @@ test "any one of the names that has no notice is refused" with scenarios {
       expect run_command("phrases trains {options}") == refusal(2, message)
     }
 
-    expect in_english(joining, "-t 'R 12' -t 'RE 2' -s Bern") == refusal(
+    expect on_day(joining, "-t 'R 12' -t 'RE 2' -s Bern", network: "") == refusal(
       2,
       "no train R 12 stops at Bern under that name, which it loses in a join at Spiez",
     )
-    expect in_english(joining, "-t S1 -t 'R 12' -s Bern") == refusal(
+    expect on_day(joining, "-t S1 -t 'R 12' -s Bern", network: "") == refusal(
       2,
       "no train S1 or R 12 stops at Bern under that name, which R 12 loses in a join at Spiez",
     )
@@ -1597,9 +1558,11 @@ test "any one of the names that has no notice is refused" with scenarios {
 }
 
 // These trains divide, join and run past midnight, and aren't written in the order of their times.
-// Each one's name begins with R, and so does each notice.
+const busy_day: Text = [late_night, coupling, dividing].join("\n")
+
+// Each train's name begins with R, and so does each notice.
 fn notices_on_busy_day(options: Str) -> List<Text> {
-  output = on_day([late_night, coupling, dividing].join("\n"), options).stdout
+  output = on_day(busy_day, options).stdout
   if output.is_empty() { return [] }
   output.split_text("\nR").map(notice => Text(notice.trim_prefix("R")))
 }
@@ -1636,7 +1599,7 @@ test "several names choose what any pair of them does, if each has a notice" (se
       expect notices_on_busy_day(options)
         == notices_on_busy_day(period).filter(notice => chosen.has(notice))
     } else {
-      run = run_command("phrases net.txt day.txt {options}")
+      run = on_day(busy_day, options)
       expect (run.exit_code, run.stdout) == (2, "")
       for option in lacking {
         expect run.stderr.contains(option.split('\'').get(1) else "no train")
