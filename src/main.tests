@@ -1,14 +1,12 @@
-// These tests run the real main on a simulated machine.
+// Tests how the command reads its files and ends. The `pub` helpers run the real main on a
+// simulated machine, for the tests of other subjects too.
 import random { Rng }
 import unicode
 import server/scenarios { CommandResult, run_command, start_command, write_file }
-import ./clock
 import ./helpers { draw_platforms, phrases, read_timetable }
+import ./samples { bern_to_brig, coupling, dividing, joining, late_night, loetschberg }
 
-const loetschberg: Str = embed "../examples/loetschberg.txt"
-const joining: Str = embed "../examples/joining.txt"
-
-fn with_tool(scene: fn()) {
+pub fn with_tool(scene: fn()) {
   scenarios.run(
     main,
     autostart: false,
@@ -17,23 +15,20 @@ fn with_tool(scene: fn()) {
   )
 }
 
-const bern_to_brig: Text = draw_platforms(["Bern, 1", "Spiez, 3"], [13; 4], is_two_way: true)
-  + draw_platforms(["Brig, 7", "Thun, 2"], [13; 3])
-
 // Prints a day's notices in English.
-fn on_day(day: Str, options: Str = "", network: Str = bern_to_brig) -> CommandResult {
+pub fn on_day(day: Str, options: Str = "", network: Str = bern_to_brig) -> CommandResult {
   write_file("net.txt", network)
   write_file("day.txt", day)
   run_command("phrases net.txt day.txt -l en {options}")
 }
 
-fn titles(run: CommandResult) -> List<Text> {
+pub fn titles(run: CommandResult) -> List<Text> {
   run.stdout.lines().filter(line => not line.is_empty() and line[0] != ' ').map(line => Text(line))
 }
 
-fn printed(lines: [Str]) -> CommandResult { CommandResult { stdout: "{lines.join("\n")}\n" } }
+pub fn printed(lines: [Str]) -> CommandResult { CommandResult { stdout: "{lines.join("\n")}\n" } }
 
-fn refusal(exit_code: u8, message: Str) -> CommandResult {
+pub fn refusal(exit_code: u8, message: Str) -> CommandResult {
   CommandResult { exit_code, stderr: "coachstop: {message}\n" }
 }
 
@@ -44,28 +39,6 @@ test "every call is printed in every language" with scenarios {
     expect all[6..9]
       == ["R 11 in Zweisimmen, Gleis 4", "RE 1 à Olten, voie 11", "RE 1 à Berne, voie 6"]
     expect run_command("", input: loetschberg + phrases) == run_command("phrases trains")
-  })
-}
-
-test "options choose the languages, the station and the train" with scenarios {
-  with_tool(() => {
-    expect titles(run_command("phrases trains -l en -s Spiez"))
-      == ["RE 1 at Spiez, platform 3", "R 11 at Spiez, platform 3"]
-    expect titles(run_command("phrases trains -l it -l de -s Spiez -t 'R 11'"))
-      == ["R 11 a Spiez, binario 3", "R 11 in Spiez, Gleis 3"]
-    expect titles(run_command("phrases trains -l en -s Mu\u{308}lenen"))
-      == ["RE 1 at Mülenen, platform 1"]
-  })
-}
-
-test "an option that matches nothing is refused" with scenarios {
-  with_tool(() => {
-    expect run_command("phrases trains -l rm")
-      == refusal(2, "there's no language rm, only de, fr, it, en")
-    expect run_command("phrases trains -s Chur") == refusal(2, "no train stops at Chur")
-    expect run_command("phrases trains -t S1") == refusal(2, "no train S1 stops anywhere")
-    expect run_command("phrases trains -t 'R 11' -s Brig")
-      == refusal(2, "no train R 11 stops at Brig")
   })
 }
 
@@ -91,11 +64,19 @@ test "a reader that goes away ends the tool with 141" with scenarios {
 // The characters that mean something in a drawing, a journey or a phrase.
 const slips = "[]<>|\\/:'.,=\{}_- \n1Aü"
 
-test "a slip of the hand gives notices or names a line" (position: u16, key: u8, removed: u8) {
+test "a slip of the hand in a timetable without times gives notices or names a line" (
+  position: u16,
+  key: u8,
+  removed: u8,
+) {
   try_slip(loetschberg + phrases, position, key, removed)
 }
 
-test "so does a slip in a timetable with times" (position: u16, key: u8, removed: u8) {
+test "a slip of the hand in a timetable with times gives notices or names a line" (
+  position: u16,
+  key: u8,
+  removed: u8,
+) {
   english = phrases.split_text("\n\n")[4]
   try_slip("{each(dividing, coupling)}\n{bern_to_brig}\n{english}", position, key, removed)
 }
@@ -388,106 +369,6 @@ test "notices are printed just if each cut label fits one station" (seed: u64) w
   })
 }
 
-test "a train is found at the stop where it joins another" with scenarios {
-  with_tool(() => {
-    expect on_day(joining, "-t 'R 12' -s Spiez", network: "") == printed([
-      `RE 2 at Spiez, platform 2`,
-      "",
-      `  |-<---A------|------B------|------C------|------D---->-|`,
-      `    <[Loco][: 11 1st :][: 12 2nd bike :][: 21 2nd :]`,
-      `           \________________ Bern _________________/`,
-      "",
-      `  To Bern`,
-      `    1st class: sectors A and B (coach 11)`,
-      `    2nd class: sectors B, C and D (coaches 12 and 21)`,
-      `    Bicycles: sectors B and C (coach 12)`,
-    ])
-  })
-}
-
-test "a standing train that's renamed is found in the portion with its vehicles" with scenarios {
-  regrouped = joining.replace("join RE 2", "join RE 2 as IC 9\n  split 21 as S 1")
-    + "journey S 1\n  stop Bern, 8"
-  with_tool(() => {
-    expect on_day(regrouped, "-t 'RE 2'", network: "") == printed([
-      `RE 2 at Brig, platform 7`,
-      "",
-      `  |-<---A------|------B------|------C------|`,
-      `    <[Loco][: 11 1st :][: 12 2nd bike :]`,
-      `           \__________ Bern ___________/`,
-      "",
-      `  To Spiez and Bern`,
-      `    1st class: sectors A and B (coach 11)`,
-      `    2nd class: sectors B and C (coach 12)`,
-      `    Bicycles: sectors B and C (coach 12)`,
-      "",
-      `IC 9 at Spiez, platform 2`,
-      "",
-      `  |-<---A------|------B------|------C------|------D---->-|`,
-      `    <[Loco][: 11 1st :][: 12 2nd bike :]`,
-      `           \__________ Bern ___________/`,
-      "",
-      `  To Bern`,
-      `    1st class: sectors A and B (coach 11)`,
-      `    2nd class: sectors B and C (coach 12)`,
-      `    Bicycles: sectors B and C (coach 12)`,
-    ])
-  })
-}
-
-test "a train isn't found by another Loco from the same drawing" with scenarios {
-  day = """
-    train L 1
-      <[Loco][Loco]
-    journey L 1
-      stop Bern, 1 <
-      split Loco > as L 2
-      stop Spiez, 3 <
-    journey L 2
-      stop Spiez, 3 <
-      join L 1 as L 3
-      split Loco > as L 4
-    """
-  with_tool(() => {
-    for (train, shown) in [("L 1", "L 3"), ("L 2", "L 4")] {
-      expect titles(on_day(day, "-s Spiez -t '{train}'")) == ["{shown} at Spiez, platform 3"]
-    }
-  })
-}
-
-test "a train's vehicles are followed through more joins and splits at that stop" with scenarios {
-  regrouped = joining.replace("  stop Bern, 8", "") + """
-    train S 3
-      <[Van]
-    journey S 3
-      stop Spiez, 2 <
-      join RE 2 as IC 9
-      split Loco as L
-      split Van 21 as S 1
-      stop Bern, 8
-      stop Spiez, 2 <
-    journey S 1
-      stop Bern, 8
-    """
-  with_tool(() => {
-    for (train, shown) in [("R 12", "S 1"), ("S 3", "S 1"), ("RE 2", "IC 9, S 1, L")] {
-      names = titles(on_day(regrouped, "-s Spiez -t '{train}'", network: ""))
-        .map(title => title.replace(" at Spiez, platform 2", ""))
-      expect names.join(", ") == shown
-    }
-  })
-}
-
-test "a stop after a join is found only under the new name, but isn't denied" with scenarios {
-  with_tool(() => {
-    expect on_day(joining, "-t 'RE 2' -s Bern", network: "").stdout.starts_with("RE 2 at Bern")
-    expect on_day(joining, "-t 'R 12' -s Bern", network: "") == refusal(
-      2,
-      "no train R 12 stops at Bern under that name, which it loses in a join at Spiez",
-    )
-  })
-}
-
 test "a file of journeys that's named twice is refused" with scenarios {
   r5 = """
     train R 5
@@ -529,23 +410,6 @@ test "files are read just if none is named twice, in any order" (seed: u64) with
     }
   })
 }
-
-const dividing = """
-  train RE 1
-    <[: 11 1st :][: 12 2nd :][: 21 2nd bike :]
-     \\_________ Brig _______/\\_____ Thun ____/
-  journey RE 1
-    stop Bern, 1 < at 9:55
-    leave 10:02
-    stop Spiez, 3 < at 10:32
-    split 21 as R 11
-    leave 10:38
-    stop Brig, 7 at 11:40
-  journey R 11
-    reverse
-    leave 10:35
-    stop Thun, 2 at 10:45
-  """
 
 test "each notice has its time, and they come in that order" with scenarios {
   with_tool(() => {
@@ -611,35 +475,6 @@ test "each notice has its time, and they come in that order" with scenarios {
   })
 }
 
-const late_night = """
-  train R 3
-    <[: 31 2nd :]
-     \\__ Brig __/
-  train R 5
-    <[: 51 2nd :]
-     \\__ Brig __/
-  train R 7
-    <[: 71 2nd :]
-     \\__ Bern __/
-  train R 9
-    <[: 91 2nd :]
-     \\__ Thun __/
-  journey R 3
-    stop Bern, 1 < at 23:40
-    stop Thun, 2 at 24:10
-    stop Brig, 7 at 25:05
-  journey R 5
-    stop Thun, 2 at 23:45
-    leave 23:50
-    stop Brig, 7 at 24:45
-  journey R 7
-    stop Thun, 2 at 9:05
-    stop Bern, 1 > at 9:25
-  journey R 9
-    stop Brig, 7 at 22:50
-    stop Thun, 2 at 23:44
-  """
-
 test "a notice after midnight comes last, and shows the time on the clock" with scenarios {
   with_tool(() => {
     expect on_day(late_night, "-s Thun") == printed([
@@ -702,50 +537,6 @@ test "every language needs the phrases for times, but only if there are times" w
   })
 }
 
-const coupling = """
-  train RE 2
-    <[: 11 2nd :]
-     \\__ Bern __/
-  train R 12
-    <[: 21 2nd :]
-     \\__ Bern __/
-  journey RE 2
-    stop Brig, 7 at 13:20
-    stop Spiez, 3 < at 14:20
-  journey R 12
-    stop Thun, 2 at 14:05
-    leave 14:10
-    stop Spiez, 3 < at 14:24
-    join RE 2
-    stop Bern, 1 < at 14:54
-  """
-
-test "a period includes its ends, and the advice goes on past it" with scenarios {
-  with_tool(() => {
-    expect on_day(coupling, "--from 14:10 --until 14:24") == printed([
-      `R 12 at Thun, platform 2`,
-      `  Departs 14:10`,
-      "",
-      `  |<-----A------|------B------|------C------|`,
-      `   <[: 21 2nd :]`,
-      `    \__ Bern __/`,
-      "",
-      `  To Spiez and Bern`,
-      `    2nd class: sector A (coach 21)`,
-      "",
-      `RE 2 at Spiez, platform 3`,
-      `  Departs 14:24`,
-      "",
-      `  |<-----A------|------B------|------C------|------D------>|`,
-      `   <[: 11 2nd :][: 21 2nd :]`,
-      `    \________ Bern ________/`,
-      "",
-      `  To Bern`,
-      `    2nd class: sectors A and B (coaches 11 and 21)`,
-    ])
-  })
-}
-
 test "a train can't join one that isn't there yet" with scenarios {
   with_tool(() => {
     expect on_day(coupling.replace("14:24", "14:19"))
@@ -801,42 +592,6 @@ test "notices with the same time keep the order of the journeys" with scenarios 
       "",
       `  This train ends here. Do not board.`,
     ])
-  })
-}
-
-fn times_on(day: Str, options: Str) -> Text {
-  lines = on_day(day, options).stdout.lines()
-  lines
-    .filter(line => line.starts_with("  Departs") or line.starts_with("  Arrives"))
-    .map(line => line.last_bytes(5))
-    .join(" ")
-}
-
-test "a period goes by the time on a notice, and works with the other options" with scenarios {
-  with_tool(() => {
-    expect times_on(late_night, "--from 24:00") == "00:10 00:45 01:05"
-    expect times_on(late_night, "--until 23:49 -s Thun") == "09:05 23:44"
-    expect times_on(late_night, "--from 23:46 -t 'R 5'") == "23:50 00:45"
-    expect times_on(coupling, "--from 14:11 -t 'R 12'") == "14:24"
-    expect times_on(dividing, "-l en --from 10:33 --until 10:38") == "10:35 10:38 10:35 10:38"
-  })
-}
-
-test "a period that can't be used is refused, with the reason" with scenarios {
-  with_tool(() => {
-    expect on_day(dividing, "--from 9")
-      == refusal(2, "--from '9' isn't a time: {clock.how_to_write}")
-    expect on_day(dividing, "--until 48:00")
-      == refusal(2, "--until '48:00' isn't a time: {clock.how_to_write}")
-    expect run_command("phrases trains {each("--from 0:00", "--until 47:59")}")
-      == refusal(2, "--from and --until need times, and the input has none")
-    expect on_day(late_night, "--until 0:30")
-      == refusal(2, "the period until 00:30 leaves no notice")
-    expect on_day(dividing, "--from 11:00 --until 10:00")
-      == refusal(2, "the period from 11:00 until 10:00 leaves no notice")
-    expect on_day(dividing, "-t 'RE 1' -s Bern --from 10:03")
-      == refusal(2, "the period from 10:03 leaves no notice")
-    expect on_day(dividing, "-s Chur --from 10:03") == refusal(2, "no train stops at Chur")
   })
 }
 
@@ -1430,180 +1185,6 @@ test "names are refused just if one could mean two stations in some language" (s
     } else {
       expect (run.exit_code, run.stdout) == (1, "")
       expect clashes.any(mentions => mentions.all(mention => run.stderr.contains(mention)))
-    }
-  })
-}
-
-const short_at_spiez = """
-  platform Spiez, 1
-    |<-----A------|---B--|
-  train RE 1
-    <[: 11 2nd :][: 21 2nd :]
-     \\__ Brig __/\\Zweisimmen/
-  journey RE 1
-    stop Bern, 1
-    stop Spiez, 1
-    split 21 as R 11
-    stop Brig, 1
-  journey R 11
-    stop Zweisimmen, 1
-  """
-
-test "a train's notices include those of the portions that are split from it" with scenarios {
-  platforms = draw_platforms(["Bern, 1", "Brig, 1", "Zweisimmen, 1"])
-  with_tool(() => {
-    expect on_day(short_at_spiez, "-t 'RE 1'", platforms) == printed([
-      `RE 1 at Bern, platform 1`,
-      "",
-      `  |<-----A------|------B------|----C----|`,
-      `   <[: 11 2nd :][: 21 2nd :]`,
-      `    \__ Brig __/\Zweisimmen/`,
-      "",
-      `  To Spiez`,
-      `    2nd class: sectors A and B (coaches 11 and 21)`,
-      `  To Brig`,
-      `    2nd class: sector A (coach 11)`,
-      `  To Zweisimmen`,
-      `    2nd class: sector B (coach 21)`,
-      "",
-      `RE 1 at Spiez, platform 1`,
-      "",
-      `  |<-----A------|---B--|`,
-      `   <[: 11 2nd :]`,
-      `    \__ Brig __/`,
-      "",
-      `  To Brig`,
-      `    2nd class: sector A (coach 11)`,
-      "",
-      `R 11 at Spiez, platform 1`,
-      "",
-      `  |<-----A------|---B--|`,
-      `               <[: 21 2nd !]`,
-      `                \Zweisimmen/`,
-      "",
-      `  To Zweisimmen`,
-      `    2nd class: sector B (coach 21)`,
-      "",
-      `  ! Coach 21: door 2 (from the front) stops beyond the platform.`,
-      "",
-      `RE 1 at Brig, platform 1`,
-      "",
-      `  |<-----A------|------B------|----C----|`,
-      `   <[: 11 2nd :]`,
-      "",
-      `  This train ends here. Do not board.`,
-    ])
-    expect on_day(short_at_spiez, "-t 'RE 1' -s Zweisimmen", platforms)
-      == refusal(2, "no train RE 1 stops at Zweisimmen")
-  })
-}
-
-test "-s and -t can be repeated" with scenarios {
-  options = "-s Zweisimmen -s Spiez -t 'R 11' -t 'RE 1'"
-  with_tool(() => {
-    expect on_day(short_at_spiez, options, draw_platforms(["Bern, 1", "Brig, 1", "Zweisimmen, 1"]))
-      == printed([
-        `RE 1 at Spiez, platform 1`,
-        "",
-        `  |<-----A------|---B--|`,
-        `   <[: 11 2nd :]`,
-        `    \__ Brig __/`,
-        "",
-        `  To Brig`,
-        `    2nd class: sector A (coach 11)`,
-        "",
-        `R 11 at Spiez, platform 1`,
-        "",
-        `  |<-----A------|---B--|`,
-        `               <[: 21 2nd !]`,
-        `                \Zweisimmen/`,
-        "",
-        `  To Zweisimmen`,
-        `    2nd class: sector B (coach 21)`,
-        "",
-        `  ! Coach 21: door 2 (from the front) stops beyond the platform.`,
-        "",
-        `R 11 at Zweisimmen, platform 1`,
-        "",
-        `  |<-----A------|------B------|----C----|`,
-        `   <[: 21 2nd :]`,
-        "",
-        `  This train ends here. Do not board.`,
-      ])
-    expect titles(run_command("phrases trains -l en -s Bern -s Spiez"))
-      == ["RE 1 at Bern, platform 6", "RE 1 at Spiez, platform 3", "R 11 at Spiez, platform 3"]
-  })
-}
-
-test "any one of the names that has no notice is refused" with scenarios {
-  with_tool(() => {
-    for (options, message) in [
-      ("-s Chur -s Bern", "no train stops at Chur"),
-      ("-t S1 -t 'RE 1' -t S2", "no train S1 or S2 stops anywhere"),
-      ("-t 'R 11' -t 'RE 1' -s Bern -s Brig", "no train R 11 stops at Bern or Brig"),
-      ("-s Chur -s Spiez -t 'RE 1' -t 'R 11'", "no train RE 1 or R 11 stops at Chur"),
-    ] {
-      expect run_command("phrases trains {options}") == refusal(2, message)
-    }
-
-    expect on_day(joining, "-t 'R 12' -t 'RE 2' -s Bern", network: "") == refusal(
-      2,
-      "no train R 12 stops at Bern under that name, which it loses in a join at Spiez",
-    )
-    expect on_day(joining, "-t S1 -t 'R 12' -s Bern", network: "") == refusal(
-      2,
-      "no train S1 or R 12 stops at Bern under that name, which R 12 loses in a join at Spiez",
-    )
-  })
-}
-
-// These trains divide, join and run past midnight, and aren't written in the order of their times.
-const busy_day: Text = [late_night, coupling, dividing].join("\n")
-
-// Each train's name begins with R, and so does each notice.
-fn notices_on_busy_day(options: Str) -> List<Text> {
-  output = on_day(busy_day, options).stdout
-  if output.is_empty() { return [] }
-  output.split_text("\nR").map(notice => Text(notice.trim_prefix("R")))
-}
-
-// Leaving an option out is like giving it once, with a name that every notice has.
-fn random_options(edit rng: Rng, option: Str, names: [Str]) -> List<Text> {
-  given = List.filled_by(rng.below(4), _ => "{option} '{names[rng.below(names.size)]}'")
-  if given.is_empty() { [""] } else { given }
-}
-
-test "several names choose what any pair of them does, if each has a notice" (seed: u64)
-    with scenarios {
-  var rng = random.new(seed)
-  stations = random_options(edit rng, "-s", ["Bern", "Spiez", "Thun", "Brig", "Chur"])
-  trains = random_options(edit rng, "-t", ["RE 1", "R 11", "RE 2", "R 12", "R 3", "R 7", "S 9"])
-  period = ["", "", "--from 10:36", "--until 14:10"][rng.below(4)]
-  var given = stations + trains
-  rng.shuffle(edit given)
-
-  with_tool(() => {
-    var chosen = Set<Text>(), lacking = copy given
-    for station in stations {
-      for train in trains {
-        found = notices_on_busy_day("{station} {train}")
-        chosen.extend(found)
-        if not found.is_empty() {
-          lacking.retain(option => option != station and option != train)
-        }
-      }
-    }
-
-    options = "{given.join(" ")} {period}"
-    if lacking.is_empty() {
-      expect notices_on_busy_day(options)
-        == notices_on_busy_day(period).filter(notice => chosen.has(notice))
-    } else {
-      run = on_day(busy_day, options)
-      expect (run.exit_code, run.stdout) == (2, "")
-      for option in lacking {
-        expect run.stderr.contains(option.split('\'').get(1) else "no train")
-      }
     }
   })
 }
