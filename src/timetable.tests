@@ -14,9 +14,9 @@ const network = """
     <[1][2][3]
   """
 
-fn with_network(shorthand: Str) -> Timetable { read_timetable(longhand(shorthand), network) }
+pub fn with_network(shorthand: Str) -> Timetable { read_timetable(longhand(shorthand), network) }
 
-fn calls_of(text: Str) -> List<Text> {
+pub fn calls_of(text: Str) -> List<Text> {
   with_network(text).routes.calls.map(call => {
     numbers = call.train.coaches.map(coach => coach.id.number).join("")
     ending = if call.departs { "" } else { " ends" }
@@ -124,13 +124,6 @@ test "a faulty or repeated heading is refused" {
     == "f:1: expected one line, as in 'abbreviation IO = Interlaken Ost'"
   expect mistake_of(() => with_network(each("stop X, 1", "train")))
     .starts_with("f:1: expected an indented line, or a name after one of: platform, train, journey")
-}
-
-test "an abbreviation can't be the name of another station" {
-  journey = "\njourney P; stop X, 1"
-  expect mistake_of(() => with_network("abbreviation X = Z{journey}"))
-    == "f:1: X is a station, so it can't stand for Z"
-  expect calls_of("abbreviation X = X{journey}") == ["P X 2:123< ends"]
 }
 
 // Coach 2 is above just one column of its bracket, so the brackets can't move unnoticed.
