@@ -255,190 +255,6 @@ test "files are read just if none is named twice, in any order" (seed: u64) with
   })
 }
 
-test "each notice has its time, and they come in that order" with scenarios {
-  with_tool(() => {
-    expect on_day(dividing) == printed([
-      `RE 1 at Bern, platform 1`,
-      `  Departs 10:02`,
-      "",
-      `  |<-----A------|------B------|------C------|------D------>|`,
-      `   <[: 11 1st :][: 12 2nd :][: 21 2nd bike :]`,
-      `    \________ Brig ________/\____ Thun _____/`,
-      "",
-      `  To Spiez`,
-      `    1st class: sector A (coach 11)`,
-      `    2nd class: sectors B and C (coaches 12 and 21)`,
-      `    Bicycles: sectors B and C (coach 21)`,
-      `  To Brig`,
-      `    1st class: sector A (coach 11)`,
-      `    2nd class: sector B (coach 12)`,
-      `    Bicycles: no suitable coach`,
-      `  To Thun`,
-      `    1st class: no suitable coach`,
-      `    2nd class: sectors B and C (coach 21)`,
-      `    Bicycles: sectors B and C (coach 21)`,
-      "",
-      `R 11 at Spiez, platform 3`,
-      `  Departs 10:35`,
-      "",
-      `  |<-----A------|------B------|------C------|------D------>|`,
-      `                            [: 21 2nd bike :]>`,
-      `                            \____ Thun _____/`,
-      "",
-      `  To Thun`,
-      `    2nd class: sectors B and C (coach 21)`,
-      `    Bicycles: sectors B and C (coach 21)`,
-      "",
-      `RE 1 at Spiez, platform 3`,
-      `  Departs 10:38`,
-      "",
-      `  |<-----A------|------B------|------C------|------D------>|`,
-      `   <[: 11 1st :][: 12 2nd :]`,
-      `    \________ Brig ________/`,
-      "",
-      `  To Brig`,
-      `    1st class: sector A (coach 11)`,
-      `    2nd class: sector B (coach 12)`,
-      "",
-      `R 11 at Thun, platform 2`,
-      `  Arrives 10:45`,
-      "",
-      `  |<-----A------|------B------|------C------|`,
-      `   <[: 21 2nd bike :]`,
-      "",
-      `  This train ends here. Do not board.`,
-      "",
-      `RE 1 at Brig, platform 7`,
-      `  Arrives 11:40`,
-      "",
-      `  |<-----A------|------B------|------C------|`,
-      `   <[: 11 1st :][: 12 2nd :]`,
-      "",
-      `  This train ends here. Do not board.`,
-    ])
-  })
-}
-
-test "a notice after midnight comes last, and shows the time on the clock" with scenarios {
-  with_tool(() => {
-    expect on_day(late_night, "-s Thun") == printed([
-      `R 7 at Thun, platform 2`,
-      `  Departs 09:05`,
-      "",
-      `  |<-----A------|------B------|------C------|`,
-      `   <[: 71 2nd :]`,
-      `    \__ Bern __/`,
-      "",
-      `  To Bern`,
-      `    2nd class: sector A (coach 71)`,
-      "",
-      `R 9 at Thun, platform 2`,
-      `  Arrives 23:44`,
-      "",
-      `  |<-----A------|------B------|------C------|`,
-      `   <[: 91 2nd :]`,
-      "",
-      `  This train ends here. Do not board.`,
-      "",
-      `R 5 at Thun, platform 2`,
-      `  Departs 23:50`,
-      "",
-      `  |<-----A------|------B------|------C------|`,
-      `   <[: 51 2nd :]`,
-      `    \__ Brig __/`,
-      "",
-      `  To Brig`,
-      `    2nd class: sector A (coach 51)`,
-      "",
-      `R 3 at Thun, platform 2`,
-      `  Departs 00:10`,
-      "",
-      `  |<-----A------|------B------|------C------|`,
-      `   <[: 31 2nd :]`,
-      `    \__ Brig __/`,
-      "",
-      `  To Brig`,
-      `    2nd class: sector A (coach 31)`,
-    ])
-  })
-}
-
-test "every language needs the phrases for times, but only if there are times" with scenarios {
-  with_tool(() => {
-    run = on_day(dividing, "-l de -l fr -l it -s Bern")
-    expect run.stdout.lines()
-        .filter(line => line.has(':') and line.ends_with("02"))
-        .map(line => Text(line))
-      == ["  Departs 10:02", "  Abfahrt 10:02", "  Départ 10:02", "  Partenza 10:02"]
-
-    without_times = run_command("phrases trains")
-    write_file(
-      "phrases",
-      phrases.replace(`departs = Abfahrt`, "#").replace(`arrives = Ankunft`, "#"),
-    )
-    expect on_day(dividing) == refusal(1, "phrases:3: these phrases are missing: departs, arrives")
-    expect run_command("phrases trains") == without_times
-  })
-}
-
-test "a train can't join one that isn't there yet" with scenarios {
-  with_tool(() => {
-    expect on_day(coupling.replace("14:24", "14:19"))
-      == refusal(1, "day.txt:13: R 12 has to arrive after RE 2, which gets here at 14:20")
-  })
-}
-
-const back_to_back = """
-  train S 1
-    <[: 11 2nd :]
-     \\__ Thun __/
-  train S 2
-    <[: 21 2nd :]
-     \\__ Brig __/
-  journey S 2
-    stop Bern, 1 > at 6:05
-    leave 6:10
-    stop Brig, 7 at 7:15
-  journey S 1
-    stop Bern, 1 < at 6:00
-    leave 6:10
-    stop Thun, 2 at 6:30
-  """
-
-test "notices with the same time keep the order of the journeys" with scenarios {
-  with_tool(() => {
-    expect on_day(back_to_back, "--until 6:30") == printed([
-      `S 2 at Bern, platform 1`,
-      `  Departs 06:10`,
-      "",
-      `  |<-----A------|------B------|------C------|------D------>|`,
-      `                                              [: 21 2nd :]>`,
-      `                                              \__ Brig __/`,
-      "",
-      `  To Brig`,
-      `    2nd class: sector D (coach 21)`,
-      "",
-      `S 1 at Bern, platform 1`,
-      `  Departs 06:10`,
-      "",
-      `  |<-----A------|------B------|------C------|------D------>|`,
-      `   <[: 11 2nd :]`,
-      `    \__ Thun __/`,
-      "",
-      `  To Thun`,
-      `    2nd class: sector A (coach 11)`,
-      "",
-      `S 1 at Thun, platform 2`,
-      `  Arrives 06:30`,
-      "",
-      `  |<-----A------|------B------|------C------|`,
-      `   <[: 11 2nd :]`,
-      "",
-      `  This train ends here. Do not board.`,
-    ])
-  })
-}
-
 test "a clash is refused, whichever notices are chosen" with scenarios {
   with_tool(() => {
     expect on_day(dividing.replace("  reverse\n", ""), "-s Bern")

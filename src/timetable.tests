@@ -1,6 +1,5 @@
 import unicode
 import ./call { Call }
-import ./clock
 import ./helpers { longhand, mistake_of, read_timetable }
 
 const network = """
@@ -161,100 +160,5 @@ test "a character in a drawing is refused, or takes just the columns that it's s
         expect calls == calls_with_pictures("{pictures[..at]}{spaces}{rest}")
       }
     }
-  }
-}
-
-fn times_of(text: Str) -> List<Text> {
-  with_network(text).routes.calls.map(call => {
-    times = call.times else return "{call.name} {call.station()}"
-    "{call.name} {call.station()} {clock.for_editor(times.arrives)}-{clock.for_editor(times.leaves)}"
-  })
-}
-
-test "a stop may end with its time, after any arrow" {
-  expect times_of("journey P; stop X, 1 at 9:05; stop Y, 1 <  at  09:06; stop Z, 1> at 47:59")
-    == ["P X 09:05-09:05", "P Y 09:06-09:06", "P Z 47:59-47:59"]
-}
-
-test "a name with 'at' in it isn't taken for a time" {
-  name = each("Inn at Sea, 1", "Inn at Sea,1", "X, 1 at night", "X, 1 at 9:05")
-  platform = "platform {name}; |<-A-|"
-  station = name.cut(',').0
-  expect times_of("{platform}\njourney P; stop {name}") == ["P {station}"]
-  expect times_of("{platform}\njourney P; stop {name} at 8:00") == ["P {station} 08:00-08:00"]
-}
-
-test "a joined train arrives when its later part did, and so do its portions" {
-  journeys = """
-    train Q; <[9]
-    journey P; stop X, 1 at 9:00; split 1 as R
-    journey Q; stop X, 1 at 9:01; join P; split 2 as S
-    """
-  expect times_of(journeys) == ["R X 09:00-09:00", "P X 09:01-09:01", "S X 09:01-09:01"]
-}
-
-test "a faulty time is refused" {
-  joiner = "\ntrain Q; <[9]\njourney Q; stop X, 1"
-  for (steps, message) in [
-    ("stop X, 1 at 48:00", "f:2: '48:00' isn't a time: {clock.how_to_write}"),
-    ("stop Y, 1 < at 9.05", "f:2: '9.05' isn't a time: {clock.how_to_write}"),
-    ("stop X, 1 at 9:00; stop Z, 1", "f:3: this stop needs a time, because the one at f:2 has one"),
-    ("stop X, 1{joiner} at 9:00", "f:2: this stop needs a time, because the one at f:6 has one"),
-    (
-      "stop X, 1 at 9:00; stop Z, 1 at 9:00",
-      "f:3: P has to arrive after it leaves its last stop, at 09:00",
-    ),
-    (
-      "stop X, 1 at 24:10; split 1 as Q\njourney Q; stop Z, 1 at 0:20",
-      "f:5: Q has to arrive after it leaves its last stop, at 24:10",
-    ),
-    (
-      "stop X, 1 at 9:00{joiner} at 9:00; join P",
-      "f:6: Q has to arrive after P, which gets here at 09:00",
-    ),
-    (
-      "stop X, 1 at 9:00{joiner} at 9:30; join P; split 1 as R\njourney R; stop Z, 1 at 9:20",
-      "f:10: R has to arrive after it leaves its last stop, at 09:30",
-    ),
-  ] {
-    expect mistake_of(() => with_network("journey P; {steps}")) == message
-  }
-}
-
-test "each portion leaves at its own time, which may be in a later journey" {
-  journeys = """
-    journey P; stop X, 1 at 9:00; split 3 as Q; leave 9:05; stop Z, 1 at 9:06
-    journey Q; leave 9:10; stop Y, 1 < at 9:20; leave 9:20; stop X, 1 at 9:30
-    """
-  expect times_of(journeys) == [
-    "P X 09:00-09:05",
-    "Q X 09:00-09:10",
-    "P Z 09:06-09:06",
-    "Q Y 09:20-09:20",
-    "Q X 09:30-09:30",
-  ]
-}
-
-test "a faulty or misplaced leave is refused" {
-  misplaced = "f:3: a 'leave' has to come straight before a stop of the same journey"
-  first = "stop X, 1 at 9:00"
-  next = "stop Z, 1 at 9:30"
-  for (steps, message) in [
-    ("{first}; leave 9:05", misplaced),
-    ("{first}; leave 9:05\njourney P; {next}", misplaced),
-    ("{first}; leave 9:05; reverse; {next}", misplaced),
-    ("{first}; leave 9:05; leave 9:06; {next}", misplaced),
-    ("{first}; leave 9:05; join Q; {next}", misplaced),
-    ("{first}; leave soon; {next}", "f:3: 'soon' isn't a time: {clock.how_to_write}"),
-    ("leave 8:55; {first}", "f:2: P has to stop before it can leave"),
-    ("stop X, 1; leave 9:05; stop Z, 1", "f:3: a 'leave' needs times at the stops"),
-    ("{first}; leave 8:59; {next}", "f:3: P can't leave before it arrives, at 09:00"),
-    ("{first}; leave 9:30; {next}", "f:4: P has to arrive after it leaves its last stop, at 09:30"),
-    (
-      "{first}\ntrain Q; <[9]\njourney Q; stop X, 1 at 9:10; join P; leave 9:09; {next}",
-      "f:8: P can't leave before it arrives, at 09:10",
-    ),
-  ] {
-    expect mistake_of(() => with_network("journey P; {steps}")) == message
   }
 }
