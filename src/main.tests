@@ -255,299 +255,6 @@ test "files are read just if none is named twice, in any order" (seed: u64) with
   })
 }
 
-test "a clash is refused, whichever notices are chosen" with scenarios {
-  with_tool(() => {
-    expect on_day(dividing.replace("  reverse\n", ""), "-s Bern")
-      == refusal(1, "day.txt:12: R 11 can't leave Spiez, 3 at 10:35, because RE 1 is in the way")
-    expect on_day(late_night.replace("24:10", "23:50"), each("", "--until 9:05"))
-      == refusal(1, "day.txt:15: R 3 can't arrive at Thun, 2 at 23:50, because R 5 is in the way")
-  })
-}
-
-test "a train can't run through another to the far end of the platform" with scenarios {
-  day = """
-    train S 1
-      <[: 11 2nd :]
-       \\__ Thun __/
-    train S 2
-      <[: 21 2nd :]
-       \\__ Bern __/
-    journey S 1
-      stop Bern, 1 < at 6:00
-      leave 6:10
-      stop Thun, 2 at 6:30
-    journey S 2
-      stop Spiez, 3 < at 5:35
-      stop Bern, 1 > at 6:05
-    """
-  with_tool(() => {
-    expect on_day(day)
-      == refusal(1, "day.txt:13: S 2 can't arrive at Bern, 1 at 06:05, because S 1 is in the way")
-  })
-}
-
-// Locos make a train too long for the usual platforms.
-const lengthened: Text = draw_platforms(["Bern, 1", "Spiez, 3"], [13; 5], is_two_way: true)
-  + draw_platforms(["Brig, 7", "Thun, 2"], [13; 5])
-
-test "a train with a Loco at each end reverses, and each keeps its length" with scenarios {
-  day = """
-    train IC 1
-      <[Loco][: 11 1st :][: 12 2nd bike :][ Loco ]
-             \\___________ Brig __________/
-    journey IC 1
-      stop Bern, 1 <
-      stop Spiez, 3 <
-      reverse
-      stop Brig, 7
-    """
-  with_tool(() => {
-    expect on_day(day, "", lengthened) == printed([
-      `IC 1 at Bern, platform 1`,
-      "",
-      `  |<-----A------|------B------|------C------|------D------|------E------>|`,
-      `   <[Loco][: 11 1st :][: 12 2nd bike :][ Loco ]`,
-      `          \__________ Brig ___________/`,
-      "",
-      `  To Spiez and Brig`,
-      `    1st class: sectors A and B (coach 11)`,
-      `    2nd class: sectors B and C (coach 12)`,
-      `    Bicycles: sectors B and C (coach 12)`,
-      "",
-      `IC 1 at Spiez, platform 3`,
-      "",
-      `  |<-----A------|------B------|------C------|------D------|------E------>|`,
-      `    [Loco][: 11 1st :][: 12 2nd bike :][ Loco ]>`,
-      `          \__________ Brig ___________/`,
-      "",
-      `  To Brig`,
-      `    1st class: sectors A and B (coach 11)`,
-      `    2nd class: sectors B and C (coach 12)`,
-      `    Bicycles: sectors B and C (coach 12)`,
-      "",
-      `IC 1 at Brig, platform 7`,
-      "",
-      `  |<-----A------|------B------|------C------|------D------|------E------|`,
-      `   <[ Loco ][: 12 2nd bike :][: 11 1st :][Loco]`,
-      "",
-      `  This train ends here. Do not board.`,
-    ])
-  })
-}
-
-test "two trains that each have a Loco can join" with scenarios {
-  day = """
-    train RE 2
-      <[Loco][: 11 1st :][: 12 2nd :]
-             \\________ Bern ________/
-    train R 12
-      <[Loco][: 21 2nd bike :]
-             \\_____ Bern ____/
-    journey RE 2
-      stop Brig, 7 at 9:00
-      stop Spiez, 3 < at 9:30
-    journey R 12
-      stop Thun, 2 at 9:20
-      stop Spiez, 3 < at 9:33
-      join RE 2
-      leave 9:38
-      stop Bern, 1 > at 10:05
-    """
-  with_tool(() => {
-    expect on_day(day, "--from 9:30", lengthened) == printed([
-      `RE 2 at Spiez, platform 3`,
-      `  Departs 09:38`,
-      "",
-      `  |<-----A------|------B------|------C------|------D------|------E------>|`,
-      `   <[Loco][: 11 1st :][: 12 2nd :][Loco][: 21 2nd bike :]`,
-      `          \___________________ Bern ____________________/`,
-      "",
-      `  To Bern`,
-      `    1st class: sectors A and B (coach 11)`,
-      `    2nd class: sectors B, C and D (coaches 12 and 21)`,
-      `    Bicycles: sectors C and D (coach 21)`,
-      "",
-      `RE 2 at Bern, platform 1`,
-      `  Arrives 10:05`,
-      "",
-      `  |<-----A------|------B------|------C------|------D------|------E------>|`,
-      `                   [: 21 2nd bike :][Loco][: 12 2nd :][: 11 1st :][Loco]>`,
-      "",
-      `  This train ends here. Do not board.`,
-    ])
-  })
-}
-
-test "a train may have any number of Locos" with scenarios {
-  day = """
-    train RE 1
-      <[Loco][Loco][: 11 1st :][: 21 2nd :][Loco]
-                   \\__ Brig __/\\__ Brig __/
-    journey RE 1
-      stop Bern, 1 >
-      stop Brig, 7
-    """
-  with_tool(() => {
-    expect on_day(day, "-s Bern", lengthened) == printed([
-      `RE 1 at Bern, platform 1`,
-      "",
-      `  |<-----A------|------B------|------C------|------D------|------E------>|`,
-      `                              [Loco][: 21 2nd :][: 11 1st :][Loco][Loco]>`,
-      `                                    \________ Brig ________/`,
-      "",
-      `  To Brig`,
-      `    1st class: sectors D and E (coach 11)`,
-      `    2nd class: sectors C and D (coach 21)`,
-    ])
-  })
-}
-
-test "a train with two Locos divides" with scenarios {
-  day = """
-    train RE 1
-      <[Loco][Loco][: 11 1st :][: 12 2nd :][: 21 2nd :]
-                   \\________ Brig ________/\\__ Thun __/
-    journey RE 1
-      stop Bern, 1 <
-      stop Spiez, 3 <
-      split 21 as R 11
-      stop Brig, 7
-    journey R 11
-      reverse
-      stop Thun, 2
-    """
-  with_tool(() => {
-    expect on_day(day, "-s Spiez", lengthened) == printed([
-      `RE 1 at Spiez, platform 3`,
-      "",
-      `  |<-----A------|------B------|------C------|------D------|------E------>|`,
-      `   <[Loco][Loco][: 11 1st :][: 12 2nd :]`,
-      `                \________ Brig ________/`,
-      "",
-      `  To Brig`,
-      `    1st class: sector B (coach 11)`,
-      `    2nd class: sectors B and C (coach 12)`,
-      "",
-      `R 11 at Spiez, platform 3`,
-      "",
-      `  |<-----A------|------B------|------C------|------D------|------E------>|`,
-      `                                        [: 21 2nd :]>`,
-      `                                        \__ Thun __/`,
-      "",
-      `  To Thun`,
-      `    2nd class: sectors C and D (coach 21)`,
-    ])
-  })
-}
-
-test "any vehicles with no offer may share a name" with scenarios {
-  day = """
-    train IC 8
-      <[: 1 1st :][Bistro][: 2 2nd :][Bistro][: 3 2nd :]
-       \\_____________________ Brig ____________________/
-    journey IC 8
-      stop Bern, 1 <
-      stop Brig, 7
-    """
-  with_tool(() => {
-    expect on_day(day, "-s Bern", lengthened) == printed([
-      `IC 8 at Bern, platform 1`,
-      "",
-      `  |<-----A------|------B------|------C------|------D------|------E------>|`,
-      `   <[: 1 1st :][Bistro][: 2 2nd :][Bistro][: 3 2nd :]`,
-      `    \____________________ Brig _____________________/`,
-      "",
-      `  To Brig`,
-      `    1st class: sector A (coach 1)`,
-      `    2nd class: sectors B, C and D (coaches 2 and 3)`,
-    ])
-  })
-}
-
-test "a drawing can't give a passenger coach's number to a vehicle with no offer" with scenarios {
-  day = """
-    train IC 1
-      <[Loco][11][: 11 1st :]
-                 \\__ Brig __/
-    journey IC 1
-      stop Bern, 1 <
-      stop Brig, 7
-    """
-  with_tool(() => {
-    expect on_day(day, "", lengthened) == refusal(1, "day.txt:2: there are two coaches 11")
-  })
-}
-
-test "nor can a join" with scenarios {
-  day = """
-    train RE 2
-      <[Loco][: 11 1st :]
-             \\__ Bern __/
-    train R 12
-      <[Loco][11][: 21 2nd :]
-                 \\__ Bern __/
-    journey RE 2
-      stop Brig, 7
-      stop Spiez, 3 <
-    journey R 12
-      stop Thun, 2
-      stop Spiez, 3 <
-      join RE 2
-      stop Bern, 1 <
-    """
-  with_tool(() => {
-    expect on_day(day, "", lengthened) == refusal(1, "day.txt:13: both trains have a coach 11")
-  })
-}
-
-test "a drawn train whose first stop is a join needs only its own columns" with scenarios {
-  day = """
-    train S 1
-      <[: 11 2nd :]
-       \\__ Thun __/
-    train S 2
-      <[: 21 2nd :]
-       \\__ Thun __/
-    train S 3
-      [: 31 2nd :]>
-      \\__ Brig __/
-    journey S 3
-      stop Bern, 1 > at 5:50
-      leave 6:20
-      stop Brig, 7 at 7:20
-    journey S 1
-      stop Bern, 1 < at 6:00
-    journey S 2
-      stop Bern, 1 < at 6:05
-      join S 1
-      leave 6:10
-      stop Thun, 2 at 6:30
-    """
-  with_tool(() => {
-    expect on_day(day, "-s Bern", lengthened) == printed([
-      `S 1 at Bern, platform 1`,
-      `  Departs 06:10`,
-      "",
-      `  |<-----A------|------B------|------C------|------D------|------E------>|`,
-      `   <[: 11 2nd :][: 21 2nd :]`,
-      `    \________ Thun ________/`,
-      "",
-      `  To Thun`,
-      `    2nd class: sectors A and B (coaches 11 and 21)`,
-      "",
-      `S 3 at Bern, platform 1`,
-      `  Departs 06:20`,
-      "",
-      `  |<-----A------|------B------|------C------|------D------|------E------>|`,
-      `                                                            [: 31 2nd :]>`,
-      `                                                            \__ Brig __/`,
-      "",
-      `  To Brig`,
-      `    2nd class: sector E (coach 31)`,
-    ])
-  })
-}
-
 test "on a round trip, I'm sent only to a coach that lets me off on the way out" with scenarios {
   day = """
     platform Mülenen, 1

@@ -8,6 +8,10 @@ pub const joining: Str = embed "../examples/joining.txt"
 pub const bern_to_brig: Text = draw_platforms(["Bern, 1", "Spiez, 3"], [13; 4], is_two_way: true)
   + draw_platforms(["Brig, 7", "Thun, 2"], [13; 3])
 
+// These are for trains that are too long for those, or that need more room between them.
+pub const lengthened: Text = draw_platforms(["Bern, 1", "Spiez, 3"], [13; 5], is_two_way: true)
+  + draw_platforms(["Brig, 7", "Thun, 2"], [13; 5])
+
 pub const dividing = """
   train RE 1
     <[: 11 1st :][: 12 2nd :][: 21 2nd bike :]

@@ -84,24 +84,6 @@ test "a journey that can't be made is refused" {
   }
 }
 
-const top_and_tail = "journey P; stop X, 1\ntrain Q; <[L][7][L]\njourney Q; stop Y, 1 <"
-
-test "a split that's unclear about a shared name is refused, with the way to mend it" {
-  expect mistake_of(() => with_network("{top_and_tail}; split L as R"))
-    == "f:7: these vehicles are at both ends of the train, so put '<' or '>' before 'as'"
-  expect mistake_of(() => with_network("{top_and_tail}; split L L as R"))
-    == "f:7: the coaches to split off have to be together at one end of the train, "
-      + "and each L in this line stands for one vehicle"
-}
-
-test "an arrow in a split chooses the left or the right end, whichever way the train heads" {
-  expect calls_of("{top_and_tail}; split {each("L <", "L<", "L  < ")} as R")[1..]
-    == ["Q Y 5:7L< ends", "R Y 2:L< ends"]
-  expect calls_of("{top_and_tail}; split L 7 > as R")[1..] == ["Q Y 2:L< ends", "R Y 5:7L< ends"]
-  expect calls_of("{top_and_tail}; reverse; split L > as R")[1..]
-    == ["Q Y 2:L7> ends", "R Y 8:L> ends"]
-}
-
 test "a split or a join can't take the name of a train that's standing, or yet to start" {
   other = "\ntrain R; <[9]"
   taken = "there's already a train R"

@@ -1,4 +1,7 @@
+import server/scenarios
 import ./helpers { longhand, mistake_of, read_timetable }
+import ./main { on_day, printed, refusal, with_tool }
+import ./samples { dividing, late_night, lengthened }
 
 // At X, P stops on columns 2 to 7 or 10 to 15, and Q and R on 2 to 4 or 13 to 15. At Tight, the two
 // ends have no column between P and Q, and at Short they have one too few.
@@ -116,4 +119,83 @@ test "a train that's put in place for a join needs its own columns, at either en
     "P; stop Tight, 1 {arrow} at 9:00{each("", "; reverse")}",
     "Q; stop Tight, 1 {arrow} at 9:10; join P",
   ]).ends_with("Q can't start from Tight, 1 at 09:10, because R is in the way")
+}
+
+test "a drawn train whose first stop is a join needs only its own columns" with scenarios {
+  day = """
+    train S 1
+      <[: 11 2nd :]
+       \\__ Thun __/
+    train S 2
+      <[: 21 2nd :]
+       \\__ Thun __/
+    train S 3
+      [: 31 2nd :]>
+      \\__ Brig __/
+    journey S 3
+      stop Bern, 1 > at 5:50
+      leave 6:20
+      stop Brig, 7 at 7:20
+    journey S 1
+      stop Bern, 1 < at 6:00
+    journey S 2
+      stop Bern, 1 < at 6:05
+      join S 1
+      leave 6:10
+      stop Thun, 2 at 6:30
+    """
+  with_tool(() => {
+    expect on_day(day, "-s Bern", lengthened) == printed([
+      `S 1 at Bern, platform 1`,
+      `  Departs 06:10`,
+      "",
+      `  |<-----A------|------B------|------C------|------D------|------E------>|`,
+      `   <[: 11 2nd :][: 21 2nd :]`,
+      `    \________ Thun ________/`,
+      "",
+      `  To Thun`,
+      `    2nd class: sectors A and B (coaches 11 and 21)`,
+      "",
+      `S 3 at Bern, platform 1`,
+      `  Departs 06:20`,
+      "",
+      `  |<-----A------|------B------|------C------|------D------|------E------>|`,
+      `                                                            [: 31 2nd :]>`,
+      `                                                            \__ Brig __/`,
+      "",
+      `  To Brig`,
+      `    2nd class: sector E (coach 31)`,
+    ])
+  })
+}
+
+test "a train can't run through another to the far end of the platform" with scenarios {
+  day = """
+    train S 1
+      <[: 11 2nd :]
+       \\__ Thun __/
+    train S 2
+      <[: 21 2nd :]
+       \\__ Bern __/
+    journey S 1
+      stop Bern, 1 < at 6:00
+      leave 6:10
+      stop Thun, 2 at 6:30
+    journey S 2
+      stop Spiez, 3 < at 5:35
+      stop Bern, 1 > at 6:05
+    """
+  with_tool(() => {
+    expect on_day(day)
+      == refusal(1, "day.txt:13: S 2 can't arrive at Bern, 1 at 06:05, because S 1 is in the way")
+  })
+}
+
+test "a clash is refused, whichever notices are chosen" with scenarios {
+  with_tool(() => {
+    expect on_day(dividing.replace("  reverse\n", ""), "-s Bern")
+      == refusal(1, "day.txt:12: R 11 can't leave Spiez, 3 at 10:35, because RE 1 is in the way")
+    expect on_day(late_night.replace("24:10", "23:50"), each("", "--until 9:05"))
+      == refusal(1, "day.txt:15: R 3 can't arrive at Thun, 2 at 23:50, because R 5 is in the way")
+  })
 }
