@@ -1,5 +1,7 @@
 import random
-import ./helpers { mistake_of }
+import server/scenarios { run_command, write_file }
+import ./helpers { draw_platforms, mistake_of }
+import ./main { on_day, refusal, with_tool }
 
 test "indented lines belong to the heading above them" {
   found = sections("f", "\u{feff}# note\r\ntrain  IC 1\r\n  a \r\n\r\n  # note\r\n  b\r\njourney")
@@ -57,4 +59,32 @@ test "a comment is refused at its line just if more text follows a line ending" 
   file = concat(["head\n", comment, ["", "\n", "\r\n", "\n  body"][rng.below(4)]])
   expect mistake_of(() => sections("f", file))
     .starts_with(if hides_text { "f:2: more text follows " } else { "no mistake" })
+}
+
+test "a comment that would hide a reversal is refused" with scenarios {
+  day = """
+    train R 3
+      <[: 11 1st :][: 12 2nd :]
+       \\________ Spiez _______/
+    journey R 3
+      stop Olten, 1
+      stop Bern, 1
+      # The driver changes ends.\r  reverse
+      stop Spiez, 1
+    """
+  with_tool(() => {
+    expect on_day(draw_platforms(["Olten, 1", "Bern, 1", "Spiez, 1"]) + day, "-s Spiez", "")
+      == refusal(
+        1,
+        "day.txt:13: more text follows U+000D in this comment, so end it with a line feed",
+      )
+  })
+}
+
+test "a file with only CR endings that begins with a comment is refused" with scenarios {
+  with_tool(() => {
+    write_file("extra", "# Extra trains\rtrain L 5\r  <[Loco]\rjourney L 5\r  stop Brig, 7\r")
+    expect run_command("phrases trains extra")
+      == refusal(1, "extra:1: more text follows U+000D in this comment, so end it with a line feed")
+  })
 }
