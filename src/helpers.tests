@@ -4,6 +4,12 @@ import ./timetable { Timetable }
 
 pub const phrases: Str = embed "../examples/phrases.txt"
 
+// One language's section of the sample phrases.
+pub fn phrases_of(language: Str) -> Text {
+  phrases.split_text("\n\n").first_where(section => section.starts_with("language {language}\n"))
+    else panic("the sample phrases have that language")
+}
+
 pub fn mistake_of<T>(attempt: fn() -> T fails Mistake) -> Text {
   _ = attempt() catch mistake { return mistake.message }
   "no mistake"

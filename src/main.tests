@@ -2,7 +2,7 @@
 // simulated machine, for the tests of other subjects too.
 import random
 import server/scenarios { CommandResult, run_command, start_command, write_file }
-import ./helpers { draw_platforms, phrases, read_timetable }
+import ./helpers { draw_platforms, phrases, phrases_of, read_timetable }
 import ./samples { bern_to_brig, coupling, dividing, joining, late_night, loetschberg }
 
 pub fn with_tool(scene: fn()) {
@@ -41,6 +41,51 @@ test "every call is printed in every language" with scenarios {
   })
 }
 
+test "languages are printed in the order of their files" with scenarios {
+  day = """
+    platform Bern, 1
+      |<----A-----|-B-|
+    platform Brig, 1
+      |<-----A------|------B------|------C------|
+    train R 2
+      <[ 11 2nd  :   :]
+       \\____ Brig ____/
+    journey R 2
+      stop Bern, 1 at 9:05
+      stop Brig, 1 at 10:05
+    """
+  with_tool(() => {
+    write_file("de.txt", phrases_of("de"))
+    write_file("en.txt", phrases_of("en"))
+    write_file("day.txt", day)
+    expect run_command("de.txt en.txt day.txt -s Bern") == printed([
+      `R 2 in Bern, Gleis 1`,
+      `  Abfahrt 09:05`,
+      "",
+      `  |<----A-----|-B-|`,
+      `   <[ 11 2nd  :   !]`,
+      `    \____ Brig ____/`,
+      "",
+      `  Nach Brig`,
+      `    2. Klasse: Sektor B (Wagen 11)`,
+      "",
+      `  ! Wagen 11: Tür 2 (von vorne) hält ausserhalb des Perrons.`,
+      "",
+      `R 2 at Bern, platform 1`,
+      `  Departs 09:05`,
+      "",
+      `  |<----A-----|-B-|`,
+      `   <[ 11 2nd  :   !]`,
+      `    \____ Brig ____/`,
+      "",
+      `  To Brig`,
+      `    2nd class: sector B (coach 11)`,
+      "",
+      `  ! Coach 11: door 2 (from the front) stops beyond the platform.`,
+    ])
+  })
+}
+
 test "nothing is printed for input that's missing or faulty" with scenarios {
   with_tool(() => {
     expect run_command("phrases x") == refusal(2, "\"x\": no such file or folder")
@@ -76,8 +121,7 @@ test "a slip of the hand in a timetable with times gives notices or names a line
   key: u8,
   removed: u8,
 ) {
-  english = phrases.split_text("\n\n")[4]
-  try_slip("{each(dividing, coupling)}\n{bern_to_brig}\n{english}", position, key, removed)
+  try_slip("{each(dividing, coupling)}\n{bern_to_brig}\n{phrases_of("en")}", position, key, removed)
 }
 
 fn try_slip(input: Str, position: u16, key: u8, removed: u8) {

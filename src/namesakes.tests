@@ -2,7 +2,7 @@
 import server/scenarios
 import ./helpers { mistake_of }
 import ./main { on_day, printed, refusal, with_tool }
-import ./samples { lengthened }
+import ./samples { lengthened, loco_left_behind, three_stations }
 import ./timetable { calls_of, with_network }
 
 test "a train may have any number of Locos" with scenarios {
@@ -231,4 +231,31 @@ test "an arrow in a split chooses the left or the right end, whichever way the t
   expect calls_of("{top_and_tail}; split L 7 > as R")[1..] == ["Q Y 2:L< ends", "R Y 5:7L< ends"]
   expect calls_of("{top_and_tail}; reverse; split L > as R")[1..]
     == ["Q Y 2:L7> ends", "R Y 8:L> ends"]
+}
+
+test "an arrow says which of two Locos is left behind, and a split without one is refused"
+    with scenarios {
+  with_tool(() => {
+    expect on_day(loco_left_behind, "-s Thun", three_stations) == printed([
+      `IC 1 at Thun, platform 1`,
+      "",
+      `  |<-----A------|------B------|------C------|`,
+      `   <[Loco][: 11 2nd :]`,
+      `          \__ Brig __/`,
+      "",
+      `  To Brig`,
+      `    2nd class: sectors A and B (coach 11)`,
+      "",
+      `L 1 at Thun, platform 1`,
+      "",
+      `  |<-----A------|------B------|------C------|`,
+      `                     <[Loco]`,
+      "",
+      `  This train ends here. Do not board.`,
+    ])
+    expect on_day(loco_left_behind.replace("Loco >", "Loco"), "", three_stations) == refusal(
+      1,
+      "day.txt:7: these vehicles are at both ends of the train, so put '<' or '>' before 'as'",
+    )
+  })
 }

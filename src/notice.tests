@@ -1,4 +1,7 @@
+import server/scenarios
 import ./helpers { phrases, read_timetable, small_world }
+import ./main { on_day, printed, with_tool }
+import ./samples { three_stations }
 
 // The lines of one notice in the small world.
 pub fn notice_at(
@@ -40,4 +43,47 @@ test "doors are reported on closed coaches, and at the end of the line" {
   expect notice_at(2, journeys).has("  Do not board coaches 1 and 2.")
   expect notice_at(4, journeys).has("  This train ends here. Do not board.")
   expect notice_at(each(2, 4), journeys).has(warning)
+}
+
+test "a reversal brings far-side doors to the platform, and takes the others away" with scenarios {
+  day = """
+    train R 1
+      <[' 11 2nd '][. 12 2nd .][: 13 2nd :]
+       \\______________ Brig ______________/
+    journey R 1
+      stop Bern, 1
+      stop Thun, 1
+      reverse
+      stop Brig, 1
+    """
+  with_tool(() => {
+    expect on_day(day, "", three_stations) == printed([
+      `R 1 at Bern, platform 1`,
+      "",
+      `  |<-----A------|------B------|------C------|`,
+      `   <[' 11 2nd '][. 12 2nd .][: 13 2nd :]`,
+      `                \________ Brig ________/`,
+      "",
+      `  To Thun`,
+      `    2nd class: sectors A, B and C (coaches 11 and 13)`,
+      `  To Brig`,
+      `    2nd class: sectors B and C (coach 13)`,
+      "",
+      `R 1 at Thun, platform 1`,
+      "",
+      `  |<-----A------|------B------|------C------|`,
+      `    [' 11 2nd '][. 12 2nd .][: 13 2nd :]>`,
+      `                \________ Brig ________/`,
+      "",
+      `  To Brig`,
+      `    2nd class: sectors B and C (coach 13)`,
+      "",
+      `R 1 at Brig, platform 1`,
+      "",
+      `  |<-----A------|------B------|------C------|`,
+      `   <[: 13 2nd :][' 12 2nd '][. 11 2nd .]`,
+      "",
+      `  This train ends here. Do not board.`,
+    ])
+  })
 }

@@ -75,3 +75,17 @@ pub const late_night = """
     stop Brig, 7 at 22:50
     stop Thun, 2 at 23:44
   """
+
+// The days below run on these.
+pub const three_stations: Text = draw_platforms(["Bern, 1", "Thun, 1", "Brig, 1"], [13; 3])
+
+pub const loco_left_behind = """
+  train IC 1
+    <[Loco][: 11 2nd :][Loco]
+           \\__ Brig __/
+  journey IC 1
+    stop Bern, 1
+    stop Thun, 1
+    split Loco > as L 1
+    stop Brig, 1
+  """

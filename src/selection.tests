@@ -3,7 +3,7 @@ import random { Rng }
 import server/scenarios { run_command }
 import ./helpers { draw_platforms }
 import ./main { on_day, printed, refusal, titles, with_tool }
-import ./samples { coupling, dividing, joining, late_night }
+import ./samples { coupling, dividing, joining, late_night, loco_left_behind, three_stations }
 
 test "options choose the languages, the station and the train" with scenarios {
   with_tool(() => {
@@ -193,6 +193,29 @@ test "-t finds a stop after a join only under the new name, but doesn't deny it"
   })
 }
 
+const midnight_join = """
+  train RE 2
+    <[: 11 2nd :]
+     \\__ Bern __/
+  train R 12
+    <[: 21 2nd :]
+     \\__ Bern __/
+  journey RE 2
+    stop Thun, 1 at 23:50
+  journey R 12
+    stop Brig, 1 at 23:00
+    stop Thun, 1 at 23:55
+    join RE 2
+    stop Bern, 1 at 24:10
+  """
+
+test "-t names the join that took its train's name, in a timetable with times too" with scenarios {
+  with_tool(() => {
+    expect on_day(midnight_join, "-t 'R 12' -s Bern", three_stations)
+      == refusal(2, "no train R 12 stops at Bern under that name, which it loses in a join at Thun")
+  })
+}
+
 // Several -s and -t
 
 test "-s and -t can be repeated" with scenarios {
@@ -251,6 +274,13 @@ test "of several -s and -t, any one that has no notice is refused" with scenario
       2,
       "no train S1 or R 12 stops at Bern under that name, which R 12 loses in a join at Spiez",
     )
+  })
+}
+
+test "a -t is refused if its portion is only split off after the chosen station" with scenarios {
+  with_tool(() => {
+    expect on_day(loco_left_behind, "-s Bern -t 'IC 1' -t 'L 1'", three_stations)
+      == refusal(2, "no train L 1 stops at Bern")
   })
 }
 
@@ -366,5 +396,12 @@ test "a period that can't be used is refused, with the reason" with scenarios {
     expect on_day(dividing, "-t 'RE 1' -s Bern --from 10:03")
       == refusal(2, "the period from 10:03 leaves no notice")
     expect on_day(dividing, "-s Chur --from 10:03") == refusal(2, "no train stops at Chur")
+  })
+}
+
+test "a period doesn't wrap around midnight" with scenarios {
+  with_tool(() => {
+    expect on_day(midnight_join, "--until 0:30", three_stations)
+      == refusal(2, "the period until 00:30 leaves no notice")
   })
 }

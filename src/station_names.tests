@@ -2,9 +2,10 @@
 import random { Rng }
 import unicode
 import server/scenarios { run_command, write_file }
-import ./helpers { draw_platforms, mistake_of, phrases }
+import ./helpers { draw_platforms, mistake_of, phrases, phrases_of }
 import ./main { on_day, printed, refusal, with_tool }
 import ./notice { notice_at }
+import ./samples { loco_left_behind, three_stations }
 import ./timetable { calls_of, with_network }
 
 // Whole names and abbreviations
@@ -14,6 +15,15 @@ test "an abbreviation can't be the name of another station" {
   expect mistake_of(() => with_network("abbreviation X = Z{journey}"))
     == "f:1: X is a station, so it can't stand for Z"
   expect calls_of("abbreviation X = X{journey}") == ["P X 2:123< ends"]
+}
+
+test "an abbreviation can't be a station's own name, even if every language translates that"
+    with scenarios {
+  with_tool(() => {
+    write_file("phrases", phrases_of("en") + "\n  station Thun = Thoune")
+    expect on_day("abbreviation Thun = Brig\n{loco_left_behind}", "", three_stations)
+      == refusal(1, "day.txt:1: Thun is a station, so it can't stand for Brig")
+  })
 }
 
 test "an abbreviation can't be another station's translated name" with scenarios {
