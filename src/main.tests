@@ -3,7 +3,7 @@
 import random
 import server/scenarios { CommandResult, run_command, start_command, write_file }
 import ./helpers { draw_platforms, phrases, phrases_of, read_timetable }
-import ./samples { bern_to_brig, coupling, dividing, joining, late_night, loetschberg }
+import ./samples { bern_to_brig, coupling, dividing, loetschberg }
 
 pub fn with_tool(scene: fn()) {
   scenarios.run(

@@ -2,6 +2,8 @@
 import server/scenarios
 import ./helpers { mistake_of }
 import ./main { on_day, printed, refusal, with_tool }
+import ./model { read_world }
+import ./model/generator { random_world }
 import ./samples { lengthened, loco_left_behind, three_stations }
 import ./timetable { calls_of, with_network }
 
@@ -258,4 +260,20 @@ test "an arrow says which of two Locos is left behind, and a split without one i
       "day.txt:7: these vehicles are at both ends of the train, so put '<' or '>' before 'as'",
     )
   })
+}
+
+test "a random join that repeats a passenger coach's number is refused at its line" (seed: u64) {
+  world = random_world(seed)
+  for journeys in world.bad_joins {
+    expect mistake_of(() => read_world(world, journeys))
+      .starts_with("f:{journeys.count("\n")}: both trains have a coach ")
+  }
+}
+
+test "a random split that fits both ends is refused at its line" (seed: u64) {
+  world = random_world(seed)
+  for journeys in world.unclear_splits {
+    expect mistake_of(() => read_world(world, journeys))
+      .starts_with("f:{journeys.count("\n")}: these vehicles are at both ends ")
+  }
 }

@@ -3,6 +3,12 @@ import random { Rng }
 import server/scenarios { run_command }
 import ./helpers { draw_platforms }
 import ./main { on_day, printed, refusal, titles, with_tool }
+import ./model { read_world }
+import ./model/answers { is_chosen }
+import ./model/generator { random_world }
+import ./model/parser { printed_facts }
+import ./model/world { stations }
+import ./notice
 import ./samples { coupling, dividing, joining, late_night, loco_left_behind, three_stations }
 
 test "options choose the languages, the station and the train" with scenarios {
@@ -216,6 +222,61 @@ test "-t names the join that took its train's name, in a timetable with times to
   })
 }
 
+test "-t chooses a train's own notices, and those where it divides or loses its name" (seed: u64) {
+  world = random_world(seed)
+  plan = read_world(world)
+  for name in Set.of((world.log + world.renamed).map(unit => unit.name)) {
+    chosen = select(plan, [], [], [name]).calls
+    expect chosen.is_sorted()
+
+    found = chosen.map(index => plan.routes.calls[index]).map(call => {
+      (call.name, "{call.platform.name}", call.train.coaches.map(coach => coach.id.number).sorted())
+    })
+
+    expected = world.log.filter(unit => is_chosen(world, unit, name)).map(unit => {
+      (unit.name, unit.platform.name(), world.names(unit.coaches()))
+    })
+
+    expect found.sorted() == expected.sorted()
+  }
+}
+
+test "-t reports every door that's beyond a platform as its train arrives" (seed: u64) {
+  world = random_world(seed)
+  plan = read_world(world)
+  for name in Set.of(world.hazards.map(hazard => hazard.train)) {
+    chosen = select(plan, [], [], [name])
+    printed =
+      chosen.calls.map(index => printed_facts(notice.write(plan, index, chosen.languages[0])))
+    for hazard in world.hazards.filter(hazard => hazard.train == name) {
+      place = " {stations[hazard.platform.station]} {hazard.platform.number}"
+      expect printed.any(facts => {
+        facts.any(fact => fact.starts_with("title ") and fact.ends_with(place))
+          and facts.has("! at {hazard.column}")
+          and facts.any(fact => fact.starts_with("beyond {world.cars[hazard.coach].number} "))
+      })
+    }
+  }
+}
+
+test "-t denies no stop that's written in its train's journey" (seed: u64) {
+  world = random_world(seed)
+  plan = read_world(world)
+  for journey in source.sections("f", world.journeys) {
+    train = journey.head.keyword_and_rest().1
+    var has_joined = false
+    for line in journey.body {
+      (keyword, rest) = line.keyword_and_rest()
+      if keyword == "join" { has_joined = true }
+      if keyword != "stop" { continue }
+
+      _ = select(plan, [], [Text(rest.cut(',').0)], [Text(train)]) catch refusal {
+        expect has_joined and refusal.message.contains(" under that name")
+      }
+    }
+  }
+}
+
 // Several -s and -t
 
 test "-s and -t can be repeated" with scenarios {
@@ -303,16 +364,16 @@ fn random_options(edit rng: Rng, option: Str, names: [Str]) -> List<Text> {
 test "several -s and -t choose what any pair of them does, if each has a notice" (seed: u64)
     with scenarios {
   var rng = random.new(seed)
-  stations = random_options(edit rng, "-s", ["Bern", "Spiez", "Thun", "Brig", "Chur"])
-  trains = random_options(edit rng, "-t", ["RE 1", "R 11", "RE 2", "R 12", "R 3", "R 7", "S 9"])
+  by_station = random_options(edit rng, "-s", ["Bern", "Spiez", "Thun", "Brig", "Chur"])
+  by_train = random_options(edit rng, "-t", ["RE 1", "R 11", "RE 2", "R 12", "R 3", "R 7", "S 9"])
   period = ["", "", "--from 10:36", "--until 14:10"][rng.below(4)]
-  var given = stations + trains
+  var given = by_station + by_train
   rng.shuffle(edit given)
 
   with_tool(() => {
     var chosen = Set<Text>(), lacking = copy given
-    for station in stations {
-      for train in trains {
+    for station in by_station {
+      for train in by_train {
         found = notices_on_busy_day("{station} {train}")
         chosen.extend(found)
         if not found.is_empty() {

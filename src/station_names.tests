@@ -4,6 +4,9 @@ import unicode
 import server/scenarios { run_command, write_file }
 import ./helpers { draw_platforms, mistake_of, phrases, phrases_of }
 import ./main { on_day, printed, refusal, with_tool }
+import ./model { read_world }
+import ./model/generator { random_world }
+import ./model/world { stations }
 import ./notice { notice_at }
 import ./samples { loco_left_behind, three_stations }
 import ./timetable { calls_of, with_network }
@@ -155,6 +158,22 @@ test "names are refused just if one could mean two stations in some language" (s
       expect clashes.any(mentions => mentions.all(mention => run.stderr.contains(mention)))
     }
   })
+}
+
+// The random brackets all give a station's name in full.
+test "an abbreviation is refused, or leaves a bracket that names a station as it is" (seed: u64) {
+  world = random_world(seed)
+  calls = read_world(world).routes.calls
+  for short in stations + ["V"] {
+    for station in stations {
+      plan = read_world(world, "abbreviation {short} = {station}\n{world.journeys}") catch mistake {
+        expect mistake.message.starts_with("f:1: ") and short != "V"
+        continue
+      }
+
+      expect plan.routes.calls == calls
+    }
+  }
 }
 
 // The label in a bracket

@@ -1,10 +1,17 @@
 // The times that a journey gives its stops, the rules on them, and how a notice shows them.
+import random
 import server/scenarios { run_command, write_file }
 import ./clock
 import ./helpers { mistake_of, phrases }
 import ./main { on_day, printed, refusal, with_tool }
+import ./model { read_world }
+import ./model/answers { expected_clashes, expected_facts, with_time }
+import ./model/generator { random_world }
+import ./model/parser { printed_facts }
+import ./notice
 import ./samples { coupling, dividing, late_night }
-import ./timetable { with_network }
+import ./selection { Period }
+import ./timetable { Timetable, with_network }
 
 // Times in journeys
 
@@ -287,4 +294,44 @@ test "every language needs the phrases for times, but only if there are times" w
     expect on_day(dividing) == refusal(1, "phrases:3: these phrases are missing: departs, arrives")
     expect run_command("phrases trains") == without_times
   })
+}
+
+// The first timetable from this seed on that has no clash.
+fn sound_seed(seed: u64) -> u64 {
+  var next = seed
+  while not expected_clashes(random_world(next, has_times: true)).is_empty() { next +%= 1 }
+  next
+}
+
+fn notices(plan: Timetable, period: Period = Period {}) -> List<Text> {
+  chosen = selection.select(plan, [], [], [], period) catch _ { return [] }
+  chosen.calls.map(index => notice.write(plan, index, chosen.languages[0]))
+}
+
+test "times add a line to each notice, sort them and choose a period, and change nothing else" (
+  first: u64,
+) {
+  seed = sound_seed(first)
+  world = random_world(seed, has_times: true)
+  untimed = random_world(seed)
+
+  // Each notice without times, in its order, with the place in the log that it shows.
+  var facts = List.filled_by(world.log.size, index => expected_facts(world, index))
+  var expected = List<(Int, Text)>()
+  for printed in notices(read_world(untimed)) {
+    wanted = printed_facts(printed)
+    from = facts.find(wanted) else panic("the model has every notice")
+    facts[from] = []
+    expected.push((world.log[from].time, with_time(world, printed, from)))
+  }
+
+  expected.sort_by(((time, _)) => time)
+  plan = read_world(world)
+  expect notices(plan) == expected.map(((_, text)) => text)
+
+  var rng = random.new(first)
+  from = expected[rng.below(expected.size)].0 + rng.below(2)
+  until = expected[rng.below(expected.size)].0 - rng.below(2)
+  expect notices(plan, Period { from, until })
+    == expected.filter(((time, _)) => from <= time <= until).map(((_, text)) => text)
 }

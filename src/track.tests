@@ -1,6 +1,9 @@
 import server/scenarios
 import ./helpers { longhand, mistake_of, read_timetable }
 import ./main { on_day, printed, refusal, with_tool }
+import ./model { read_world }
+import ./model/answers { expected_clashes }
+import ./model/generator { random_world }
 import ./samples { dividing, late_night, lengthened }
 
 // At X, P stops on columns 2 to 7 or 10 to 15, and Q and R on 2 to 4 or 13 to 15. At Tight, the two
@@ -198,4 +201,34 @@ test "a clash is refused, whichever notices are chosen" with scenarios {
     expect on_day(late_night.replace("24:10", "23:50"), each("", "--until 9:05"))
       == refusal(1, "day.txt:15: R 3 can't arrive at Thun, 2 at 23:50, because R 5 is in the way")
   })
+}
+
+test "times are refused just if the model finds a clash, and that's one of them" (seed: u64) {
+  // One clash hides any other, so this needs more timetables than the other tests.
+  for next in 0..10 {
+    world = random_world(seed +% u64(next), has_times: true)
+    clashes = expected_clashes(world)
+    _ = read_world(world) catch mistake {
+      expect clashes.any(
+        ((who, place)) => mistake.message.starts_with(who) and mistake.message.contains(place)
+      )
+      continue
+    }
+
+    expect clashes == []
+  }
+}
+
+test "in a timetable that's accepted, two coaches are never in one place" (seed: u64) {
+  world = random_world(seed, has_times: true)
+  _ = read_world(world) catch _ { return }
+
+  var taken = Set<(Text, Int, Int)>()
+  for unit in world.log {
+    for at, cell in unit.cells {
+      for minute in cell.since..=unit.time {
+        expect taken.add((unit.platform.name(), unit.column(at), minute))
+      }
+    }
+  }
 }
