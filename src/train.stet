@@ -250,34 +250,9 @@ pub fn Train.split(self, numbers: [Text], end: Heading? = none) -> Halves {
 
   on_left = named_at_start(numbers, @coaches)
   on_right = named_at_end(numbers, @coaches)
-  prove every gap in 0..=@coaches.size {
-    (on_left == gap) == are_named(numbers, @coaches[..gap], @coaches[gap..])
-  } by {
-    none_is_missing(numbers, @coaches[..gap], @coaches[gap..])
-  }
-
-  prove every gap in 0..=@coaches.size {
-    (on_right == gap) == are_named(numbers, @coaches[gap..], @coaches[..gap])
-  } by {
-    none_is_missing(numbers, @coaches[gap..], @coaches[..gap])
-  }
-
-  prove (on_right == 0) == (on_left == @coaches.size) by {
-    prove identical(@coaches[0..], @coaches[..@coaches.size])
-    prove identical(@coaches[..0], @coaches[@coaches.size..])
-  }
-
-  prove (on_right == @coaches.size) == (on_left == 0) by {
-    prove identical(@coaches[0..], @coaches[..@coaches.size])
-    prove identical(@coaches[..0], @coaches[@coaches.size..])
-  }
-
+  proof counting_finds_the_named(numbers, @coaches, on_left, on_right)
   if on_left is some(size) and not (0 < size < @coaches.size) { fail CouplingError.nothing_left }
 
-  prove if on_left is some(size) { are_named(numbers, @coaches[..size], @coaches[size..]) }
-  prove if on_right is some(cut) { are_named(numbers, @coaches[cut..], @coaches[..cut]) }
-  prove fits_left == (end != :right and on_left is not none)
-  prove fits_right == (end != :left and on_right is not none)
   match (on_left, on_right, end) {
     (some(size), _, some(:left)) | (some(size), none, none) => {
       Halves { rest: @part(size, @coaches.size), portion: @part(0, size) }
