@@ -37,14 +37,14 @@ pub fn draw(routes: Routes, index: Size, label: fn(Str, Int) -> Text) -> List<Te
 
   call = routes.calls[index]
 
-  // The train may reach further left than the ruler.
+  // The ruler is indented by as much as the train reaches further left than it.
   row_start = min(call.train.nose(), call.train.left)
-  margin = min(row_start, 0)  // The train may reach further left than the ruler.
-  var lines: List<Text> = [" ".repeat(-margin) + call.platform.ruler, draw_row(call, -margin)]
+  indent = max(-row_start, 0)
+  var lines: List<Text> = [" ".repeat(indent) + call.platform.ruler, draw_row(call, indent)]
 
-  var below = "", column = margin
+  var below = "", column = 0
   for bracket in brackets(routes, index) {
-    start = call.train.left_of(bracket.first)
+    start = indent + call.train.left_of(bracket.first)
     room = bracket.room(call)
     below += " ".repeat(start - column) + draw_bracket(label(bracket.station, room), room)
     column = start + room + 2

@@ -7,7 +7,8 @@ import ./coach { Coach, CoachId, Door, Lettering, Offer, Side }
 import ./source { Line, Section }
 import ./train { Heading, Train, are_distinct }
 
-data Bracket { station: Text, start: Int, end: Int }
+// A bracket as the editor drew it, over the columns from `start` up to, and not including, `end`.
+data DrawnBracket { station: Text, start: Int, end: Int }
 
 // No coach can be mistaken for another, in this drawing or in one with another name.
 pub spec fn have_own_ids(coaches: [Coach], name: Str) -> Bool {
@@ -29,7 +30,7 @@ pub fn read(name: Str, section: Section, abbreviations: Map<Text, Text>) -> Trai
   brackets = if section.body.size == 2 {
     read_brackets(line, abbreviations)
   } else {
-    List<Bracket>()
+    List<DrawnBracket>()
   }
 
   for at in 0..train.coaches.size {
@@ -133,19 +134,19 @@ fn read_lettering(text: Str, line: Line) -> (Text, List<Offer>) {
   (number, offers)
 }
 
-fn read_brackets(line: Line, abbreviations: Map<Text, Text>) -> List<Bracket> {
+fn read_brackets(line: Line, abbreviations: Map<Text, Text>) -> List<DrawnBracket> {
   misdrawn = line.mistake(`a bracket is drawn as in '\__ Brig __/'`)
   pieces = line.text.split('\\').list()
   if not pieces[0].is_blank() { fail misdrawn }
 
-  var brackets = List<Bracket>(), start = unicode.display_width(pieces[0])
+  var brackets = List<DrawnBracket>(), start = unicode.display_width(pieces[0])
   for piece in pieces[1..] {
     // Only the last slash closes the bracket, because of names such as Biel/Bienne.
     inside = piece.trim_end().strip_suffix("/") else fail misdrawn
     label = source.tidy_name(inside.replace("_", " "))
     if label.is_empty() { fail misdrawn }
     station = abbreviations.get(label) else label
-    brackets.push(Bracket { station, start, end: start + unicode.display_width(inside) + 2 })
+    brackets.push(DrawnBracket { station, start, end: start + unicode.display_width(inside) + 2 })
     start += 1 + unicode.display_width(piece)
   }
 
@@ -153,7 +154,7 @@ fn read_brackets(line: Line, abbreviations: Map<Text, Text>) -> List<Bracket> {
 }
 
 // A bracket covers each passenger coach that it touches, if only by a column.
-fn destination(coach: Coach, left: Int, brackets: [Bracket], line: Line) -> Text? {
+fn destination(coach: Coach, left: Int, brackets: [DrawnBracket], line: Line) -> Text? {
   if coach.offers.is_empty() { return none }
 
   match brackets.filter(bracket => bracket.start < left + coach.length and left < bracket.end) {
