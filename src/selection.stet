@@ -30,20 +30,24 @@ fn Period.has(self, time: Time) -> Bool { (@from else time) <= time <= (@until e
 // Leaving a choice out selects everything.
 pub fn select(
   plan: Timetable,
-  languages: [Text],
-  stations: [Text],
-  trains: [Text],
+  typed_languages: [Text],
+  typed_stations: [Text],
+  typed_trains: [Text],
   period: Period = Period {},
 ) -> Selection {
-  names = if languages.is_empty() { plan.languages.keys() } else { languages.map(as_in_files) }
-  Selection {
-    languages: names.map(name => find_language(plan, name)),
-    calls: in_period(
-      plan,
-      find_calls(plan, Set.of(stations.map(as_in_files)), Set.of(trains.map(as_in_files))),
-      period,
-    ),
+  names = if typed_languages.is_empty() {
+    plan.languages.keys()
+  } else {
+    typed_languages.map(as_in_files)
   }
+
+  languages = names.map(name => find_language(plan, name))
+
+  stations = Set.of(typed_stations.map(as_in_files))
+  trains = Set.of(typed_trains.map(as_in_files))
+  found = find_matches(plan, stations, trains)
+  check_each_has_a_call(stations, trains, found, plan.renamings)
+  Selection { languages, calls: in_period(plan, by_time(plan, found.calls), period) }
 }
 
 fn as_in_files(typed: Text) -> Text { source.tidy_name(unicode.nfc(typed)) }
@@ -54,36 +58,29 @@ fn find_language(plan: Timetable, name: Str) -> Language {
   }
 }
 
-// The calls that match any of the stations and any of the trains. Each name has to have one.
-fn find_calls(plan: Timetable, stations: Set<Text>, trains: Set<Text>) -> List<Size> {
-  renamings = plan.renamings.filter(renaming => trains.has(renaming.name))
-  by_stop = renamings.group_by(renaming => renaming.stop_id)
-  var found = List<Size>(), stations_found = Set<Text>(), trains_found = Set<Text>()
+// The calls that were chosen, and which of the stations and trains that were asked for have one.
+data Matches { calls: List<Size> = [], stations: Set<Text> = Set(), trains: Set<Text> = Set() }
+
+// Chooses the calls that match any of the stations and any of the trains.
+fn find_matches(plan: Timetable, stations: Set<Text>, trains: Set<Text>) -> Matches {
+  by_stop = plan.renamings
+    .filter(renaming => trains.has(renaming.name))
+    .group_by(renaming => renaming.stop_id)
+  var found = Matches {}
   for index, call in plan.routes.calls {
     if not stations.is_empty() and not stations.has(call.station()) { continue }
 
     if not trains.is_empty() {
       names = names_of(call, by_stop).filter(name => trains.has(name))
       if names.is_empty() { continue }
-      trains_found.extend(names)
+      found.trains.extend(names)
     }
 
-    stations_found.add(call.station())
-    found.push(index)
+    found.stations.add(call.station())
+    found.calls.push(index)
   }
 
-  // Either message has all of the names that lack a notice.
-  if not trains_found.has_all(trains) {
-    fail no_stop(trains.difference(trains_found), stations, renamings)
-  }
-
-  if not stations_found.has_all(stations) {
-    fail no_stop(trains, stations.difference(stations_found), renamings)
-  }
-
-  // Only the notices are sorted. The advice goes by the order of the calls, which times don't
-  // change.
-  found.sorted_by(index => plan.routes.calls[index].time() else 0)
+  found
 }
 
 // The call's own name, and those that any of its vehicles lost at this stop.
@@ -91,6 +88,22 @@ fn names_of(call: Call, by_stop: Map<Int, List<Renaming>>) -> List<Text> {
   here = by_stop.get(call.stop_id) else return [call.name]
   shown = here.filter(renaming => call.train.coaches.any(coach => renaming.vehicles.has(coach.id)))
   [call.name] + shown.map(renaming => renaming.name)
+}
+
+// Either message has all of the names that lack a notice.
+fn check_each_has_a_call(
+  stations: Set<Text>,
+  trains: Set<Text>,
+  found: Matches,
+  renamings: [Renaming],
+) {
+  if not found.trains.has_all(trains) {
+    fail no_stop(trains.difference(found.trains), stations, renamings)
+  }
+
+  if not found.stations.has_all(stations) {
+    fail no_stop(trains, stations.difference(found.stations), renamings)
+  }
 }
 
 // Says that none of these trains stops at any of these stations.
@@ -107,6 +120,11 @@ fn no_stop(trains: Set<Text>, stations: Set<Text>, renamings: [Renaming]) -> NoM
     })
 
   NoMatch { message: "no {subject} stops {place}{caveat else ""}" }
+}
+
+// Only the notices are sorted. The advice goes by the order of the calls, which times don't change.
+fn by_time(plan: Timetable, calls: [Size]) -> List<Size> {
+  calls.sorted_by(index => plan.routes.calls[index].time() else 0)
 }
 
 // This comes after the other choices, so that a period never makes `-t` deny a stop.
