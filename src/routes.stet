@@ -1,6 +1,7 @@
 // Follows each coach through the calls, whichever trains it's part of on the way.
 import ./call { Call }
 import ./coach { Coach, CoachId }
+import ./train { are_distinct }
 
 // The coach at position `at` in the call with this index.
 data Visit { call: Size, at: Size }
@@ -51,11 +52,12 @@ pub type Routes { pub readonly calls: List<Call>, visits: Map<CoachId, List<Visi
     }
   }
 
+  // A coach is never in one call twice, so just one of its visits is the next.
   claim every _, list in @visits { are_in_order(list) }
 
 spec fn are_in_order(visits: [Visit]) -> Bool {
   every later in 0..visits.size {
-    every earlier in 0..later { visits[earlier].call <= visits[later].call }
+    every earlier in 0..later { visits[earlier].call < visits[later].call }
   }
 }
 
@@ -65,6 +67,7 @@ spec fn is_listed(visits: Map<CoachId, List<Visit>>, id: CoachId, visit: Visit) 
 
 // The calls of each coach have to be in the order that it makes them, which Timetable claims.
 pub fn Routes.new(take calls: List<Call>) -> Routes {
+  proved require every call in calls { are_distinct(call.train.coaches) }
   claim result.calls == old calls
 
   var visits = Map<CoachId, List<Visit>>()
@@ -77,9 +80,7 @@ pub fn Routes.new(take calls: List<Call>) -> Routes {
         }
       }
 
-      invariant every _, list in visits {
-        are_in_order(list) and every visit in list { visit.call <= index }
-      }
+      invariant every _, list in visits { are_in_order(list) }
 
       visits.get_or_insert(coach.id, []).push(Visit { call: index, at })
     }
@@ -138,56 +139,58 @@ pub fn Routes.leaves_open(self, coach: Coach, from: Size) -> Bool {
   not @onward(coach, from).is_empty()
 }
 
+// The next two both apply the rule in `carries`, and each is proved to agree with it. There are two
+// for speed. Advice asks about all the stations, which takes one pass and not one for each. A
+// bracket asks about just one, so it needn't work out where the doors stop at all the others.
+
 // The stations that the coach can take a passenger to, from the call `from`.
 pub fn Routes.stations_served(self, coach: Coach, from: Size) -> Set<Text> {
   claim every station: Text { result.has(station) == carries(@calls, coach, from, station) }
 
   // Few stations are missed, so it's quicker to remember those than all that were passed.
-  var served = Set<Text>(), missed_at = Map<Str, Size>()
+  var served = Set<Text>(), missed = Set<Str>()
   onward = @onward(coach, from)
   for done, visit in onward {
     invariant every station in served { carries(@calls, coach, from, station) }
-    invariant every station, missed in missed_at {
-      not stays_away(@calls, coach.id, from, missed + 1, station)
+    invariant every station in missed {
+      any earlier in onward[..done] { @calls[earlier.call].station() == station }
     }
 
     invariant every earlier in onward[..done] {
       served.has(@calls[earlier.call].station())
-        or (missed_at.get(@calls[earlier.call].station()) is some(missed)
-          and missed <= earlier.call
-          and (missed < earlier.call or not @calls[earlier.call].opens(earlier.at)))
+        or (missed.has(@calls[earlier.call].station())
+          and not carries(@calls, coach, from, @calls[earlier.call].station()))
     }
 
     call = @calls[visit.call]
-    if missed_at.get(call.station()) is some(missed) and missed < visit.call { continue }
-    if call.has_usable_door(visit.at) {
-      // The visits are in order, so an earlier call here has been seen, and it wasn't missed.
-      prove every between in from + 1..visit.call {
-        every at: Size {
-          if is_at(@calls, between, at, coach.id) {
-            onward[..done].has(Visit { call: between, at })
-          }
-        }
-      }
+    if missed.has(call.station()) { continue }
 
-      prove served.has(call.station())
-        or stays_away(@calls, coach.id, from, visit.call, call.station())
+    // The visits are in order, so any earlier call here has been seen, and it wasn't missed.
+    prove every between in from + 1..visit.call {
+      every at: Size {
+        if is_at(@calls, between, at, coach.id) { onward[..done].has(Visit { call: between, at }) }
+      }
+    }
+
+    prove served.has(call.station())
+      or stays_away(@calls, coach.id, from, visit.call, call.station())
+    if call.has_usable_door(visit.at) {
       served.add(call.station())
     } else {
-      missed_at[call.station()] = visit.call
+      missed.add(call.station())
     }
   }
 
   served
 }
 
-// This is quicker than `stations_served`, since it looks at the doors at just one station.
+// Whether the coach can take a passenger to this station, from the call `from`.
 pub fn Routes.serves(self, coach: Coach, from: Size, station: Str) -> Bool {
   claim result == carries(@calls, coach, from, station)
 
-  there = @onward(coach, from).filter(visit => @calls[visit.call].station() == station)
-  next = there.min_by(visit => visit.call) else return false
-  there.any(visit => visit.call == next.call and @calls[visit.call].has_usable_door(visit.at))
+  onward = @onward(coach, from)
+  next = onward.first_where(visit => @calls[visit.call].station() == station) else return false
+  @calls[next.call].has_usable_door(next.at)
 }
 
 // The coach makes a call, and a later one at the station in its bracket. So starting there doesn't
