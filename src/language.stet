@@ -1,5 +1,4 @@
 // The editor's phrases for one language. Every word that a passenger reads comes from here.
-import unicode
 import ./source { Line, Section, tidy_name }
 
 pub type Blank =
@@ -44,54 +43,6 @@ pub type Language {
 
 pub fn Language.station_name(self, station: Str) -> Text {
   @station_names.get(station) else station
-}
-
-// No station's name or abbreviation is another station's name.
-pub spec fn Language.tells_apart(
-  self,
-  stations: Set<Text>,
-  abbreviations: Map<Text, Text>,
-) -> Bool {
-  every one in stations {
-    every other in stations {
-      one == other
-        or (@station_name(one) != @station_name(other)
-          and abbreviations.get(@station_name(other)) != one)
-    }
-  }
-}
-
-// A passenger can't tell a no-break space, for one, from a space.
-pub fn as_seen(name: Str) -> Text { unicode.nfkc(name) }
-
-// Whole names that read alike have the same key.
-fn key_of(name: Str) -> Text { tidy_name(as_seen(name)) }
-
-// Fails at `head` if a name on a notice could mean two of these stations.
-pub fn Language.check_names(self, stations: Set<Text>, abbreviations: Map<Text, Text>, head: Line) {
-  claim if succeeds { @tells_apart(stations, abbreviations) }
-
-  var owners = Map<Text, Text>()
-  for station in stations {
-    invariant every done in stations {
-      _rest.has(done) or owners.get(key_of(@station_name(done))) == done
-    }
-
-    name = @station_name(station)
-    if owners.get(key_of(name)) is some(other) {
-      fail head.mistake("in language {@name}, {other} and {station} are both called {name}")
-    }
-
-    owners[key_of(name)] = station
-  }
-
-  for short, station in abbreviations {
-    if stations.has(station) and owners.get(key_of(short)) is some(other) and other != station {
-      fail head.mistake(
-        "in language {@name}, {short} is the name of {other}, so it can't stand for {station}"
-      )
-    }
-  }
 }
 
 // Each blank is filled with a list, as in "A, B and C".

@@ -86,7 +86,7 @@ fn main() -> u8 {
     return report(2, e.message)
   }
 
-  notice.check_labels(plan, selected.calls, selected.languages) catch e {
+  plan.names.check_cut_names(plan.routes, selected.calls, selected.languages) catch e {
     return report(1, e.message)
   }
 

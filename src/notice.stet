@@ -1,11 +1,10 @@
 // Writes what passengers read about one call: its diagram, the advice and the warnings.
-import unicode
 import ./advice { Choice }
 import ./call { Call }
 import ./clock
 import ./coach { Offer }
 import ./diagram
-import ./language { Language, Phrase, as_seen }
+import ./language { Language, Phrase }
 import ./routes { Routes }
 import ./timetable { Timetable }
 
@@ -20,7 +19,8 @@ pub fn write(plan: Timetable, index: Size, language: Language) -> Text {
 
   routes = plan.routes
   call = routes.calls[index]
-  picture = diagram.draw(routes, index, (station, room) => label(station, room, plan, language))
+  picture =
+    diagram.draw(routes, index, (station, room) => plan.names.label(station, room, language))
 
   var text = "{title(call, language)}\n"
   if call.time() is some(time) {
@@ -34,73 +34,6 @@ pub fn write(plan: Timetable, index: Size, language: Language) -> Text {
   }
 
   text
-}
-
-// A bracket shows a station's abbreviation only if there's no room for its name.
-fn label(station: Str, room: Int, plan: Timetable, language: Language) -> Text {
-  // It's the station's name, or one of its abbreviations.
-  claim result == language.station_name(station) or plan.abbreviations.get(result) == station
-
-  // It's too long for its bracket only if the name and all of its abbreviations are.
-  claim if unicode.display_width(result) > room {
-    unicode.display_width(language.station_name(station)) > room
-      and every abbreviation, meaning in plan.abbreviations {
-        meaning != station or unicode.display_width(abbreviation) > room
-      }
-  }
-
-  name = language.station_name(station)
-  if unicode.display_width(name) <= room { return name }
-
-  for abbreviation, meaning in plan.abbreviations {
-    if meaning == station and unicode.display_width(abbreviation) <= room { return abbreviation }
-  }
-
-  name
-}
-
-// In no language is a bracket's label the name of another station.
-pub proof fn label_names_no_other_station(plan: Timetable, station: Text, room: Int) {
-  require plan.stations.has(station)
-  claim every _, language in plan.languages {
-    every other in plan.stations {
-      other == station or label(station, room, plan, language) != language.station_name(other)
-    }
-  }
-}
-
-pub data UnclearLabel { message: Text }
-
-// Fails if one of these notices would cut a name down to how another station's begins too.
-pub fn check_labels(plan: Timetable, calls: [Size], languages: [Language]) {
-  // Most brackets come up again and again, so each is looked at once.
-  var spaces = Set<(Text, Int)>()
-  for index in calls {
-    for bracket in diagram.brackets(plan.routes, index) {
-      spaces.add((bracket.station, bracket.room(plan.routes.calls[index])))
-    }
-  }
-
-  for language in languages {
-    names = plan.stations.map(station => (station, as_seen(language.station_name(station))))
-    for (station, room) in spaces {
-      beginning = diagram.cut_short(label(station, room, plan, language), room) else continue
-      seen = as_seen(beginning)
-      (other, _) = names.first_where(((other, name)) => name.starts_with(seen) and other != station)
-        else continue
-      fail UnclearLabel {
-        message: "in language {language.name}, the bracket for {both_names(station, language)} is "
-          + "cut to '{beginning}…', which could be taken for {both_names(other, language)}, "
-          + "so give it an abbreviation of at most {room} columns",
-      }
-    }
-  }
-}
-
-// An abbreviation is given for the editor's own name, and not for its translation.
-fn both_names(station: Str, language: Language) -> Text {
-  translated = language.station_name(station)
-  if translated == station { station } else { "{station} ({translated})" }
 }
 
 fn title(call: Call, language: Language) -> Text {

@@ -18,6 +18,9 @@ pub fn Line.keyword_and_rest(self) -> (Str, Str) {
 
 pub data Section { head: Line, body: List<Line> = [] }
 
+// What follows the heading's keyword.
+pub fn Section.name(self) -> Text { tidy_name(@head.keyword_and_rest().1) }
+
 // A name has one space between its words, however it was lined up.
 pub fn tidy_name(text: Str) -> Text { text.words().list().join(" ") }
 

@@ -8,6 +8,7 @@ import ./platform { Platform, PlatformName }
 import ./railway { Railway, Renaming, ends_at_last_call, is_drawn, runs_forward, stops_of }
 import ./routes { Routes, gets_there }
 import ./source { Section }
+import ./station_names { StationNames }
 import ./steps
 import ./trail { Move, trail_of }
 import ./train { Train, are_distinct }
@@ -16,8 +17,7 @@ pub type Timetable {
   pub readonly routes: Routes,
   pub readonly renamings: List<Renaming>,
   pub readonly languages: Map<Text, Language>,
-  pub readonly stations: Set<Text>,  // all that have a platform
-  pub readonly abbreviations: Map<Text, Text>,
+  pub readonly names: StationNames,
   drawn: ProofOnly<Map<Text, Train>>,
   moves: ProofOnly<List<Move>>,  // the lines of all the journeys
 }
@@ -34,7 +34,7 @@ pub type Timetable {
   }
 
   claim every call in @routes.calls { are_distinct(call.train.coaches) }
-  claim every _, language in @languages { language.tells_apart(@stations, @abbreviations) }
+  claim every _, language in @languages { @names.are_clear_in(language) }
 
 // A coach that I'm sent to is the only vehicle in its train with that number.
 pub proof fn advice_names_one_vehicle(plan: Timetable, from: Size) {
@@ -75,11 +75,19 @@ spec fn opens_at_first(calls: [Call], id: CoachId, station: Str) -> Bool {
   any at, coach in first.train.coaches { coach.id == id and first.opens(at) }
 }
 
+// In no language is a bracket's label the name of another station.
+pub proof fn label_names_no_other_station(plan: Timetable, station: Text, room: Int) {
+  require plan.names.stations.has(station)
+  claim every _, language in plan.languages {
+    every other in plan.names.stations {
+      other == station or plan.names.label(station, room, language) != language.station_name(other)
+    }
+  }
+}
+
 type Kind = platform | train | journey | language | abbreviation
 
 fn kind_of(section: Section) -> Kind? { Kind.from_name(section.head.keyword_and_rest().0) }
-
-fn name_of(section: Section) -> Text { source.tidy_name(section.head.keyword_and_rest().1) }
 
 fn of_kind(sections: [Section], kind: Kind) -> List<Section> {
   sections.filter(section => kind_of(section) == kind)
@@ -87,7 +95,7 @@ fn of_kind(sections: [Section], kind: Kind) -> List<Section> {
 
 pub fn read(sections: [Section]) -> Timetable {
   for section in sections {
-    if kind_of(section) is none or name_of(section).is_empty() {
+    if kind_of(section) is none or section.name().is_empty() {
       kinds = Kind.all.map(kind => kind.name).join(", ")
       fail section.head.mistake("expected an indented line, or a name after one of: {kinds}")
     }
@@ -97,18 +105,18 @@ pub fn read(sections: [Section]) -> Timetable {
   platforms = read_platforms(of_kind(sections, :platform))
   platform_names = Set.of(platforms.keys())
   stations = Set.of(platforms.keys().map(name => name.station))
-  abbreviations = read_abbreviations(of_kind(sections, :abbreviation), stations)
-  trains = read_trains(drawings, abbreviations)
+  names = station_names.read(of_kind(sections, :abbreviation), stations)
+  trains = read_trains(drawings, names.abbreviations)
   var railway = Railway(platforms, trains)
   for journey in of_kind(sections, :journey) {
     invariant identical(railway.drawn, trains)
     invariant every id: CoachId { railway.has_coach(id) == is_drawn(trains, id) }
 
-    railway.run(name_of(journey), journey.head, steps.read(journey.body, platform_names))
+    railway.run(journey.name(), journey.head, steps.read(journey.body, platform_names))
   }
 
-  if drawings.first_where(section => railway.is_in_depot(name_of(section))) is some(idle) {
-    fail idle.head.mistake("{name_of(idle)} needs a journey with some stops")
+  if drawings.first_where(section => railway.is_in_depot(section.name())) is some(idle) {
+    fail idle.head.mistake("{idle.name()} needs a journey with some stops")
   }
 
   railway.check_track()
@@ -117,7 +125,7 @@ pub fn read(sections: [Section]) -> Timetable {
   renamings = copy railway.renamings  // or into_calls would copy the whole railway
   routes = Routes(railway.into_calls())
   for section in drawings {
-    train = trains.get(name_of(section)) else panic("every drawing was read")
+    train = trains.get(section.name()) else panic("every drawing was read")
     check_brackets(train, section, routes)
   }
 
@@ -125,9 +133,8 @@ pub fn read(sections: [Section]) -> Timetable {
   Timetable {
     routes,
     renamings,
-    languages: read_languages(of_kind(sections, :language), has_times, stations, abbreviations),
-    stations,
-    abbreviations,
+    languages: read_languages(of_kind(sections, :language), has_times, names),
+    names,
     drawn: proof_only(trains),
     moves,
   }
@@ -155,7 +162,7 @@ fn read_platforms(sections: [Section]) -> Map<PlatformName, Frozen<Platform>> {
 
   var platforms = Map<PlatformName, Frozen<Platform>>()
   for section in sections {
-    name = platform.read_name(name_of(section), section.head)
+    name = platform.read_name(section.name(), section.head)
     if platforms.has(name) {
       fail section.head.mistake("there's already a platform {name}")
     }
@@ -166,29 +173,6 @@ fn read_platforms(sections: [Section]) -> Map<PlatformName, Frozen<Platform>> {
   platforms
 }
 
-fn read_abbreviations(sections: [Section], stations: Set<Text>) -> Map<Text, Text> {
-  var meanings = Map<Text, Text>()
-  for section in sections {
-    names = name_of(section).split('=').map(name => source.tidy_name(name))
-    if names.size != 2 or names.has("") or not section.body.is_empty() {
-      fail section.head.mistake("expected one line, as in 'abbreviation IO = Interlaken Ost'")
-    }
-
-    if meanings.has(names[0]) {
-      fail section.head.mistake("there's already an abbreviation {names[0]}")
-    }
-
-    // A bracket with this label could mean either station.
-    if stations.has(names[0]) and names[0] != names[1] {
-      fail section.head.mistake("{names[0]} is a station, so it can't stand for {names[1]}")
-    }
-
-    meanings[names[0]] = names[1]
-  }
-
-  meanings
-}
-
 fn read_trains(sections: [Section], abbreviations: Map<Text, Text>) -> Map<Text, Train> {
   claim if succeeds {
     every name, train in result { have_own_ids(train.coaches, name) }
@@ -196,7 +180,7 @@ fn read_trains(sections: [Section], abbreviations: Map<Text, Text>) -> Map<Text,
 
   var trains = Map<Text, Train>()
   for section in sections {
-    name = name_of(section)
+    name = section.name()
     if trains.has(name) { fail section.head.mistake("there's already a train {name}") }
     trains[name] = drawing.read(name, section, abbreviations)
   }
@@ -207,22 +191,21 @@ fn read_trains(sections: [Section], abbreviations: Map<Text, Text>) -> Map<Text,
 fn read_languages(
   sections: [Section],
   has_times: Bool,
-  stations: Set<Text>,
-  abbreviations: Map<Text, Text>,
+  names: StationNames,
 ) -> Map<Text, Language> {
   claim if succeeds {
-    every _, language in result { language.tells_apart(stations, abbreviations) }
+    every _, language in result { names.are_clear_in(language) }
   }
 
   var languages = Map<Text, Language>()
   for section in sections {
-    name = name_of(section)
+    name = section.name()
     if languages.has(name) {
       fail section.head.mistake("there's already a language {name}")
     }
 
     phrases = language.read(name, section, has_times)
-    phrases.check_names(stations, abbreviations, section.head)
+    names.check_whole_names(phrases, section.head)
     languages[name] = phrases
   }
 
