@@ -13,7 +13,7 @@ pub data Call {
   name: Text,
   train: Train,
   platform: Frozen<Platform>,
-  stop_id: Int,  // The portions of a split share it, and so does a train that joins one of them.
+  renaming_group: Int,  // Calls that share this are one stop for `-t`, whatever splits and joins.
   departs: Bool = false,
   times: Times? = none,
 }

@@ -12,8 +12,17 @@ import ./track { Movement, Stay, Way, berth_of }
 import ./trail { Move, as_written, moves_of, name_after, trail_of }
 import ./train { CouplingError, Heading, Train, are_distinct, share_no_coach }
 
-// Stops are numbered as they're made. The portions of a split share their stop's number.
-data NumberedCall { stop_number: Int, call: Call }
+// Each `stop` line is an arrival, and they're numbered as they're run. A call has two of the
+// numbers:
+//
+// - `arrival_number` is that of its latest arrival. It puts the calls in order, and tells the track
+//   check which stays an arrival begins.
+// - `call.renaming_group` is that of the arrival that began the stop. `-t` uses it to find the
+//   calls that a renaming applies to.
+//
+// The portions of a split keep both. They differ only after a join, which is a new arrival at a
+// stop that has already begun.
+data NumberedCall { arrival_number: Int, call: Call }
 
 fn NumberedCall.stay(self) -> Stay? {
   times = try @call.times
@@ -21,14 +30,20 @@ fn NumberedCall.stay(self) -> Stay? {
     berth: berth_of(@call),
     from: times.arrives,
     through: times.leaves,
-    stop_number: @stop_number,
+    arrival_number: @arrival_number,
   }
 }
 
 pub type Cause = join | split
 
 // Vehicles that lost this name at a stop: a whole train in a join, or a portion in a split.
-pub data Renaming { name: Text, cause: Cause, station: Text, stop_id: Int, vehicles: List<CoachId> }
+pub data Renaming {
+  name: Text,
+  cause: Cause,
+  station: Text,
+  renaming_group: Int,
+  vehicles: List<CoachId>,
+}
 
 // The first stop in the input decides whether they all have times.
 data FirstStop { line: Line, has_time: Bool }
@@ -38,7 +53,7 @@ pub type Railway {
   in_depot: Map<Text, Train>,  // drawn, and yet to make a stop
   standing: Map<Text, NumberedCall> = Map(),
   departed: List<NumberedCall> = [],
-  stops_made: Int = 0,
+  arrivals: Int = 0,
   first_stop: FirstStop? = none,
   movements: List<Movement> = [],       // each arrival and departure, if there are times
   stays_before_joins: List<Stay> = [],  // These trains have no call of their own.
@@ -90,9 +105,9 @@ pub type Railway {
   claim every _, here in @standing { @has_times() == (here.call.times is not none) }
 
   // The calls of any one coach have rising numbers and times.
-  claim every gone in @departed { gone.stop_number <= @stops_made }
+  claim every gone in @departed { gone.arrival_number <= @arrivals }
   claim every _, here in @standing {
-    here.stop_number <= @stops_made and every gone in @departed { may_follow(here, gone) }
+    here.arrival_number <= @arrivals and every gone in @departed { may_follow(here, gone) }
   }
 
   claim every later in 0..@departed.size {
@@ -100,7 +115,7 @@ pub type Railway {
   }
 
 spec fn may_follow(later: NumberedCall, earlier: NumberedCall) -> Bool {
-  (earlier.stop_number < later.stop_number and is_before(earlier.call, later.call))
+  (earlier.arrival_number < later.arrival_number and is_before(earlier.call, later.call))
     or share_no_coach(earlier.call.train, later.call.train)
 }
 
@@ -210,7 +225,7 @@ pub fn Railway.into_calls(take self) -> List<Call> {
   claim every call in result { are_distinct(call.train.coaches) }
 
   var all = @departed + @standing.values(), calls = List<Call>()
-  all.sort_by_int(numbered => numbered.stop_number)
+  all.sort_by_int(numbered => numbered.arrival_number)
   spec sorted = all
   for numbered in take all { calls.push(numbered.call) }
   prove identical(calls, sorted.map(numbered => numbered.call))
@@ -284,24 +299,30 @@ fn Railway.stop(edit self, name: Str, stop: Stop, line: Line) -> Text {
   way: Way = if @is_in_depot(name) { :put_in_place } else { :arriving(heading) }
   moving = @depart(name)
   prove @has_left_in_time(moving, stop)
+  arrival_number = @arrivals + 1
 
   var call = if stop.join is some(join) {
     @couple(name, moving, heading, stop, join, line)
   } else {
     mark = platform.marks.first_where(mark => mark.heading == heading)
       else fail line.mistake("{stop.platform} has no stopping mark '{Char(heading.arrow)}'")
-    Call { name, train: moving.stopped_at(mark.column, heading), platform, stop_id: @stops_made }
+    Call {
+      name,
+      train: moving.stopped_at(mark.column, heading),
+      platform,
+      renaming_group: arrival_number,
+    }
   }
 
   @moves = proof_only(@moves + [Move { train: name, action: :stop(stop) }])
-  @stops_made += 1
+  @arrivals = arrival_number
   call.times = stop.arrives.map(arrives => Times { arrives, leaves: arrives })
   if stop.arrives is some(time) {
     berth = berth_of(call).rear(name, moving.length(), heading)
-    @movements.push(Movement { berth, way, time, stop_number: @stops_made, line })
+    @movements.push(Movement { berth, way, time, arrival_number, line })
   }
 
-  @standing[call.name] = NumberedCall { stop_number: @stops_made, call }
+  @standing[call.name] = NumberedCall { arrival_number, call }
   call.name
 }
 
@@ -334,7 +355,7 @@ fn Railway.set_off(edit self, name: Str, stop: Stop, line: Line) {
     berth: berth_of(here.call),
     way: :leaving(here.call.train.heading),
     time: times.leaves,
-    stop_number: here.stop_number,
+    arrival_number: here.arrival_number,
     line: stop.leave?.line else line,
   })
 }
@@ -430,7 +451,7 @@ fn Railway.couple(
 
 fn renaming(name: Str, cause: Cause, train: Train, at: Call) -> Renaming {
   vehicles = train.coaches.map(coach => coach.id)
-  Renaming { name, cause, station: at.station(), stop_id: at.stop_id, vehicles }
+  Renaming { name, cause, station: at.station(), renaming_group: at.renaming_group, vehicles }
 }
 
 fn Railway.reverse(edit self, name: Str, line: Line) {

@@ -63,15 +63,15 @@ data Matches { calls: List<Size> = [], stations: Set<Text> = Set(), trains: Set<
 
 // Chooses the calls that match any of the stations and any of the trains.
 fn find_matches(plan: Timetable, stations: Set<Text>, trains: Set<Text>) -> Matches {
-  by_stop = plan.renamings
+  by_group = plan.renamings
     .filter(renaming => trains.has(renaming.name))
-    .group_by(renaming => renaming.stop_id)
+    .group_by(renaming => renaming.renaming_group)
   var found = Matches {}
   for index, call in plan.routes.calls {
     if not stations.is_empty() and not stations.has(call.station()) { continue }
 
     if not trains.is_empty() {
-      names = names_of(call, by_stop).filter(name => trains.has(name))
+      names = names_of(call, by_group).filter(name => trains.has(name))
       if names.is_empty() { continue }
       found.trains.extend(names)
     }
@@ -84,8 +84,8 @@ fn find_matches(plan: Timetable, stations: Set<Text>, trains: Set<Text>) -> Matc
 }
 
 // The call's own name, and those that any of its vehicles lost at this stop.
-fn names_of(call: Call, by_stop: Map<Int, List<Renaming>>) -> List<Text> {
-  here = by_stop.get(call.stop_id) else return [call.name]
+fn names_of(call: Call, by_group: Map<Int, List<Renaming>>) -> List<Text> {
+  here = by_group.get(call.renaming_group) else return [call.name]
   shown = here.filter(renaming => call.train.coaches.any(coach => renaming.vehicles.has(coach.id)))
   [call.name] + shown.map(renaming => renaming.name)
 }

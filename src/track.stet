@@ -28,14 +28,14 @@ pub fn Berth.rear(self, name: Str, length: Int, heading: Heading) -> Berth {
   }
 }
 
-// A train stands still through these minutes. It has the `stop_number` of the arrival that began
+// A train stands still through these minutes. It has the number of the arrival that began
 // the stay, so the portions of a split share one, and a join begins a new stay.
-pub data Stay { berth: Berth, from: Time, through: Time, stop_number: Int }
+pub data Stay { berth: Berth, from: Time, through: Time, arrival_number: Int }
 
 pub type Way = put_in_place | arriving(Heading) | leaving(Heading)
 
 // A train comes to its berth, or leaves it.
-pub data Movement { berth: Berth, way: Way, time: Time, stop_number: Int, line: Line }
+pub data Movement { berth: Berth, way: Way, time: Time, arrival_number: Int, line: Line }
 
 spec fn Berth.has(self, column: Int) -> Bool { @first <= column <= @last }
 
@@ -54,7 +54,7 @@ spec fn Movement.needs(self, column: Int) -> Bool {
 
 // These may be the very vehicles that arrive, or the train that they join.
 spec fn Movement.brings(self, stay: Stay) -> Bool {
-  @way is not :leaving(_) and stay.stop_number == @stop_number
+  @way is not :leaving(_) and stay.arrival_number == @arrival_number
 }
 
 spec fn blocks(stay: Stay, movement: Movement) -> Bool {
@@ -124,7 +124,9 @@ fn is_in_the_way(stay: Stay, movement: Movement) -> Bool {
   claim result == blocks(stay, movement)
 
   // An arrival can't be blocked by what it brings. But a portion that leaves can be by another.
-  if movement.way is not :leaving(_) and stay.stop_number == movement.stop_number { return false }
+  if movement.way is not :leaving(_) and stay.arrival_number == movement.arrival_number {
+    return false
+  }
 
   own = movement.berth
   other = stay.berth
@@ -141,7 +143,7 @@ fn is_in_the_way(stay: Stay, movement: Movement) -> Bool {
 // The harm that the rule is there to prevent, whichever way the train came: it never comes to rest
 // on another's vehicle, and one that runs in or out never has another between it and the open line.
 pub proof fn no_train_runs_into_another(stay: Stay, movement: Movement) {
-  require not is_in_the_way(stay, movement), stay.stop_number != movement.stop_number
+  require not is_in_the_way(stay, movement), stay.arrival_number != movement.arrival_number
 
   spec is_to_the_left = stay.berth.last < movement.berth.first
   spec is_to_the_right = stay.berth.first > movement.berth.last

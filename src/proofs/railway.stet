@@ -1,10 +1,10 @@
-// Why sorting all the calls by their stop numbers leaves each coach's calls in order.
+// Why sorting all the calls by their arrival numbers leaves each coach's calls in order.
 part of railway
 
 spec fn rises(calls: [NumberedCall]) -> Bool {
   every later in 0..calls.size {
     every earlier in 0..later {
-      calls[earlier].stop_number < calls[later].stop_number
+      calls[earlier].arrival_number < calls[later].arrival_number
         and is_before(calls[earlier].call, calls[later].call)
     }
   }
@@ -27,14 +27,14 @@ proof fn only_call(calls: [NumberedCall], id: CoachId, at: Int) {
 }
 
 proof fn sorting_keeps_order(sorted: [NumberedCall], all: [NumberedCall], id: CoachId) {
-  require is_permutation(sorted, all), sorted.sorted((a, b) => a.stop_number < b.stop_number)
+  require is_permutation(sorted, all), sorted.sorted((a, b) => a.arrival_number < b.arrival_number)
   require rises(calls_with(all, id))
   claim identical(calls_with(sorted, id), calls_with(all, id))
 
   permutation_sorted(
     calls_with(sorted, id),
     calls_with(all, id),
-    (a, b) => a.stop_number < b.stop_number,
+    (a, b) => a.arrival_number < b.arrival_number,
   )
 }
 
@@ -53,7 +53,7 @@ proof fn sorted_calls_follow_the_trail(
 ) {
   require railway.is_in(id, name)
   require is_permutation(sorted, railway.departed + railway.standing.values())
-  require sorted.sorted((a, b) => a.stop_number < b.stop_number)
+  require sorted.sorted((a, b) => a.arrival_number < b.arrival_number)
   claim stops_of(sorted.map(each => each.call), id) == trail_of(id, railway.moves).platforms
   claim ends_at_last_call(sorted.map(each => each.call), id)
   claim runs_forward(sorted.map(each => each.call), id)
