@@ -1,5 +1,5 @@
 // Carries the trains along their journeys, in the order that the editor wrote them.
-part proofs/railway
+part railway/times, proofs/railway
 
 import ./call { Call, Times, is_before }
 import ./clock { for_editor }
@@ -44,9 +44,6 @@ pub data Renaming {
   renaming_group: Int,
   vehicles: List<CoachId>,
 }
-
-// The first stop in the input decides whether they all have times.
-data FirstStop { line: Line, has_time: Bool }
 
 pub type Railway {
   platforms: Map<PlatformName, Frozen<Platform>>,
@@ -117,27 +114,6 @@ pub type Railway {
 spec fn may_follow(later: NumberedCall, earlier: NumberedCall) -> Bool {
   (earlier.arrival_number < later.arrival_number and is_before(earlier.call, later.call))
     or share_no_coach(earlier.call.train, later.call.train)
-}
-
-// This is none until the first stop.
-spec fn Railway.has_times(self) -> Bool? { @first_stop?.has_time }
-
-spec fn is_left_before(call: Call, stop: Stop) -> Bool {
-  times = call.times else return stop.arrives is none
-  stop.arrives is some(arrives) and times.leaves < arrives
-}
-
-// Every call that any of the train's coaches has left, it left before the time of this stop.
-spec fn Railway.has_left_in_time(self, train: Train, stop: Stop) -> Bool {
-  every gone in @departed {
-    share_no_coach(gone.call.train, train) or is_left_before(gone.call, stop)
-  }
-}
-
-// The train, if it's standing, leaves before the time of this stop.
-spec fn Railway.leaves_in_time(self, name: Text, stop: Stop) -> Bool {
-  @has_times() == (stop.arrives is not none)
-    and if @standing.get(name) is some(here) { is_left_before(here.call, stop) }
 }
 
 spec fn calls_with(calls: [NumberedCall], id: CoachId) -> [NumberedCall] {
@@ -277,7 +253,8 @@ pub fn Railway.run(edit self, first_name: Str, head: Line, steps: [Step]) {
 
     match step.action {
       :stop(stop) => {
-        @set_off(name, stop, step.line)
+        @settle_departure(name, stop, step.line)
+        @list_departure(name, stop, step.line)
         name = @stop(name, stop, step.line)
       }
       :reversal => @reverse(name, step.line)
@@ -316,7 +293,7 @@ fn Railway.stop(edit self, name: Str, stop: Stop, line: Line) -> Text {
 
   @moves = proof_only(@moves + [Move { train: name, action: :stop(stop) }])
   @arrivals = arrival_number
-  call.times = stop.arrives.map(arrives => Times { arrives, leaves: arrives })
+  call.times = times_on_arrival(stop)
   if stop.arrives is some(time) {
     berth = berth_of(call).rear(name, moving.length(), heading)
     @movements.push(Movement { berth, way, time, arrival_number, line })
@@ -333,24 +310,10 @@ fn only_heading(platform: Platform, line: Line) -> Heading {
   mark.heading
 }
 
-// Settles when the train leaves for this stop, which has to be before it gets there.
-fn Railway.set_off(edit self, name: Str, stop: Stop, line: Line) {
-  claim if succeeds { @leaves_in_time(name, stop) }
-  claim every id: CoachId {
-    every train: Text { @is_in(id, train) == (old self).is_in(id, train) }
-  }
-
-  @check_all_or_no_times(stop, line)
-  if stop.leave is some(leave) { @wait(name, leave) }
-
+// The train is about to leave for this stop, unless it's still in the depot.
+fn Railway.list_departure(edit self, name: Str, stop: Stop, line: Line) {
   here = @standing.get(name) else return
   times = here.call.times else return
-  if stop.arrives is some(arrives) and arrives <= times.leaves {
-    fail line.mistake(
-      "{name} has to arrive after it leaves its last stop, at {for_editor(times.leaves)}"
-    )
-  }
-
   @movements.push(Movement {
     berth: berth_of(here.call),
     way: :leaving(here.call.train.heading),
@@ -358,34 +321,6 @@ fn Railway.set_off(edit self, name: Str, stop: Stop, line: Line) {
     arrival_number: here.arrival_number,
     line: stop.leave?.line else line,
   })
-}
-
-fn Railway.check_all_or_no_times(edit self, stop: Stop, line: Line) {
-  has_time = stop.arrives is not none
-  first = @first_stop else {
-    @first_stop = FirstStop { line, has_time }
-    return
-  }
-
-  if has_time != first.has_time {
-    (timed, untimed) = if has_time { (line, first.line) } else { (first.line, line) }
-    fail untimed.mistake("this stop needs a time, because the one at {timed.place()} has one")
-  }
-}
-
-fn Railway.wait(edit self, name: Str, leave: Leave) {
-  claim every id: CoachId {
-    every train: Text { @is_in(id, train) == (old self).is_in(id, train) }
-  }
-
-  edit here =
-    @standing.get(name) else fail leave.line.mistake("{name} has to stop before it can leave")
-  times = here.call.times else fail leave.line.mistake("a 'leave' needs times at the stops")
-  if leave.time < times.arrives {
-    fail leave.line.mistake("{name} can't leave before it arrives, at {for_editor(times.arrives)}")
-  }
-
-  here.call.times = Times { ..times, leaves: leave.time }
 }
 
 fn Railway.depart(edit self, name: Str) -> Train {
@@ -425,13 +360,8 @@ fn Railway.couple(
     fail join.line.mistake("by now {join.standing} is at {standing.platform.name}, and not at {at}")
   }
 
+  check_arrives_later(moving_name, stop, standing, line)
   if stop.arrives is some(arrives) and here.stay() is some(stay) {
-    if arrives <= stay.from {
-      fail line.mistake(
-        "{moving_name} has to arrive after {standing.name}, which gets here at {for_editor(stay.from)}"
-      )
-    }
-
     // From then on, its vehicles stand there as part of the joined train.
     @stays_before_joins.push(Stay { ..stay, through: arrives - 1 })
   }
