@@ -1,5 +1,7 @@
-// Carries the trains along their journeys, in the order that the editor wrote them.
-part railway/times, proofs/railway
+// Carries the trains along their journeys, in the order that the editor wrote them. This file only
+// moves them. The parts in railway/ enforce the rules on times, list the traffic for the track
+// check, and record the renamings for `-t`.
+part railway/times, railway/traffic, railway/renamings, proofs/railway
 
 import ./call { Call, Times, is_before }
 import ./clock { for_editor }
@@ -8,7 +10,7 @@ import ./drawing { have_own_ids }
 import ./platform { Platform, PlatformName }
 import ./source { Line }
 import ./steps { Join, Leave, Split, Step, Stop }
-import ./track { Movement, Stay, Way, berth_of }
+import ./track { Movement, Stay, berth_of }
 import ./trail { Move, as_written, moves_of, name_after, trail_of }
 import ./train { CouplingError, Heading, Train, are_distinct, share_no_coach }
 
@@ -24,39 +26,24 @@ import ./train { CouplingError, Heading, Train, are_distinct, share_no_coach }
 // stop that has already begun.
 data NumberedCall { arrival_number: Int, call: Call }
 
-fn NumberedCall.stay(self) -> Stay? {
-  times = try @call.times
-  Stay {
-    berth: berth_of(@call),
-    from: times.arrives,
-    through: times.leaves,
-    arrival_number: @arrival_number,
-  }
-}
-
-pub type Cause = join | split
-
-// Vehicles that lost this name at a stop: a whole train in a join, or a portion in a split.
-pub data Renaming {
-  name: Text,
-  cause: Cause,
-  station: Text,
-  renaming_group: Int,
-  vehicles: List<CoachId>,
-}
-
 pub type Railway {
   platforms: Map<PlatformName, Frozen<Platform>>,
   in_depot: Map<Text, Train>,  // drawn, and yet to make a stop
   standing: Map<Text, NumberedCall> = Map(),
   departed: List<NumberedCall> = [],
   arrivals: Int = 0,
-  first_stop: FirstStop? = none,
-  movements: List<Movement> = [],       // each arrival and departure, if there are times
-  stays_before_joins: List<Stay> = [],  // These trains have no call of their own.
-  pub readonly renamings: List<Renaming> = [],
   pub readonly drawn: ProofOnly<Map<Text, Train>>,
   pub readonly moves: ProofOnly<List<Move>> = proof_only([]),  // every line that has been run
+
+  // railway/times.stet
+  first_stop: FirstStop? = none,
+
+  // railway/traffic.stet
+  movements: List<Movement> = [],       // each arrival and departure
+  stays_before_joins: List<Stay> = [],  // These trains have no call of their own.
+
+  // railway/renamings.stet
+  pub readonly renamings: List<Renaming> = [],
 }
   claim every name, platform in @platforms { platform.name == name }
   claim every name, here in @standing { here.call.name == name and not @in_depot.has(name) }
@@ -220,14 +207,6 @@ pub fn Railway.into_calls(take self) -> List<Call> {
   calls
 }
 
-// Fails if one train is in another's way. A train that's still standing ends where it is.
-pub fn Railway.check_track(self) {
-  stays = @stays_before_joins
-    + @departed.filter_map(gone => gone.stay())
-    + @standing.filter_map((_, here) => here.stay())
-  track.check(stays, @movements)
-}
-
 // Moves the named train on from wherever it is.
 pub fn Railway.run(edit self, first_name: Str, head: Line, steps: [Step]) {
   claim if succeeds {
@@ -252,11 +231,7 @@ pub fn Railway.run(edit self, first_name: Str, head: Line, steps: [Step]) {
     invariant every id: CoachId { @has_coach(id) == (old self).has_coach(id) }
 
     match step.action {
-      :stop(stop) => {
-        @settle_departure(name, stop, step.line)
-        @list_departure(name, stop, step.line)
-        name = @stop(name, stop, step.line)
-      }
+      :stop(stop) => name = @stop(name, stop, step.line)
       :reversal => @reverse(name, step.line)
       :split(split) => @split(name, split, step.line)
     }
@@ -265,6 +240,31 @@ pub fn Railway.run(edit self, first_name: Str, head: Line, steps: [Step]) {
 
 // Returns the train's name from here on, which a join may change.
 fn Railway.stop(edit self, name: Str, stop: Stop, line: Line) -> Text {
+  claim if succeeds {
+    every id: CoachId { @has_coach(id) == (old self).has_coach(id) }
+  }
+
+  @settle_departure(name, stop, line)
+  @list_departure(name, stop, line)
+
+  arrival = @run_to(name, stop, line)
+  @list_arrival(arrival, line)
+  @renamings.append(renamings_in_join(arrival))
+  arrival.new_name
+}
+
+// How a train has come to a stop, where it's now standing under its new name.
+data Arrival {
+  name: Text,
+  train: Train,  // as it set out
+  heading: Heading,
+  is_first: Bool,      // It has come from the depot.
+  met: NumberedCall?,  // the train that it has joined, as that stood before
+  new_name: Text,
+}
+
+// Brings the train to rest at the stop's mark, or against the train that it joins.
+fn Railway.run_to(edit self, name: Str, stop: Stop, line: Line) -> Arrival {
   proved require @leaves_in_time(name, stop)
   claim if succeeds {
     every id: CoachId { @has_coach(id) == (old self).has_coach(id) }
@@ -273,34 +273,38 @@ fn Railway.stop(edit self, name: Str, stop: Stop, line: Line) -> Text {
   platform = @platforms.get(stop.platform)
     else fail line.mistake("there's no ruler for platform {stop.platform}")
   heading = stop.heading else only_heading(platform, line)
-  way: Way = if @is_in_depot(name) { :put_in_place } else { :arriving(heading) }
+  is_first = @is_in_depot(name)
   moving = @depart(name)
   prove @has_left_in_time(moving, stop)
-  arrival_number = @arrivals + 1
 
+  arrival_number = @arrivals + 1
+  var met: NumberedCall? = none
   var call = if stop.join is some(join) {
-    @couple(name, moving, heading, stop, join, line)
+    standing = @take_standing(join, stop.platform)
+    check_arrives_later(name, stop, standing.call, line)
+    joined = @couple(standing.call, moving, heading, join)
+    met = standing
+    joined
   } else {
-    mark = platform.marks.first_where(mark => mark.heading == heading)
-      else fail line.mistake("{stop.platform} has no stopping mark '{Char(heading.arrow)}'")
-    Call {
-      name,
-      train: moving.stopped_at(mark.column, heading),
-      platform,
-      renaming_group: arrival_number,
-    }
+    train = moving.stopped_at(mark_for(platform, heading, line), heading)
+    Call { name, train, platform, renaming_group: arrival_number }
   }
 
+  call.times = times_on_arrival(stop)
+
+  // Any vehicles that it has joined have left their earlier calls in time too.
+  prove @has_left_in_time(call.train, stop)
+
+  new_name = copy call.name
   @moves = proof_only(@moves + [Move { train: name, action: :stop(stop) }])
   @arrivals = arrival_number
-  call.times = times_on_arrival(stop)
-  if stop.arrives is some(time) {
-    berth = berth_of(call).rear(name, moving.length(), heading)
-    @movements.push(Movement { berth, way, time, arrival_number, line })
-  }
+  @standing[new_name] = NumberedCall { arrival_number, call }
+  Arrival { name, train: moving, heading, is_first, met, new_name }
+}
 
-  @standing[call.name] = NumberedCall { arrival_number, call }
-  call.name
+fn mark_for(platform: Platform, heading: Heading, line: Line) -> Int {
+  platform.marks.first_where(mark => mark.heading == heading)?.column
+    else fail line.mistake("{platform.name} has no stopping mark '{Char(heading.arrow)}'")
 }
 
 fn only_heading(platform: Platform, line: Line) -> Heading {
@@ -308,19 +312,6 @@ fn only_heading(platform: Platform, line: Line) -> Heading {
     "{platform.name} has two stopping marks, so end this line with '<' or '>'"
   )
   mark.heading
-}
-
-// The train is about to leave for this stop, unless it's still in the depot.
-fn Railway.list_departure(edit self, name: Str, stop: Stop, line: Line) {
-  here = @standing.get(name) else return
-  times = here.call.times else return
-  @movements.push(Movement {
-    berth: berth_of(here.call),
-    way: :leaving(here.call.train.heading),
-    time: times.leaves,
-    arrival_number: here.arrival_number,
-    line: stop.leave?.line else line,
-  })
 }
 
 fn Railway.depart(edit self, name: Str) -> Train {
@@ -339,49 +330,24 @@ fn Railway.depart(edit self, name: Str) -> Train {
   leaving.call.train
 }
 
-fn Railway.couple(
-  edit self,
-  moving_name: Str,
-  moving: Train,
-  heading: Heading,
-  stop: Stop,
-  join: Join,
-  line: Line,
-) -> Call {
-  proved require @has_times() == (stop.arrives is not none), @has_left_in_time(moving, stop)
-  claim if succeeds { @has_left_in_time(result.train, stop) }
-
-  at = stop.platform
+// Takes out the train that another one joins at this platform.
+fn Railway.take_standing(edit self, join: Join, at: PlatformName) -> NumberedCall {
   here = @standing.swap_remove(join.standing) else fail join.line.mistake(
     "no other train {join.standing} has stopped at {at} above this line"
   )
-  standing = here.call
-  if standing.platform.name != at {
-    fail join.line.mistake("by now {join.standing} is at {standing.platform.name}, and not at {at}")
+  if here.call.platform.name != at {
+    fail join.line.mistake(
+      "by now {join.standing} is at {here.call.platform.name}, and not at {at}"
+    )
   }
 
-  check_arrives_later(moving_name, stop, standing, line)
-  if stop.arrives is some(arrives) and here.stay() is some(stay) {
-    // From then on, its vehicles stand there as part of the joined train.
-    @stays_before_joins.push(Stay { ..stay, through: arrives - 1 })
-  }
-
-  @check_name_is_free(join.name, join.line)
-  train = standing.train.joined_by(moving, heading) catch e { fail join.line.mistake(explain(e)) }
-  if moving_name != join.name {
-    @renamings.push(renaming(moving_name, :join, moving, standing))
-  }
-
-  if standing.name != join.name {
-    @renamings.push(renaming(standing.name, :join, standing.train, standing))
-  }
-
-  Call { ..standing, name: join.name, train }
+  here
 }
 
-fn renaming(name: Str, cause: Cause, train: Train, at: Call) -> Renaming {
-  vehicles = train.coaches.map(coach => coach.id)
-  Renaming { name, cause, station: at.station(), renaming_group: at.renaming_group, vehicles }
+fn Railway.couple(self, standing: Call, moving: Train, heading: Heading, join: Join) -> Call {
+  @check_name_is_free(join.name, join.line)
+  train = standing.train.joined_by(moving, heading) catch e { fail join.line.mistake(explain(e)) }
+  Call { ..standing, name: join.name, train }
 }
 
 fn Railway.reverse(edit self, name: Str, line: Line) {
@@ -409,7 +375,7 @@ fn Railway.split(edit self, name: Str, split: Split, line: Line) {
     call: Call { ..here.call, name: split.name, train: halves.portion },
   }
 
-  @renamings.push(renaming(name, :split, portion.call.train, portion.call))
+  @renamings.push(renaming_in_split(name, portion.call))
   @standing[split.name] = portion
   @moves = proof_only(@moves + [Move { train: name, action: :split(split), halves: made }])
 }
