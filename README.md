@@ -1,54 +1,88 @@
 # Where Your Coach Will Stop
 
-`coachstop` reads trains and platforms drawn as text, follows each coach through reversals, splits
-and couplings, and prints a diagram and boarding advice for each station, in your own phrases.
+`coachstop` makes the notices that tell passengers where to stand on a platform. It's for a timetable
+editor, who draws each train and each platform as text, and writes down the trains' journeys. The
+program follows every coach as its train reverses, divides or joins another. For each stop it prints a
+diagram, the sectors to wait in, and a warning for any door that stops beyond the platform. It does so
+in each of the editor's languages.
 
-    stet build -o tmp/coachstop
-    tmp/coachstop examples/phrases.txt examples/loetschberg.txt -l en -s Mülenen
+## A first timetable
+
+This is [examples/dividing.txt](examples/dividing.txt):
 
 ```
-RE 1 at Mülenen, platform 1
+# A train that leaves Bern for Brig, and sends its last coach from Spiez to Thun.
 
-  |<-----A-----|----B---|
-   <[: 11 1st :][: 12 2nd !][! 13 2nd bike !]
-    \________________ Brig _________________/
+platform Bern, 1
+  |<-----A------|------B------|------C------|
+platform Spiez, 3
+  |<-----A------|------B------|---C--|
+platform Brig, 7
+  |<-----A------|------B------|
+platform Thun, 2
+  |<-----A------|------B------|
+
+train RE 1
+  <[: 11 1st :][: 12 2nd :][: 21 2nd bike :]
+   \________ Brig ________/\_____ Thun ____/
+
+journey RE 1
+  stop Bern, 1
+  stop Spiez, 3
+  split 21 as R 11
+  stop Brig, 7
+
+journey R 11
+  reverse
+  stop Thun, 2
+```
+
+A *platform* is a ruler with lettered sectors, and a train stops with its front at the `<`. A *train*
+is a row of coaches, whose doors are `:`, and a bracket below each coach says where it's going. A
+*journey* lists what a train does. Here a *split* uncouples coach 21, which goes on as a train of its
+own. A *join* does the opposite, and couples two trains into one.
+
+The words on a notice come from a file of phrases. From the top of this project, these commands build
+the program and print the English notices for Spiez:
+
+    stet build -o tmp/coachstop
+    tmp/coachstop examples/phrases.txt examples/dividing.txt -l en -s Spiez
+
+```
+RE 1 at Spiez, platform 3
+
+  |<-----A------|------B------|---C--|
+   <[: 11 1st :][: 12 2nd :]
+    \________ Brig ________/
 
   To Brig
     1st class: sector A (coach 11)
     2nd class: sector B (coach 12)
-    Bicycles: no suitable coach
 
-  ! Coach 12: door 2 (from the front) stops beyond the platform.
-  ! Coach 13: doors 1 and 2 (from the front) stop beyond the platform.
+R 11 at Spiez, platform 3
+
+  |<-----A------|------B------|---C--|
+                            [: 21 2nd bike !]>
+                            \____ Thun _____/
+
+  To Thun
+    2nd class: sector B (coach 21)
+    Bicycles: sector B (coach 21)
+
+  ! Coach 21: door 1 (from the front) stops beyond the platform.
 ```
 
-It reads the files that you name, or standard input. Everything is printed unless you choose by
-`-l`/`--language`, `-s`/`--station`, `-t`/`--train`, or `--from` and `--until`. It exits
-with 1 for a mistake in the input, naming the file and line, or the station that needs an
-abbreviation. It exits with 2 for a wrong option, an unreadable file or a file that's named twice,
-and 3 if output was lost. Only the same name is caught: with two spellings of one path, or a copy,
-the journeys are run twice.
-
-`-l`, `-s` and `-t` can be repeated. Each notice that matches any `-s` and any `-t` is printed once, in
-the usual order. If one of those names has no such notice, before any period is applied, nothing is
-printed, and it exits with 2 and gives that name.
-
-If the stops have [times](#times), each notice has one below its title, as in `Departs 10:02`, or
-`Arrives 11:40` for a train that ends. Within each language the notices come in that order, and ties
-in the order of the journeys. `--from 9:00` and `--until 24:30`, alone or together, keep the notices
-in that period, ends included. The advice still covers later stops. It exits with 2 if the input has
-no times, or if the period leaves no notice.
-
-Where a join takes a train's name away, `-t` with that name also chooses each notice of that stop
-that shows any of its vehicles. Where a train is divided, `-t` with the name that it has then also
-chooses each notice of that stop that shows a vehicle split from it. Either way, later stops are found
-only under the new name.
+Leave out `-l en -s Spiez` to get every notice, in all four languages.
 
 ## What you write
 
-A section is a heading at the margin, with indented lines below it. A line that begins with `#` is
-a comment. Trains and platforms are drawn to one scale, so a column is the same length in all of
-them. [examples/](examples) has a train that reverses and divides, and two that join.
+The input is made of sections, which may be spread over any number of files. A section is a heading at
+the margin, with indented lines below it. Trains and platforms are drawn to one scale, so a column is
+the same length in all of them. [examples/](examples) also has a longer train that reverses and
+divides, and two that join.
+
+A line that begins with `#`, after any indent, is a comment. A `#` after other text on a line doesn't
+begin a comment. So `join RE 2 as IC 9  # from 2027` calls the train "IC 9 # from 2027".
 
 Lines end with LF or CRLF. A comment is refused if more text follows a CR, a vertical tab, a form
 feed, U+0085, U+2028 or U+2029 in it, since that text would look like a line and never be read.
@@ -74,10 +108,10 @@ train RE 1
 abbreviation IO = Interlaken Ost
 ```
 
-The arrow, at either end, is the front. Inside a coach come its number, and any of `1st`, `2nd` and
-`bike`. Nobody is sent to a vehicle with none of those, and it needs no bracket. Such vehicles may
-share a name, as in `<[Loco][: 11 2nd :][Loco]`, whether they're drawn that way or joined. A passenger
-coach has its number to itself.
+The arrow, at either end, is the front. Inside a coach come its number, and its *offers*: any of
+`1st`, `2nd` and `bike`. Nobody is sent to a vehicle with no offer, and it needs no bracket. Such
+vehicles may share a name, as in `<[Loco][: 11 2nd :][Loco]`, whether they're drawn that way or joined.
+A passenger coach has its number to itself.
 
 An abbreviation stands for a station in a bracket that's too narrow for its name. If none fits, the
 name is cut short with "…". But if what's left is also how the name of another station with a platform
@@ -101,16 +135,19 @@ after that call go by the following one.
 | `stop Spiez, 3` | Run on to that platform. If it has two marks, end the line with `<` or `>`. A time comes after that: `stop Spiez, 2 < at 10:32`. |
 | `leave 10:36` | Straight before a `stop` of the same journey: wait here until then. It needs times. |
 | `reverse` | Leave this station with the other end in front. |
-| `split 21 22 as R 11` | Uncouple these vehicles, from either end. `journey R 11` takes them further. |
+| `split 21 22 as R 11` | Uncouple these vehicles, from either end. `journey R 11` takes that *portion* further. |
 | `join IC 5` | Straight after a `stop`: pull up against IC 5, which is standing there, instead of at the mark. Both go on as IC 5, in its direction. `join IC 5 as IC 9` gives a new name. |
 
 Journeys run in the order that they're written, and a train may have several. So for a join, bring
 the first train as far as the station, and then the second.
 
 Each name in a `split` stands for one vehicle, in any order. So `split 21 Loco as R 11` takes the Loco
-beside coach 21 and leaves any other, and two Locos are `Loco Loco`. If the names fit both ends of the
-train, add `<` for the left end or `>` for the right, as it stands under this platform's ruler:
-`split Loco < as L 1`. Without that, the split is refused.
+beside coach 21 and leaves any other. Two Locos are `Loco Loco`, and `split Loco` leaves the second of a
+coupled pair on the train, with no warning. A name that's listed more often than the train has it takes
+all that there are.
+
+If the names fit both ends of the train, add `<` for the left end or `>` for the right, as it stands
+under this platform's ruler: `split Loco < as L 1`. Without that, the split is refused.
 
 ### Times
 
@@ -150,9 +187,57 @@ In no language may two stations share a name, or an abbreviation be another stat
 a mistake, whichever notices and languages you choose. Only stations with a platform count, and an
 abbreviation may be its own station's translation.
 
+## Running it
+
+`coachstop` reads the files that you name, or else standard input. It prints every notice in every
+language, unless you choose some:
+
+| Option | What it chooses |
+|-|-|
+| `-l NAME`, `--language NAME` | The notices in that language. |
+| `-s NAME`, `--station NAME` | The notices at that station. |
+| `-t NAME`, `--train NAME` | The notices of that train. |
+| `--from TIME`, `--until TIME` | The notices in that period, ends included. |
+
+`-l`, `-s` and `-t` can be repeated. Each notice that matches any `-s` and any `-t` is printed once, in
+the usual order. If one of those names has no such notice, before any period is applied, nothing is
+printed, and it exits with 2 and gives that name.
+
+If the stops have [times](#times), each notice has one below its title, as in `Departs 10:02`, or
+`Arrives 11:40` for a train that ends. Within each language the notices come in that order, and ties
+in the order of the journeys. `--from 9:00` and `--until 24:30` work alone or together, and the advice
+still covers later stops. They're refused if the input has no times, or if they leave no notice.
+
+Where a join takes a train's name away, `-t` with that name also chooses each notice of that stop
+that shows any of its vehicles. Where a train is divided, `-t` with the name that it has then also
+chooses each notice of that stop that shows a vehicle split from it. Either way, later stops are found
+only under the new name.
+
+The exit code says how the run went:
+
+| Code | Meaning |
+|-|-|
+| 0 | The notices were printed. |
+| 1 | The input has a mistake. The message names the file and line, or the station that needs an abbreviation. |
+| 2 | An option is wrong or chooses nothing, or a file is unreadable or named twice. |
+| 3 | Some output was lost. |
+
+A file only counts as named twice if it's spelled the same way. With two spellings of one path, or a
+copy, its journeys are run twice.
+
+A day of 11,400 trains with 20 stops each takes about 10 seconds in one language, and 1.1 GB of memory.
+A train with very many stops is slow, since each notice looks at all the stops ahead. So 36,000 notices
+take 2 seconds if the trains have 20 stops, and about a minute if they have 1,440.
+
 ## What's proved, and what's tested
 
-Proved of each move, for every train and platform:
+Stet's prover has shown that some rules hold for every input. The others are tested, on examples and on
+random timetables. `stet prove --thorough` checks the proofs, and `stet test --thorough --scripts` runs
+the tests. [NOTES.md](NOTES.md) lists the rules that must always hold, and the finer points.
+
+### Proved
+
+These hold of each move, for every train and platform:
 
 - A reversed train reaches the next platform with its order and its doors flipped, and each coach
   has its old number.
@@ -165,7 +250,7 @@ Proved of each move, for every train and platform:
   others. It's made exactly when they fit just one end, or the end that its arrow gives, and some of
   the train is left.
 
-Proved of whole journeys, in any timetable that's accepted:
+These hold of whole journeys, in any timetable that's accepted:
 
 - No coach is lost, and none appears that wasn't drawn. No coach is ever in two trains at once, and
   a passenger coach is the only vehicle in its train with its number. So the number that you're
@@ -177,18 +262,18 @@ Proved of whole journeys, in any timetable that's accepted:
 - No coach goes back in time: through any splits and joins, it arrives at each of its stops after it
   has left all the earlier ones. That it never leaves before it arrives is checked on every run.
 
-Proved of names, in any timetable that's accepted:
+This holds of names, in any timetable that's accepted:
 
 - In no language do two stations with a platform have the very same name, and the label that's chosen
   for one's bracket is never the name of another.
 
-Proved, given a list of where and when trains stand, arrive and leave:
+This holds, given a list of where and when trains stand, arrive and leave:
 
 - The check of the track fails exactly when another train stands on a column that one needs to
   arrive or leave. So a train that passes it doesn't come to rest on another, or run in or out
   through one. Making that list from the journeys is only tested.
 
-Proved, given where each train stands at each station:
+These hold, given where each train stands at each station:
 
 - The check of a train's brackets fails exactly when one of its coaches doesn't stop at its
   bracket's station after its first stop.
@@ -206,25 +291,26 @@ Proved, given where each train stands at each station:
 - The label chosen for a bracket is its station's name or one of its abbreviations, and it fits if
   any of those does.
 
-Only tested:
+### Only tested
 
-- Reading the rulers, trains, journeys and phrases, and that no comment hides a line.
-- That a sound timetable is accepted, that every journey is run, and that every train's brackets
-  are checked.
-- That letting vehicles share a name changes nothing in a timetable where none do.
-- That a journey puts the moves together so that each train stands at the right mark and the right
-  way round, and each coach keeps its doors, classes and destination.
-- That each stop has the times that were written for it, and that its notice shows the right one.
-- That the track check is given every train's stays, arrivals and departures, in the right columns.
-- That times change nothing in a notice but the line below its title, so never a coach or a sector.
-- That the coaches, sectors and doors that were chosen all appear in the printed sentences.
-- That names which differ only in their spacing are refused too, and that names which don't clash are
-  accepted.
-- That a name is cut short only where it can't be taken for another station's.
-- Which notices the options choose, their order, and that a file that's named twice is refused.
-- That without `-s` or a period, `-t` reports every door that's beyond a platform as that train arrives.
-- The rest of a diagram, including its brackets' columns, and the translation of names.
+- The rulers, trains, journeys and phrases are read as they're written, and no comment hides a line.
+- A sound timetable is accepted, every journey is run, and every train's brackets are checked.
+- A journey puts the moves together so that each train stands at the right mark and the right way
+  round, and each coach keeps its doors, classes and destination.
+- Each stop has the times that were written for it, and its notice shows the right one.
+- The track check is given every train's stays, arrivals and departures, in the right columns.
+- Times change nothing in a notice but the line below its title, so never a coach or a sector.
+- The coaches, sectors and doors that were chosen all appear in the printed sentences.
+- Names that differ only in their spacing are refused too, and names that don't clash are accepted.
+- A name is cut short only where it can't be taken for another station's.
+- The options choose the right notices, in the right order, and a file that's named twice is refused.
+- Without `-s` or a period, `-t` reports every door that's beyond a platform as that train arrives.
+- The rest of a diagram is drawn in the right columns, brackets included, and names are translated.
 
 Besides examples, the printed diagrams, advice and warnings are compared with a separate model's, on
 random trains, platforms and journeys. So are the times, the clashes and the periods. The proofs
 don't rule out a panic. Damaged input is tested for that.
+
+Each subject's tests are together in src/, in a file such as selection.tests, station_names.tests or
+times.tests. The model is in [src/model/](src/model), and the scripts in [test/](test) try the built
+program.

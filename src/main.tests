@@ -41,6 +41,19 @@ test "every call is printed in every language" with scenarios {
   })
 }
 
+const readme: Str = embed "../README.md"
+const first_timetable: Str = embed "../examples/dividing.txt"
+
+test "README.md shows its first timetable and that command's output as they are" with scenarios {
+  arguments = "examples/phrases.txt examples/dividing.txt -l en -s Spiez"
+  with_tool(() => {
+    write_file("examples/phrases.txt", phrases)
+    write_file("examples/dividing.txt", first_timetable)
+    expect readme.contains("```\n{first_timetable}```")
+    expect readme.contains("coachstop {arguments}\n\n```\n{run_command(arguments).stdout}```")
+  })
+}
+
 test "languages are printed in the order of their files" with scenarios {
   day = """
     platform Bern, 1
