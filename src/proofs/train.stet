@@ -18,6 +18,7 @@ proof fn counting_finds_the_named(numbers: [Text], row: [Coach], on_left: Size?,
   claim every gap in 0..=row.size {
     (on_left == gap) == are_named(numbers, row[..gap], row[gap..])
   } by {
+    // The train has every number, so using them all up is the same as naming the vehicles.
     none_is_missing(numbers, row[..gap], row[gap..])
   }
 
@@ -36,6 +37,7 @@ proof fn counting_finds_the_named(numbers: [Text], row: [Coach], on_left: Size?,
 
   claim if on_right is some(cut) and cut <= row.size { are_named(numbers, row[cut..], row[..cut]) }
 
+  // A gap at either end leaves all of the row on one side, and nothing on the other.
   prove identical(row[0..], row[..row.size])
   prove identical(row[..0], row[row.size..])
 }
