@@ -189,8 +189,8 @@ abbreviation may be its own station's translation.
 
 ## Running it
 
-`coachstop` reads the files that you name, or else standard input. It prints every notice in every
-language, unless you choose some:
+`coachstop` reads the files that you name, or else standard input. It prints a language at a time, with
+the notices in the order of the journeys. It prints them all, unless you choose some:
 
 | Option | What it chooses |
 |-|-|
