@@ -10,7 +10,7 @@ test "every time is read back as it's written" {
   for time in 0..48 * 60 { expect read(for_editor(time)) == time }
 }
 
-test "anything else isn't a time" {
+test "text that's misspelled or out of range isn't a time" {
   expect read(each("", ":", "9", "9:", ":05", "9:5", "9:005", "009:05", "9.05", "9:05:00")) is none
   expect read(each("48:00", "9:60", "-1:05", "+9:05", "9:+5", " 9:05", "9: 5", "a:05")) is none
 }

@@ -4,11 +4,11 @@ import ./helpers { draw_platforms }
 pub const loetschberg: Str = embed "../examples/loetschberg.txt"
 pub const joining: Str = embed "../examples/joining.txt"
 
-// The days below run on these platforms.
+// The next three days run on these platforms, and so does any that names no others.
 pub const bern_to_brig: Text = draw_platforms(["Bern, 1", "Spiez, 3"], [13; 4], is_two_way: true)
   + draw_platforms(["Brig, 7", "Thun, 2"], [13; 3])
 
-// These are for trains that are too long for those, or that need more room between them.
+// The same stations, for trains that are longer or need more room between them.
 pub const lengthened: Text = draw_platforms(["Bern, 1", "Spiez, 3"], [13; 5], is_two_way: true)
   + draw_platforms(["Brig, 7", "Thun, 2"], [13; 5])
 
@@ -76,7 +76,7 @@ pub const late_night = """
     stop Thun, 2 at 23:44
   """
 
-// The days below run on these.
+// `loco_left_behind` runs on these.
 pub const three_stations: Text = draw_platforms(["Bern, 1", "Thun, 1", "Brig, 1"], [13; 3])
 
 pub const loco_left_behind = """
